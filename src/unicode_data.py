@@ -1,7 +1,7 @@
 """The Python side of unicode_data.stet."""
 import unicodedata
 
-from stet import Character
+from stet import Character, Mark
 
 
 def compose(text: str) -> str:
@@ -12,7 +12,16 @@ def decompose(text: str) -> str:
     return unicodedata.normalize("NFD", text)
 
 
+def marks_in(char: str) -> list[Mark]:
+    return [
+        Mark(part, unicodedata.name(part).startswith("COMBINING "))
+        for part in decompose(char)
+        if unicodedata.category(part) in ("Mn", "Me")
+    ]
+
+
 def describe(text: str) -> list[Character]:
     return [
-        Character(char, unicodedata.category(char), unicodedata.name(char, None)) for char in text
+        Character(char, unicodedata.category(char), unicodedata.name(char, None), marks_in(char))
+        for char in text
     ]

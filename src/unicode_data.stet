@@ -2,9 +2,14 @@
 
 pub data Character {
   char: Char,
-  category: Text,  // The general category, such as "Lu".
-  name: Text?,     // Controls and unassigned characters have none.
+  category: Text,     // The general category, such as "Lu".
+  name: Text?,        // Controls and unassigned characters have none.
+  marks: List<Mark>,  // The marks that it decomposes to, such as the acute in "é".
 }
+
+// A mark that's drawn over, under or around a letter, and takes no room of its own. An accent can
+// go on any letter, while other marks belong to one script, as Thai vowels do.
+pub data Mark { char: Char, is_accent: Bool }
 
 pub port UnicodeData {
   // Returns normal form C.
