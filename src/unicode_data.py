@@ -12,6 +12,11 @@ def decompose(text: str) -> str:
     return unicodedata.normalize("NFD", text)
 
 
+def simplify(char: str) -> str:
+    compatible = unicodedata.normalize("NFKD", char)
+    return compatible if compatible != char else decompose(char.casefold())
+
+
 def marks_in(char: str) -> list[Mark]:
     return [
         Mark(part, unicodedata.name(part).startswith("COMBINING "))
