@@ -1,3 +1,5 @@
+import ./helpers
+
 fn Lookalikes.confuses(self, one: Str, other: Str) -> Bool { @skeleton(one) == @skeleton(other) }
 
 test "with no table, only folding applies" {
@@ -43,4 +45,49 @@ test "a letter that's listed in both cases still matches across them" {
 
 test "accents are put back in order after an expansion" {
   expect Lookalikes.of([("ɓ", "b\u{314}")]).confuses("ɓ\u{323}", "b\u{323}\u{314}")
+}
+
+test "every pair in the sample table holds, beside letters that could run into it" {
+  pairs = helpers.sample_pairs()
+  lookalikes = Lookalikes.of(pairs)
+  expect lookalikes.is_complete()
+  for (one, other) in pairs {
+    for (before, after) in [("", ""), ("r", "n"), ("v", "v"), ("c", "l"), ("i", "\u{307}")] {
+      expect lookalikes.confuses("{before}{one}{after}", "{before}{other}{after}")
+    }
+  }
+}
+
+test "the sample table keeps the other ASCII letters and digits apart" {
+  expect Lookalikes.of(helpers.sample_pairs()).skeleton("abcdefghijklmnopqrstuvwxyz0123456789")
+    == "abcc1efgh1jk1rnn0pqrstuvvvxyz0123456789"
+}
+
+table Glyph  | text: Str {
+  n          | "n"
+  capital_n  | "N"
+  v          | "v"
+  f          | "f"
+  nu         | "\u{3bd}"
+  capital_nu | "\u{39d}"
+  long_s     | "ſ"
+  ligature   | "ﬀ"
+  n_tilde    | "ñ"
+}
+
+type Entry = List<Glyph> where 1 <= it.size <= 2
+type Pairs = List<(Entry, Entry)> where it.size <= 4
+
+fn spell(glyphs: [Glyph]) -> Text { glyphs.map(glyph => glyph.text).join("") }
+
+test "in any table, swapping one side of a pair for the other keeps the skeleton" (
+  pairs: Pairs,
+  before: Entry,
+  after: Entry,
+) {
+  lookalikes = Lookalikes.of(pairs.map(((one, other)) => (spell(one), spell(other))))
+  if not lookalikes.is_complete() { return }
+  for (one, other) in pairs {
+    expect lookalikes.confuses(spell(before + one + after), spell(before + other + after))
+  }
 }

@@ -1,0 +1,35 @@
+// Reads the lines of a table of lookalikes, such as "m rn" or "a U+0430  # Cyrillic".
+import ./folding
+
+pub table Problem | message: Str {
+  one_entry       | "a line needs at least two entries that look alike"
+  bad_code_point  | "U+ has to be followed by a character's code, in 4 to 6 hex digits"
+  invisible_entry | "an entry has nothing visible in it"
+}
+
+// Pairs the line's first entry with each of the others.
+pub fn parse_line(line: Str) -> List<(Text, Text)> {
+  (content, _comment) = line.cut('#')
+  entries = content.words().list().map(parse_entry)
+  first = entries.first() else return []
+  if entries.size == 1 { fail Problem.one_entry }
+  entries[1..].map(entry => (first, entry))
+}
+
+fn parse_entry(word: Str) -> Text {
+  parts = word.split_text("U+")
+  var entry: Text = parts[0]
+  for part in parts[1..] {
+    digit_count = part.bytes.find_where(byte => byte.to_digit(16) is none) else part.size
+    entry.push_char(parse_code_point(part[..digit_count]) else fail Problem.bad_code_point)
+    entry.add(part[digit_count..])
+  }
+
+  if folding.fold(entry).is_empty() { fail Problem.invisible_entry }
+  entry
+}
+
+fn parse_code_point(digits: Str) -> Char? {
+  if digits.size is not 4..=6 { return none }
+  Char.of(u32(try digits.parse_digits(16)))
+}
