@@ -49,7 +49,7 @@ pub fn find(name: Str) -> List<Flaw> {
       flaws.push(Flaw { index, kind: :invisible })
     } else if is_unknown(character) {
       flaws.push(Flaw { index, kind: :unknown })
-    } else if not character.category.starts_with("M") {
+    } else if not character.is_mark() {
       has_base = true
       stack = copy character.marks
     } else if not has_base {

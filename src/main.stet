@@ -71,7 +71,9 @@ fn run(options: Options) {
   requests = read_requests(options.requests, lookalikes)
   verdicts = registry.decide(requests)
   io.with_stdout(add => {
-    for index, request in requests { add(report.describe(index + 1, request, verdicts[index])) }
+    for index, request in requests {
+      add(report.describe(index + 1, request, verdicts[index], lookalikes))
+    }
   })
 }
 

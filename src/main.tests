@@ -38,6 +38,7 @@ test "a refusal gives every reason" with scenarios {
     expect output_for("p\u{430}y\u{200b}pal\u{1b}") == [
       "1: refused p\u{430}y<U+200B>pal<U+001B>",
       "  looks like the existing name paypal",
+      "  at 2, passes for a: U+0430 CYRILLIC SMALL LETTER A",
       "  at 4, invisible character: U+200B ZERO WIDTH SPACE",
       "  at 8, invisible character: U+001B",
     ]

@@ -1,19 +1,24 @@
 // Words each verdict for a moderator.
+import ./disguises { Disguise }
+import ./lookalikes { Lookalikes }
 import ./names { Name }
-import ./flaws
 import ./registry { Verdict }
 import ./unicode_data { Character, UnicodeData }
 
-pub fn describe(line_number: Int, request: Name, verdict: Verdict) -> Text {
+pub fn describe(line_number: Int, request: Name, verdict: Verdict, lookalikes: Lookalikes) -> Text {
   :refused(clash) = verdict else return "{line_number}: accepted {request.text}\n"
   if request.text.is_empty() { return "{line_number}: refused\n  the name is empty\n" }
 
-  var text = "{line_number}: refused {printable(request.text)}\n"
+  characters = UnicodeData.describe(request.text)
+  var text = "{line_number}: refused {printable(request)}\n"
   if clash is some(holder) {
-    text.add("  looks like the {holder.source.label} {printable(holder.text)}\n")
+    target = Name(holder.text, lookalikes)
+    text.add("  looks like the {holder.source.label} {printable(target)}\n")
+    for disguise in disguises.find(request, target, lookalikes) {
+      text.add("  {describe_disguise(disguise, characters)}\n")
+    }
   }
 
-  characters = UnicodeData.describe(request.text)
   for flaw in request.flaws {
     text.add("  at {flaw.index + 1}, {flaw.kind.reason}: {identify(characters[flaw.index])}\n")
   }
@@ -21,11 +26,22 @@ pub fn describe(line_number: Int, request: Name, verdict: Verdict) -> Text {
   text
 }
 
+fn describe_disguise(disguise: Disguise, characters: [Character]) -> Text {
+  effect = if disguise.imitated.is_empty() {
+    "easily missed"
+  } else {
+    "passes for {disguise.imitated}"
+  }
+
+  culprits = disguise.indexes.map(index => identify(characters[index])).join(", ")
+  "at {disguise.indexes[0] + 1}, {effect}: {culprits}"
+}
+
 // Flawed characters are shown by their codes, so that they can't hide, or disturb the terminal.
-fn printable(name: Str) -> Text {
-  var pieces = name.char_list().map(char => "{char}")
-  chars = name.char_list()
-  for flaw in flaws.find(name) { pieces[flaw.index] = "<{code_point(chars[flaw.index])}>" }
+fn printable(name: Name) -> Text {
+  chars = name.text.char_list()
+  var pieces = chars.map(char => "{char}")
+  for flaw in name.flaws { pieces[flaw.index] = "<{code_point(chars[flaw.index])}>" }
   pieces.join("")
 }
 

@@ -7,6 +7,8 @@ pub data Character {
   marks: List<Mark>,  // The marks that it decomposes to, such as the acute in "é".
 }
 
+pub fn Character.is_mark(self) -> Bool { @category.starts_with("M") }
+
 // A mark that's drawn over, under or around a letter, and takes no room of its own. An accent can
 // go on any letter, while other marks belong to one script, as Thai vowels do.
 pub data Mark { char: Char, is_accent: Bool }

@@ -12,6 +12,7 @@ diff - out <<'END'
 1: accepted Zoë
 2: refused adrnin
   looks like the reserved word admin
+  at 3, passes for m: U+0072 LATIN SMALL LETTER R, U+006E LATIN SMALL LETTER N
 3: refused José
   looks like the existing name José
 END

@@ -1,0 +1,28 @@
+import ./helpers
+
+// Each disguise is written as its indexes, and what they pass for.
+fn compare(request: Str, target: Str, pairs: [(Text, Text)]) -> List<Text> {
+  lookalikes = Lookalikes.of(pairs)
+  found = find(Name(request, lookalikes), Name(target, lookalikes), lookalikes)
+  found.map(disguise => "{disguise.indexes} {disguise.imitated}")
+}
+
+test "only the characters that differ are pointed out" {
+  pairs = helpers.sample_pairs()
+  expect compare("bill", "bill", pairs) == []
+  expect compare("h\u{435}1l0", "hello", pairs) == ["[1] e", "[2] l", "[4] o"]
+  expect compare("rnodern", "modem", pairs) == ["[0, 1] m", "[5, 6] m"]
+  expect compare("bum1", "burnl", pairs) == ["[2] rn", "[3] l"]
+  expect compare("avwa", "awva", pairs) == ["[1, 2] wv"]
+  expect compare("ki\u{307}m", "kim", pairs) == ["[1, 2] i"]
+  expect compare("νίκος", "Νίκος", pairs) == ["[0] Ν"]
+}
+
+test "flaws in either name don't put the two out of step" {
+  expect compare("a\u{200b}bC", "ab c", []) == ["[3] c"]
+}
+
+test "what can't be lined up is reported whole" {
+  expect compare("xabcdey", "xzy", [("abcde", "z")]) == ["[1, 2, 3, 4, 5, 6] zy"]
+  expect compare("a__", "a_", [("__", "_")]) == ["[2] "]
+}
