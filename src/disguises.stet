@@ -52,7 +52,7 @@ fn shortest_match(ours: [Letter], theirs: [Letter], lookalikes: Lookalikes) -> (
 
 // Flawed characters are left out, since they're reported as flaws.
 fn letters(name: Name) -> List<Letter> {
-  flawed = Set.of(name.flaws.map(flaw => flaw.index))
+  flawed = name.flawed_indexes()
   var found = List<Letter>()
   for index, character in UnicodeData.describe(name.text) {
     if flawed.has(index) { continue }

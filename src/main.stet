@@ -4,6 +4,7 @@
 import cli
 import io
 import system
+import ./batch
 import ./lookalikes { Lookalikes }
 import ./names { Name }
 import ./registry { Registry }
@@ -69,10 +70,10 @@ fn run(options: Options) {
   for member in read_names(options.existing) { registry.hold(Name(member, lookalikes), :existing) }
 
   requests = read_requests(options.requests, lookalikes)
-  verdicts = registry.decide(requests)
+  outcomes = batch.process(edit registry, requests, lookalikes)
   io.with_stdout(add => {
     for index, request in requests {
-      add(report.describe(index + 1, request, verdicts[index], lookalikes))
+      add("{index + 1}: {report.describe(request, outcomes[index], lookalikes)}")
     }
   })
 }

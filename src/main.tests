@@ -41,13 +41,29 @@ test "a refusal gives every reason" with scenarios {
       "  at 2, passes for a: U+0430 CYRILLIC SMALL LETTER A",
       "  at 4, invisible character: U+200B ZERO WIDTH SPACE",
       "  at 8, invisible character: U+001B",
+      "  free: paypal2 paypal3 paypal4",
+    ]
+  })
+}
+
+test "an alternative isn't one that a later request takes" with scenarios {
+  with_tool(() => {
+    expect output_for("Bill\nbi112") == [
+      "1: refused Bill",
+      "  looks like the existing name Bill",
+      "  free: Bill4 Bill5 Bill6",
+      "2: accepted bi112",
     ]
   })
 }
 
 test "a blank line among the existing names isn't a member" with scenarios {
   with_tool(() => {
-    expect output_for(" ") == ["1: refused <U+0020>", "  at 1, invisible character: U+0020 SPACE"]
+    expect output_for(" ") == [
+      "1: refused <U+0020>",
+      "  at 1, invisible character: U+0020 SPACE",
+      "  free: user user2 user3",
+    ]
   })
 }
 

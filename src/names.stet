@@ -28,3 +28,5 @@ pub fn Name.new(spelling: Str, lookalikes: Lookalikes) -> Name {
 }
 
 pub fn Name.is_clean(self) -> Bool { not @text.is_empty() and @flaws.is_empty() }
+
+pub fn Name.flawed_indexes(self) -> Set<Size> { Set.of(@flaws.map(flaw => flaw.index)) }

@@ -1,16 +1,26 @@
 // Words each verdict for a moderator.
+import ./batch { Outcome }
 import ./disguises { Disguise }
 import ./lookalikes { Lookalikes }
 import ./names { Name }
-import ./registry { Verdict }
+import ./registry { Holder }
 import ./unicode_data { Character, UnicodeData }
 
-pub fn describe(line_number: Int, request: Name, verdict: Verdict, lookalikes: Lookalikes) -> Text {
-  :refused(clash) = verdict else return "{line_number}: accepted {request.text}\n"
-  if request.text.is_empty() { return "{line_number}: refused\n  the name is empty\n" }
+pub fn describe(request: Name, outcome: Outcome, lookalikes: Lookalikes) -> Text {
+  :refused(clash) = outcome.verdict else return "accepted {request.text}\n"
+  var text = describe_refusal(request, clash, lookalikes)
+  if not outcome.alternatives.is_empty() {
+    text.add("  free: {outcome.alternatives.map(name => name.text).join(" ")}\n")
+  }
+
+  text
+}
+
+fn describe_refusal(request: Name, clash: Holder?, lookalikes: Lookalikes) -> Text {
+  if request.text.is_empty() { return "refused\n  the name is empty\n" }
 
   characters = UnicodeData.describe(request.text)
-  var text = "{line_number}: refused {printable(request)}\n"
+  var text = "refused {printable(request)}\n"
   if clash is some(holder) {
     target = Name(holder.text, lookalikes)
     text.add("  looks like the {holder.source.label} {printable(target)}\n")

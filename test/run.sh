@@ -13,8 +13,10 @@ diff - out <<'END'
 2: refused adrnin
   looks like the reserved word admin
   at 3, passes for m: U+0072 LATIN SMALL LETTER R, U+006E LATIN SMALL LETTER N
+  free: adrnin2 adrnin3 adrnin4
 3: refused José
   looks like the existing name José
+  free: José2 José3 José4
 END
 
 code=0

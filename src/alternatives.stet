@@ -1,0 +1,49 @@
+// Suggests free names in place of a refused one. The search only proposes names. Each is then
+// judged just as a request is.
+import ./lookalikes { Lookalikes }
+import ./names { Name }
+import ./registry { Holder, Registry }
+
+const wanted = 3
+const fallback_stem = "user"
+
+pub fn suggest(
+  request: Name,
+  clash: Holder?,
+  registry: Registry,
+  lookalikes: Lookalikes,
+) -> List<Name> {
+  claim every name in result { registry.judge(name) is :accepted }
+
+  stem = choose_stem(request, clash)
+  var found = List<Name>(), number = 1
+  while found.size < wanted {
+    name = Name(if number == 1 { stem } else { "{stem}{number}" }, lookalikes)
+    is_free =
+      registry.judge(name) is :accepted and found.all(other => other.skeleton != name.skeleton)
+    if is_free { found.push(name) }
+
+    // Doubling gets past a long run of taken numbers quickly, and ends a hopeless search.
+    number = number.checked_add(if is_free { 1 } else { number }) else break
+  }
+
+  found
+}
+
+// The stem is the request without its flaws. If it mixes foreign lookalikes into an ASCII name,
+// the ASCII spelling is used instead, so that the trick isn't handed back.
+fn choose_stem(request: Name, clash: Holder?) -> Text {
+  flawed = request.flawed_indexes()
+  var stem = ""
+  for index, char in request.text.char_list() {
+    if not flawed.has(index) { stem.push_char(char) }
+  }
+
+  if stem.is_empty() { return fallback_stem }
+  is_mixed = stem.bytes.any(byte => byte.is_letter()) and not stem.bytes.is_ascii()
+  if is_mixed and clash is some(holder) and holder.text.bytes.all(byte => byte is '!'..='~') {
+    return holder.text
+  }
+
+  stem
+}

@@ -1,0 +1,35 @@
+fn suggestions(spelling: Str, members: [Text], pairs: [(Text, Text)] = []) -> List<Text> {
+  lookalikes = Lookalikes.of(pairs)
+  var registry = Registry()
+  for member in members { registry.hold(Name(member, lookalikes), :existing) }
+  request = Name(spelling, lookalikes)
+  :refused(clash) = registry.judge(request) else panic("the test needs a refusal")
+  suggest(request, clash, registry, lookalikes).map(name => name.text)
+}
+
+test "the name without its flaws comes first" {
+  expect suggestions("Zo\u{200b}é\u{301}", []) == ["Zoé", "Zoé2", "Zoé3"]
+}
+
+test "a name with nothing left gets a plain stem" {
+  expect suggestions(each("", "\u{200b}\u{301}"), []) == ["user", "user2", "user3"]
+}
+
+test "a number that would look like a member, or like another suggestion, is passed over" {
+  expect suggestions("bo", ["bo", "boz"], [("2", "z"), ("4", "5")]) == ["bo4", "bo10", "bo11"]
+}
+
+test "a foreign letter in an ASCII name isn't handed back, but a foreign name is" {
+  pairs: List<(Text, Text)> = [("o", "\u{43e}"), ("x", "\u{445}")]
+  expect suggestions("\u{43e}x", ["ox"], pairs)[0] == "ox2"
+  expect suggestions("\u{43e}\u{445}", ["ox"], pairs)[0] == "\u{43e}\u{445}2"
+}
+
+test "a long run of taken numbers is skipped" {
+  members = List.filled_by(1000, number => if number == 0 { "bo" } else { "bo{number}" })
+  expect suggestions("bo", members) == ["bo1024", "bo1025", "bo1026"]
+}
+
+test "the search ends if no number can help" {
+  expect suggestions("bo", ["bo"], List.filled_by(10, digit => ("o{digit}", "o"))) == []
+}
