@@ -1,4 +1,5 @@
 // These tests run the real main, and the real Python, on a simulated machine.
+import unicode
 import server/scenarios { CommandResult, run_command, write_file }
 import ./helpers
 
@@ -95,5 +96,91 @@ test "a table that may miss lookalikes gets a warning" with scenarios {
     write_file("table", "aba bab\n")
     outcome = run_command(site, input: "b")
     expect outcome.stdout == "1: accepted b\n" and outcome.stderr.contains("may be missed")
+  })
+}
+
+// Generated names are built from a few pieces, so that they often clash. `look` is what a reader
+// takes the piece for.
+table Piece  | text: Str  | look: Str {
+  m          | "m"        | "rn"
+  rn         | "rn"       | "rn"
+  e          | "e"        | "e"
+  cyrillic_e | "\u{435}"  | "e"
+  wide_e     | "Ｅ"       | "e"
+  e_acute    | "é"        | "e'"
+  acute      | "\u{301}"  | "'"
+  two        | "2"        | "2"
+  hidden     | "\u{200b}" | ""
+}
+
+type Spelling = List<Piece> where it.size <= 3
+
+fn queue_of(names: [Spelling]) -> Text {
+  names.map(name => name.map(piece => piece.text).join("") + "\n").join("")
+}
+
+fn look_of(name: Spelling) -> Text { name.map(piece => piece.look).join("") }
+
+test "verdicts match a simple model" (members: List<Spelling>, requests: List<Spelling>)
+    with scenarios {
+  var taken = members.map(look_of), expected = List<Bool>()
+  for request in requests {
+    look = look_of(request)
+    is_flawed = request.has(:hidden) or look == "" or look.starts_with("'") or look.contains("''")
+    is_accepted = not is_flawed and not taken.has(look)
+    if is_accepted { taken.push(look) }
+    expected.push(is_accepted)
+  }
+
+  with_tool(() => {
+    write_file("existing", queue_of(members))
+    expect headlines_for(queue_of(requests)).map(line => line.contains("accepted")) == expected
+  })
+}
+
+test "printed alternatives are accepted, straight after the refusal or after the batch" (
+  earlier: List<Spelling>,
+  request: Spelling,
+  later: List<Spelling>,
+) with scenarios {
+  with_tool(() => {
+    // The request is made twice, so that it's sure to be refused.
+    start = queue_of(earlier + [request, request])
+    whole = start + queue_of(later)
+    lines = output_for(whole)
+    refusal = lines.find_where(line => line.starts_with("{earlier.size + 2}: refused"))
+      else panic("no refusal")
+    offer = lines[refusal..].filter_map(line => line.strip_prefix("  free: "))[0]
+    for queue in [start, whole] {
+      verdicts = headlines_for(queue + offer.replace(" ", "\n")).last_items(3)
+      expect verdicts.all(line => line.contains("accepted"))
+    }
+  })
+}
+
+// These are the characters that normalization composes, splits, replaces or reorders.
+table Tricky    | text: Str {
+  a             | "a"
+  angstrom      | "\u{212b}"
+  ring          | "\u{30a}"
+  dot_below     | "\u{323}"
+  two_accents   | "\u{344}"
+  iota_below    | "\u{345}"
+  three_accents | "ᾅ"
+  syllable      | "가"
+  final_jamo    | "\u{11a8}"
+  qa            | "\u{958}"
+  tibetan_vowel | "\u{f73}"
+  en_quad       | "\u{2000}"
+  next_line     | "\n"
+}
+
+// Stet's own library makes the other spellings, so Python isn't checked against itself.
+test "canonically equivalent queues get the same output" (pieces: List<Tricky>) with scenarios {
+  queue = pieces.map(piece => piece.text).join("")
+  with_tool(() => {
+    expected = output_for(queue)
+    expect output_for(unicode.nfc(queue)) == expected
+    expect output_for(unicode.nfd(queue)) == expected
   })
 }
