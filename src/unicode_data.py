@@ -1,15 +1,32 @@
 """The Python side of unicode_data.stet."""
 import unicodedata
+from itertools import groupby
 
 from stet import Character, Mark
 
+# Longer text is put in order before unicodedata sees it.
+MAX_DIRECT_LENGTH = 100
+
+
+def presorted(text: str) -> str:
+    """Returns an equivalent text that's quick to normalize.
+
+    unicodedata sorts marks in quadratic time, so one huge stack of accents could stall the queue.
+    """
+    if len(text) <= MAX_DIRECT_LENGTH:
+        return text
+
+    parts = "".join(unicodedata.normalize("NFD", char) for char in text)
+    runs = groupby(parts, key=lambda char: unicodedata.combining(char) > 0)
+    return "".join("".join(sorted(run, key=unicodedata.combining)) for _, run in runs)
+
 
 def compose(text: str) -> str:
-    return unicodedata.normalize("NFC", text)
+    return unicodedata.normalize("NFC", presorted(text))
 
 
 def decompose(text: str) -> str:
-    return unicodedata.normalize("NFD", text)
+    return unicodedata.normalize("NFD", presorted(text))
 
 
 def simplify(char: str) -> str:
