@@ -1,5 +1,6 @@
 // Suggests free names in place of a refused one. The search only proposes names. Each is then
 // judged just as a request is.
+import ./flaws
 import ./lookalikes { Lookalikes }
 import ./names { Name }
 import ./registry { Holder, Registry }
@@ -41,7 +42,7 @@ fn choose_stem(request: Name, clash: Holder?) -> Text {
 
   if stem.is_empty() { return fallback_stem }
   is_mixed = stem.bytes.any(byte => byte.is_letter()) and not stem.bytes.is_ascii()
-  if is_mixed and clash is some(holder) and holder.text.bytes.all(byte => byte is '!'..='~') {
+  if is_mixed and clash is some(holder) and flaws.is_visible_ascii(holder.text) {
     return holder.text
   }
 

@@ -19,11 +19,14 @@ pub data Flaw { index: Size, kind: Kind }
 // Many invisible characters are filed as letters, marks or symbols, and unicodedata lacks the
 // property that lists them. Those named here lack that property too, but are drawn blank: the empty
 // Braille cell, the object placeholder, the Khitan filler and the null notehead.
-pub fn is_invisible(character: Character) -> Bool {
-  character.category is "Cc" | "Cf" | "Zs" | "Zl" | "Zp"
-    or unicode.is_default_ignorable(character.char)
-    or character.char is '\u{2800}' | '\u{fffc}' | '\u{16fe4}' | '\u{1d159}'
+pub fn is_invisible(char: Char, category: Str) -> Bool {
+  category is "Cc" | "Cf" | "Zs" | "Zl" | "Zp"
+    or unicode.is_default_ignorable(char)
+    or char is '\u{2800}' | '\u{fffc}' | '\u{16fe4}' | '\u{1d159}'
 }
+
+// Most names are, and Python needn't be asked about their characters.
+pub fn is_visible_ascii(text: Str) -> Bool { text.bytes.all(byte => byte is '!'..='~') }
 
 // Unassigned and private characters could be drawn as anything. U+FFFD stands for damaged text.
 fn is_unknown(character: Character) -> Bool {
@@ -41,11 +44,13 @@ fn stacking_flaw(stack: [Mark], added: [Mark]) -> Kind? {
 // Returns at most one flaw for each character, in order. The name should be in normal form C, so
 // that a letter that Unicode has ready-made, such as Greek's "ᾅ", is let through with its accents.
 pub fn find(name: Str) -> List<Flaw> {
+  if is_visible_ascii(name) { return [] }
+
   // A flawed character leaves these alone, so an invisible one can't split a stack in two.
   var has_base = false, stack = List<Mark>()
   var flaws = List<Flaw>()
   for index, character in UnicodeData.describe(name) {
-    if is_invisible(character) {
+    if is_invisible(character.char, character.category) {
       flaws.push(Flaw { index, kind: :invisible })
     } else if is_unknown(character) {
       flaws.push(Flaw { index, kind: :unknown })

@@ -5,14 +5,18 @@ import ./unicode_data { UnicodeData }
 
 pub fn fold(text: Str) -> Text { fold_except(text, Set()) }
 
-// Like `fold`, but stops at the characters in `kept`. The result is in normal form D.
+// Like `fold`, but stops at the characters in `kept`, none of which may be ASCII. The result is in
+// normal form D.
 pub fn fold_except(text: Str, kept: Set<Char>) -> Text {
+  if flaws.is_visible_ascii(text) { return text.lower_ascii() }
+
   var simplest = ""
   add_simplest(edit simplest, UnicodeData.decompose(text), kept)
 
+  categories = UnicodeData.categories(simplest)
   var visible = ""
-  for character in UnicodeData.describe(simplest) {
-    if not flaws.is_invisible(character) { visible.push_char(character.char) }
+  for index, char in simplest.char_list() {
+    if not flaws.is_invisible(char, categories[index]) { visible.push_char(char) }
   }
 
   UnicodeData.decompose(visible)
@@ -20,8 +24,12 @@ pub fn fold_except(text: Str, kept: Set<Char>) -> Text {
 
 // Unicode's data limits the recursion to a few levels.
 fn add_simplest(edit output: Text, text: Str, kept: Set<Char>) {
-  for char in text.chars {
-    simpler = if kept.has(char) { "{char}" } else { UnicodeData.simplify(char) }
-    if simpler == "{char}" { output.add(simpler) } else { add_simplest(edit output, simpler, kept) }
+  simpler = UnicodeData.simplify(text)
+  for index, char in text.char_list() {
+    if kept.has(char) or simpler[index] == "{char}" {
+      output.push_char(char)
+    } else {
+      add_simplest(edit output, simpler[index], kept)
+    }
   }
 }

@@ -23,7 +23,7 @@ pub fn Lookalikes.of(pairs: [(Text, Text)]) -> Lookalikes {
   // A listed character still matches its plain spelling, unless the table has tied the two to
   // different ASCII letters. Greek's nu looks like "N" or "v" by its case, but "n" isn't "v".
   for char in lookalikes.listed.keys() {
-    spellings = ["{char}", UnicodeData.simplify(char)]
+    spellings = ["{char}", UnicodeData.simplify("{char}")[0]]
     if not spellings.all(spelling => lookalikes.expand(spelling).bytes.is_ascii()) {
       lookalikes.join_by_expansion(spellings[0], spellings[1])
     }

@@ -29,9 +29,17 @@ def decompose(text: str) -> str:
     return unicodedata.normalize("NFD", presorted(text))
 
 
-def simplify(char: str) -> str:
+def simpler(char: str) -> str:
     compatible = unicodedata.normalize("NFKD", char)
     return compatible if compatible != char else decompose(char.casefold())
+
+
+def simplify(text: str) -> list[str]:
+    return [simpler(char) for char in text]
+
+
+def categories(text: str) -> list[str]:
+    return [unicodedata.category(char) for char in text]
 
 
 def marks_in(char: str) -> list[Mark]:

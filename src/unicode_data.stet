@@ -20,9 +20,12 @@ pub port UnicodeData {
   // Returns normal form D.
   decompose(text: Str) readonly -> Text
 
-  // Takes a character one step toward its plainest spelling, in normal form D: "𝐀" becomes "A", and
-  // "A" becomes "a". A character that's already plain is returned as it is.
-  simplify(char: Char) readonly -> Text
+  // Takes each character one step toward its plainest spelling, in normal form D: "𝐀" becomes "A",
+  // and "A" becomes "a". A character that's already plain is returned as it is.
+  simplify(text: Str) readonly -> List<Text>
+
+  // Returns each character's general category. It's several times quicker than `describe`.
+  categories(text: Str) readonly -> List<Text>
 
   // Describes each character of the text, in order.
   describe(text: Str) readonly -> List<Character>

@@ -1,0 +1,23 @@
+#!/bin/sh
+# Runs a large site, and some huge requests, through the built program.
+set -eu
+
+check() { timeout 120 "$PROGRAM" --table table --existing existing --reserved reserved queue > out; }
+repeat() { yes "$(printf "$1")" | head -n "$2" | tr -d '\n'; }
+
+printf 'm rn nn\nl I 1\n' > table
+echo admin > reserved
+
+# Half of these requests imitate a member.
+{ seq -f 'member%.0f' 50000; seq -f 'Гость%.0f' 50000; } > existing
+{ seq -f 'rnember%.0f' 47501 52500; seq -f 'гость%.0f' 47501 52500; } > queue
+check
+test "$(grep -c ': accepted ' out)" = 5000
+test "$(grep -c '^  free: ' out)" = 5000
+
+# A very long imitation, and a stack of 400,000 accents in the worst order for normalizing.
+repeat m 100000 > existing
+{ repeat rn 100000; printf '\nx'; repeat '\314\201' 200000; repeat '\314\243' 200000; } > queue
+check
+test "$(grep -c 'passes for m' out)" = 100000
+test "$(grep -c 'repeated accent' out)" = 399998
