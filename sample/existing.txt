@@ -1,0 +1,3 @@
+paypal
+Bill
+José

@@ -1,0 +1,7 @@
+Дмитрий
+pаypal
+adrnin
+Zoë
+Zoë
+an​na
+René́
