@@ -32,7 +32,7 @@ tmp/main --table sample/lookalikes.txt --existing sample/existing.txt \
   free: René René2 René3
 ```
 
-Files are UTF-8, with one name on each line. With no file of requests, or `-`, it reads standard input. It changes no file, so add the accepted names to your existing ones before the next batch. It exits with 0 once every request has a verdict, and with 2 for a wrong option or a bad file.
+Files are UTF-8, with one name on each line. With no file of requests, or `-`, it reads standard input. It changes no file, so add the accepted names to your existing ones before the next batch. It exits with 0 once every request has a verdict, and with 2 for a wrong option, a bad file or output that was lost.
 
 Each line of the table lists two or more sequences that look alike, in any order, as in `m rn`. `U+0430` stands for a character, and `#` begins a comment. The sample table is only a start: apart from case and styles such as full width, **a lookalike that isn't in your table isn't caught.**
 
