@@ -3,7 +3,7 @@
 import ./flaws
 import ./lookalikes { Lookalikes }
 import ./names { Name }
-import ./registry { Holder, Registry }
+import ./registry { Holder, Registry, are_alike }
 
 const wanted = 3
 const fallback_stem = "user"
@@ -16,12 +16,17 @@ pub fn suggest(
 ) -> List<Name> {
   claim every name in result { registry.judge(name) is :accepted }
 
+  // They could all be taken, one after another.
+  claim every i in 0..result.size {
+    every j in 0..i { not are_alike(result[j], result[i]) }
+  }
+
   stem = choose_stem(request, clash)
   var found = List<Name>(), number = 1
   while found.size < wanted {
     name = Name(if number == 1 { stem } else { "{stem}{number}" }, lookalikes)
-    is_free =
-      registry.judge(name) is :accepted and found.all(other => other.skeleton != name.skeleton)
+    is_new = found.all(other => other.skeleton != name.skeleton and other.folded != name.folded)
+    is_free = is_new and registry.judge(name) is :accepted
     if is_free { found.push(name) }
 
     // Doubling gets past a long run of taken numbers quickly, and ends a hopeless search.

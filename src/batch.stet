@@ -6,27 +6,59 @@ import ./registry { Registry, Verdict, are_alike }
 
 pub data Outcome { verdict: Verdict, alternatives: List<Name> }
 
+pub spec fn Outcome.is_accepted(self) -> Bool { @verdict is :accepted }
+
 // Returns an outcome for each request. Alternatives are found once all the verdicts are in, so that
 // a later request can't take one.
 pub fn process(edit registry: Registry, requests: [Name], lookalikes: Lookalikes) -> List<Outcome> {
   claim result.size == requests.size
 
-  // The verdicts are the registry's, so its claims hold of them.
-  claim last Registry.decide returned decided
+  // The verdicts are the registry's, for these same requests.
+  claim last Registry.decide(_, asked) returned decided
+    and asked == requests
     and decided.size == result.size
     and every i, outcome in result { outcome.verdict == decided[i] }
+
+  // No two accepted names are alike.
+  claim every i in 0..requests.size {
+    every j in 0..i {
+      if result[i].is_accepted() and result[j].is_accepted() {
+        not are_alike(requests[j], requests[i])
+      }
+    }
+  }
+
+  // A request is accepted just if it's clean, and like no name that came before it.
+  claim every i, request in requests {
+    result[i].is_accepted()
+      == (request.text.size > 0
+        and request.flaws.size == 0
+        and not (old registry).is_taken(request)
+        and not any j in 0..i { result[j].is_accepted() and are_alike(requests[j], request) })
+  }
+
+  // Afterward, what's taken is what was taken before and what was accepted.
+  claim every name: Name {
+    registry.is_taken(name)
+      == ((old registry).is_taken(name)
+        or any j in 0..requests.size { result[j].is_accepted() and are_alike(requests[j], name) })
+  }
 
   // Every alternative would be accepted if it were requested next.
   claim every outcome in result {
     every name in outcome.alternatives { registry.judge(name) is :accepted }
   }
 
-  // No alternative is like an older name, or one that's accepted anywhere in the batch.
+  // It would be accepted at any earlier point too, since it's clean, and isn't like an older name
+  // or one that's accepted anywhere in the batch.
   claim every outcome in result {
     every name in outcome.alternatives {
-      not (old registry).is_taken(name) and every i, request in requests {
-        if result[i].verdict is :accepted { not are_alike(request, name) }
-      }
+      name.text.size > 0
+        and name.flaws.size == 0
+        and not (old registry).is_taken(name)
+        and every i, request in requests {
+          if result[i].is_accepted() { not are_alike(request, name) }
+        }
     }
   }
 
