@@ -37,6 +37,21 @@ pub fn process(edit registry: Registry, requests: [Name], lookalikes: Lookalikes
         and not any j in 0..i { result[j].is_accepted() and are_alike(requests[j], request) })
   }
 
+  // A refusal names a holder that the request is like, unless there's none.
+  claim every i, request in requests {
+    if result[i].verdict is :refused(some(holder)) {
+      (old registry).is_taken_by(request, holder) or any j in 0..i {
+        result[j].is_accepted()
+          and are_alike(requests[j], request)
+          and holder.text == requests[j].text
+          and holder.source is :batch
+      }
+    } else {
+      not (old registry).is_taken(request)
+        and not any j in 0..i { result[j].is_accepted() and are_alike(requests[j], request) }
+    }
+  }
+
   // Afterward, what's taken is what was taken before and what was accepted.
   claim every name: Name {
     registry.is_taken(name)

@@ -12,24 +12,56 @@ pub data Holder { text: Text, source: Source }
 // A refusal holds the name that the request is too much like, if there is one.
 pub type Verdict = accepted | refused(Holder?)
 
-pub type Registry { by_skeleton: Map<Text, Holder>, by_folded: Map<Text, Holder> }
+// A name that's taken. The program only keeps its Holder, but proofs remember all of it.
+pub data Entry { name: Name, source: Source }
 
-pub fn Registry.new() -> Registry { Registry { by_skeleton: Map(), by_folded: Map() } }
+pub spec fn Holder.stands_for(self, entry: Entry) -> Bool {
+  @text == entry.name.text and @source == entry.source
+}
+
+pub type Registry {
+  by_skeleton: Map<Text, Holder> = Map(),
+  by_folded: Map<Text, Holder> = Map(),
+  pub readonly entries: ProofOnly<List<Entry>> = proof_only([]),
+}
+  // Every entry can be looked up both ways, and a lookup finds nothing else.
+  claim every entry in @entries {
+    @by_skeleton.has(entry.name.skeleton) and @by_folded.has(entry.name.folded)
+  }
+  claim every skeleton, holder in @by_skeleton {
+    any entry in @entries { entry.name.skeleton == skeleton and holder.stands_for(entry) }
+  }
+  claim every folded, holder in @by_folded {
+    any entry in @entries { entry.name.folded == folded and holder.stands_for(entry) }
+  }
+
+pub fn Registry.new() -> Registry {
+  claim result.entries.size == 0
+
+  Registry {}
+}
 
 pub spec fn are_alike(one: Name, other: Name) -> Bool {
   one.skeleton == other.skeleton or one.folded == other.folded
 }
 
 pub spec fn Registry.is_taken(self, name: Name) -> Bool {
-  @by_skeleton.has(name.skeleton) or @by_folded.has(name.folded)
+  any entry in @entries { are_alike(entry.name, name) }
+}
+
+// Says whether the holder is a name that's taken, and is like this one.
+pub spec fn Registry.is_taken_by(self, name: Name, holder: Holder) -> Bool {
+  any entry in @entries { are_alike(entry.name, name) and holder.stands_for(entry) }
 }
 
 // Protects a name without judging it, since older names may be flawed or alike.
 pub fn Registry.hold(edit self, name: Name, source: Source) {
+  claim @entries == old @entries + [Entry { name, source }]
   claim every other: Name {
     @is_taken(other) == ((old self).is_taken(other) or are_alike(name, other))
   }
 
+  @entries = proof_only(@entries + [Entry { name, source }])
   holder = Holder { text: name.text, source }
   if not @by_skeleton.has(name.skeleton) { @by_skeleton[name.skeleton] = holder }
   if not @by_folded.has(name.folded) { @by_folded[name.folded] = holder }
@@ -38,6 +70,8 @@ pub fn Registry.hold(edit self, name: Name, source: Source) {
 // Returns the verdict that the name would get if it were requested next.
 pub fn Registry.judge(self, name: Name) -> Verdict {
   claim (result is :accepted) == (name.is_clean() and not @is_taken(name))
+  claim (result is :refused(some(_))) == @is_taken(name)
+  claim if result is :refused(some(holder)) { @is_taken_by(name, holder) }
 
   if @by_folded.get(name.folded) is some(holder) { return :refused(holder) }
   if @by_skeleton.get(name.skeleton) is some(holder) { return :refused(holder) }
@@ -73,6 +107,21 @@ pub fn Registry.decide(edit self, requests: [Name]) -> List<Verdict> {
       or any j in 0..i { result[j] is :accepted and are_alike(requests[j], request) }
   }
 
+  // A refusal names a holder that the request is like, unless there's none.
+  claim every i, request in requests {
+    if result[i] is :refused(some(holder)) {
+      (old self).is_taken_by(request, holder) or any j in 0..i {
+        result[j] is :accepted
+          and are_alike(requests[j], request)
+          and holder.text == requests[j].text
+          and holder.source is :batch
+      }
+    } else {
+      not (old self).is_taken(request)
+        and not any j in 0..i { result[j] is :accepted and are_alike(requests[j], request) }
+    }
+  }
+
   // Afterward, what's taken is what was taken before and what was accepted.
   claim every name: Name {
     @is_taken(name)
@@ -81,7 +130,14 @@ pub fn Registry.decide(edit self, requests: [Name]) -> List<Verdict> {
   }
 
   var verdicts = List<Verdict>()
-  for request in requests {
+  for index, request in requests {
+    invariant verdicts.size == index
+    invariant every entry in @entries {
+      (old self).entries.has(entry) or any j in 0..index {
+        verdicts[j] is :accepted and entry.name == requests[j] and entry.source is :batch
+      }
+    }
+
     verdict = @judge(request)
     if verdict is :accepted { @hold(request, :batch) }
     verdicts.push(verdict)
