@@ -16,6 +16,58 @@ pub table Kind    | reason: Str {
 // `index` counts the name's characters from 0.
 pub data Flaw { index: Size, kind: Kind }
 
+// The spec functions state the rules of NOTES.md again, and share no helper or limit with the code,
+// so that a slip in one doesn't change the other.
+pub spec fn is_plain_ascii(text: Str) -> Bool {
+  every byte in text.bytes { 0x21 <= byte <= 0x7e }
+}
+
+// Drawn as nothing, whatever Python says of it.
+pub spec fn is_blank(char: Char) -> Bool {
+  unicode.is_default_ignorable(char) or Int(char) is 0x2800 | 0xfffc | 0x16fe4 | 0x1d159
+}
+
+spec fn is_legible(character: Character) -> Bool {
+  not is_blank(character.char)
+    and Int(character.char) != 0xfffd
+    and character.category is not "Cc" | "Cf" | "Cn" | "Co" | "Zs" | "Zl" | "Zp"
+}
+
+// The marks on the last letter of the first `count` characters.
+spec fn last_stack(characters: [Character], count: Int) -> [Mark] {
+  if count <= 0 or count > characters.size { return [] }
+  last = characters[count - 1]
+  if last.category.starts_with("M") {
+    last_stack(characters, count - 1) + last.marks
+  } else {
+    last.marks
+  }
+}
+
+// A mark has to follow a letter, be new to it, and leave it with at most two accents and four
+// marks.
+spec fn sits_well(characters: [Character], at: Int) -> Bool {
+  (below, stack) = (last_stack(characters, at), last_stack(characters, at + 1))
+  0 < at < characters.size
+    and stack.size <= 4
+    and stack.count(mark => mark.is_accent) <= 2
+    and every mark in characters[at].marks { not below.has(mark) }
+}
+
+spec fn is_sound_at(characters: [Character], at: Int) -> Bool {
+  0 <= at < characters.size
+    and is_legible(characters[at])
+    and (not characters[at].category.starts_with("M") or sits_well(characters, at))
+}
+
+pub spec fn is_sound(characters: [Character]) -> Bool {
+  every at in 0..characters.size { is_sound_at(characters, at) }
+}
+
+spec fn is_accent(character: Character) -> Bool {
+  character.category.starts_with("M") and character.marks.count(mark => mark.is_accent) > 0
+}
+
 // Many invisible characters are filed as letters, marks or symbols, and unicodedata lacks the
 // property that lists them. Those named here lack that property too, but are drawn blank: the empty
 // Braille cell, the object placeholder, the Khitan filler and the null notehead.
@@ -26,7 +78,11 @@ pub fn is_invisible(char: Char, category: Str) -> Bool {
 }
 
 // Most names are, and Python needn't be asked about their characters.
-pub fn is_visible_ascii(text: Str) -> Bool { text.bytes.all(byte => byte is '!'..='~') }
+pub fn is_visible_ascii(text: Str) -> Bool {
+  claim result == is_plain_ascii(text)
+
+  text.bytes.all(byte => byte is '!'..='~')
+}
 
 // Unassigned and private characters could be drawn as anything. U+FFFD stands for damaged text.
 fn is_unknown(character: Character) -> Bool {
@@ -44,12 +100,54 @@ fn stacking_flaw(stack: [Mark], added: [Mark]) -> Kind? {
 // Returns at most one flaw for each character, in order. The name should be in normal form C, so
 // that a letter that Unicode has ready-made, such as Greek's "ᾅ", is let through with its accents.
 pub fn find(name: Str) -> List<Flaw> {
-  if is_visible_ascii(name) { return [] }
+  // A name has no flaws just if it's plain ASCII, or Python's description of it is sound.
+  claim if is_plain_ascii(name) {
+    result.size == 0
+  } else {
+    any UnicodeData.describe(text) returned characters {
+      text == name and (result.size == 0) == is_sound(characters)
+    }
+  }
+
+  // Even a wrong answer from Python can't let in a character that Unicode says isn't drawn.
+  claim if result.size == 0 and not is_plain_ascii(name) {
+    every char in name.char_list() { not is_blank(char) }
+  }
+
+  if is_visible_ascii(name) { [] } else { find_among(UnicodeData.describe(name)) }
+}
+
+fn find_among(characters: [Character]) -> List<Flaw> {
+  claim (result.size == 0) == is_sound(characters)
+
+  // Every character that can't be read is pointed out, and no other is called invisible or unknown.
+  claim every at, character in characters {
+    is_legible(character) or any flaw in result { flaw.index == at }
+  }
+
+  claim every flaw in result {
+    flaw.index < characters.size
+      and (flaw.kind is :invisible | :unknown) == not is_legible(characters[flaw.index])
+  }
+
+  // Three accents are never piled up in a row.
+  claim if result.size == 0 {
+    every at in 2..characters.size {
+      not (is_accent(characters[at - 2])
+        and is_accent(characters[at - 1])
+        and is_accent(characters[at]))
+    }
+  }
 
   // A flawed character leaves these alone, so an invisible one can't split a stack in two.
   var has_base = false, stack = List<Mark>()
   var flaws = List<Flaw>()
-  for index, character in UnicodeData.describe(name) {
+  for index, character in characters {
+    invariant (flaws.size == 0) == every at in 0..index { is_sound_at(characters, at) }
+    invariant if flaws.size == 0 {
+      stack == last_stack(characters, index) and has_base == (index > 0)
+    }
+
     if is_invisible(character.char, character.category) {
       flaws.push(Flaw { index, kind: :invisible })
     } else if is_unknown(character) {

@@ -29,4 +29,5 @@ pub port UnicodeData {
 
   // Describes each character of the text, in order.
   describe(text: Str) readonly -> List<Character>
+    guarded claim result.map(character => character.char) == text.char_list()
 }
