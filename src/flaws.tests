@@ -40,3 +40,107 @@ test "an invisible character neither splits a stack nor carries an accent" {
   expect find("é\u{34f}\u{301}").map(flaw => flaw.kind) == [:invisible, :repeated_accent]
   expect find("\u{3164}\u{301}").map(flaw => flaw.kind) == [:invisible, :stray_accent]
 }
+
+// The tests below go by Stet's own Unicode data, so that Python isn't checked against itself.
+fn chars_with(property: Str) -> List<Char> {
+  bounds = unicode.property_ranges(property) else panic("no such property")
+  var chars = List<Char>()
+  for range in bounds.chunks(2) {
+    for code in range[0]..=range[1] {
+      if Char.of(u32(code)) is some(char) { chars.push(char) }
+    }
+  }
+
+  chars
+}
+
+fn spell(chars: [Char]) -> Text { chars.map(char => "{char}").join("") }
+
+// Stet's data may be newer than Python's.
+fn known_to_python(chars: [Char]) -> List<Char> {
+  categories = UnicodeData.categories(spell(chars))
+  var known = List<Char>()
+  for index, char in chars {
+    if categories[index] != "Cn" { known.push(char) }
+  }
+
+  known
+}
+
+test "every character that isn't drawn is a flaw, wherever it stands" {
+  property = each("Default_Ignorable_Code_Point", "White_Space", "Cc", "Cf", "Z")
+  for hidden in known_to_python(chars_with(property)) {
+    expect find("{hidden}a{hidden}b{hidden}")
+      == [0, 2, 4].map(index => Flaw { index, kind: :invisible })
+  }
+}
+
+test "every private or unassigned character is a flaw" {
+  set_time_limit(120s)
+  for chars in chars_with(each("Co", "Cn")).chunks(4096) {
+    expect find(spell(chars)).size == chars.size
+  }
+}
+
+test "every other letter, number, punctuation mark and symbol is let through" {
+  set_time_limit(120s)
+  chars = known_to_python(["L", "N", "P", "S"].flat_map(chars_with))
+  expect chars.size > 140_000
+  expect spell(find(spell(chars)).map(flaw => chars[flaw.index]))
+    == "\u{115f}\u{1160}\u{3164}\u{ffa0}\u{2800}\u{fffc}\u{fffd}\u{1d159}"
+}
+
+fn has_flaw(spelling: Str) -> Bool { not find(unicode.nfc(spelling)).is_empty() }
+
+test "every mark counts toward a stack" {
+  marks = known_to_python(chars_with("Mn") + chars_with("Me"))
+  expect marks.size > 1_900
+  for mark in marks {
+    expect has_flaw("{mark}x") and has_flaw("x{mark}{mark}")
+    expect has_flaw("ก\u{e34}\u{e35}\u{e48}\u{e49}{mark}")
+
+    // These are Unicode's blocks of accents.
+    if Int(mark) is 0x300..=0x36f | 0x1ab0..=0x1aff | 0x1dc0..=0x1dff | 0x20d0..=0x20ff
+        | 0xfe20..=0xfe2f {
+      expect has_flaw("x\u{301}\u{302}{mark}")
+    }
+  }
+}
+
+table Base | text: Str {
+  x        | "x"
+  e        | "e"
+  alpha    | "α"
+  thai     | "ก"
+}
+
+table Sign   | text: Str  | is_accent: Bool {
+  acute      | "\u{301}"  | true
+  circumflex | "\u{302}"  | true
+  breathing  | "\u{314}"  | true
+  iota_below | "\u{345}"  | true
+  circle     | "\u{20dd}" | true
+  thai_vowel | "\u{e34}"  | false
+  thai_tone  | "\u{e48}"  | false
+  dagesh     | "\u{5bc}"  | false
+}
+
+test "one more mark on any allowed stack is judged by counting them" {
+  set_time_limit(120s)
+  base = each(Base.all)
+  var stacks: List<List<Sign>> = [[]]
+  for _ in 0..5 {
+    var allowed = List<List<Sign>>()
+    for stack in stacks.flat_map(below => Sign.all.map(sign => below + [sign])) {
+      name = unicode.nfc(base.text + stack.map(sign => sign.text).join(""))
+      is_modest = stack.size <= 4
+        and stack.count(sign => sign.is_accent) <= 2
+        and Set.of(stack).size == stack.size
+      is_ready_made = name.char_count() == 1
+      expect find(name).is_empty() == (is_modest or is_ready_made)
+      if is_modest or is_ready_made { allowed.push(stack) }
+    }
+
+    stacks = allowed
+  }
+}
