@@ -3,7 +3,11 @@
 import ./flaws
 import ./unicode_data { UnicodeData }
 
-pub fn fold(text: Str) -> Text { fold_except(text, Set()) }
+pub fn fold(text: Str) -> Text {
+  claim if flaws.is_plain_ascii(text) { result == text.lower_ascii() }
+
+  fold_except(text, Set())
+}
 
 // Like `fold`, but stops at the characters in `kept`, none of which may be ASCII. The result is in
 // normal form D.

@@ -14,10 +14,23 @@ pub type Name {
   // Compared too, since a change of case can change a skeleton, as from "Νίκος" to "νίκος".
   pub readonly folded: Text,
 }
+  // These hold whatever Python answers.
+  claim if flaws.is_plain_ascii(@text) {
+    @flaws.size == 0 and @folded == @text.lower_ascii()
+  } else if @flaws.size == 0 {
+    every char in @text.char_list() { not flaws.is_blank(char) }
+  }
 
 // The spelling is only used to find its normal form, so nothing that follows can treat canonically
 // equivalent spellings differently.
-pub fn Name.new(spelling: Str, lookalikes: Lookalikes) -> Name {
+pub fn Name.new(spelling: Str, lookalikes: Lookalikes) -> Name uses UnicodeData {
+  claim any UnicodeData.compose(asked) returned text { asked == spelling and text == result.text }
+  claim any flaws.find(text) returned found { text == result.text and found == result.flaws }
+  claim any folding.fold(text) returned folded { text == result.text and folded == result.folded }
+  claim any Lookalikes.skeleton(used, text) returned skeleton {
+    identical(used, lookalikes) and text == result.text and skeleton == result.skeleton
+  }
+
   text = UnicodeData.compose(spelling)
   Name {
     flaws: flaws.find(text),

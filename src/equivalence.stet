@@ -1,0 +1,45 @@
+// Proves that canonically equivalent spellings get the same verdict. Nothing here is run.
+import ./flaws
+import ./folding
+import ./lookalikes { Lookalikes }
+import ./names { Name }
+import ./registry { Registry }
+import ./unicode_data { UnicodeData }
+
+// Python gave the two spellings one normal form, which is what makes them equivalent.
+spec fn are_equivalent(one: Str, other: Str) -> Bool {
+  every UnicodeData.compose(a) returned x {
+    every UnicodeData.compose(b) returned y {
+      if a == one and b == other { x == y }
+    }
+  }
+}
+
+// Name.new can use no port but UnicodeData, so this holds if Python never changes an answer. A
+// proof can't know that of foreign code.
+spec fn same_text_gets_same_answers() -> Bool {
+  (every flaws.find(a) returned x {
+    every flaws.find(b) returned y {
+      if a == b { x == y }
+    }
+  })
+    and (every folding.fold(a) returned x {
+      every folding.fold(b) returned y {
+        if a == b { x == y }
+      }
+    })
+    and (every Lookalikes.skeleton(first, a) returned x {
+      every Lookalikes.skeleton(second, b) returned y {
+        if identical(first, second) and a == b { x == y }
+      }
+    })
+}
+
+// The two names are equal in every field, so they're also alike as existing names or reserved
+// words.
+pub fn are_treated_alike(one: Str, other: Str, registry: Registry, lookalikes: Lookalikes) -> Bool {
+  claim if are_equivalent(one, other) and same_text_gets_same_answers() { result }
+
+  (first, second) = (Name(one, lookalikes), Name(other, lookalikes))
+  first == second and registry.judge(first) == registry.judge(second)
+}
