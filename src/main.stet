@@ -4,10 +4,10 @@
 import cli
 import io
 import system
-import ./batch
+import ./batch { Outcome }
 import ./lookalikes { Lookalikes }
 import ./names { Name }
-import ./registry { Registry }
+import ./registry { Entry, Registry, Source }
 import ./report
 import ./table_file
 
@@ -59,23 +59,73 @@ fn read_requests(file: cli.FileOrDash?, lookalikes: Lookalikes) -> List<Name> {
   requests
 }
 
+// Says whether a name was made from this spelling, and is in the registry.
+spec fn is_protected(spelling: Str, source: Source, registry: Registry) -> Bool {
+  any Name.new(asked, _) returned name {
+    asked == spelling and registry.entries.has(Entry { name, source })
+  }
+}
+
+fn protect(edit registry: Registry, spellings: [Text], source: Source, lookalikes: Lookalikes) {
+  claim registry.entries.size == (old registry).entries.size + spellings.size
+  claim every entry in (old registry).entries { registry.entries.has(entry) }
+  claim every spelling in spellings { is_protected(spelling, source, registry) }
+
+  for spelling in spellings { registry.hold(Name(spelling, lookalikes), source) }
+}
+
+fn print_outcomes(requests: [Name], outcomes: [Outcome], lookalikes: Lookalikes) {
+  // Each request is described with its own outcome.
+  claim before report.describe(request, outcome, _) {
+    any i in 0..min(requests.size, outcomes.size) {
+      requests[i] == request and outcomes[i] == outcome
+    }
+  }
+
+  io.with_stdout(add => {
+    for index, request in requests {
+      add("{index + 1}: {report.describe(request, outcomes[index], lookalikes)}")
+    }
+  })
+}
+
 fn run(options: Options) {
+  // Every name is reduced by the one table.
+  claim before Name.new(_, used) {
+    any read_table(file) returned table { file == options.lookalikes and identical(used, table) }
+  }
+
+  // The requests are decided against all of the site's names that were read, and no others.
+  claim before batch.process(registry, requests, _) {
+    read_requests(options.requests) returned requests
+      and any read_names(reserved_file) returned words {
+        any read_names(existing_file) returned members {
+          reserved_file == options.reserved
+            and existing_file == options.existing
+            and registry.entries.size == words.size + members.size
+            and (every word in words { is_protected(word, :reserved, registry) })
+            and every member in members { is_protected(member, :existing, registry) }
+        }
+      }
+  }
+
+  // What's printed is what was decided.
+  claim before print_outcomes(requests, outcomes, _) {
+    any batch.process(_, asked, _) returned decided { asked == requests and decided == outcomes }
+  }
+
   lookalikes = read_table(options.lookalikes)
   if not lookalikes.is_complete() {
     Log.line("lookalike: warning: lookalikes may be missed where the table's sequences overlap")
   }
 
   var registry = Registry()
-  for word in read_names(options.reserved) { registry.hold(Name(word, lookalikes), :reserved) }
-  for member in read_names(options.existing) { registry.hold(Name(member, lookalikes), :existing) }
+  protect(edit registry, read_names(options.reserved), :reserved, lookalikes)
+  protect(edit registry, read_names(options.existing), :existing, lookalikes)
 
   requests = read_requests(options.requests, lookalikes)
   outcomes = batch.process(edit registry, requests, lookalikes)
-  io.with_stdout(add => {
-    for index, request in requests {
-      add("{index + 1}: {report.describe(request, outcomes[index], lookalikes)}")
-    }
-  })
+  print_outcomes(requests, outcomes, lookalikes)
 }
 
 fn main() -> u8 {

@@ -7,6 +7,12 @@ import ./registry { Holder }
 import ./unicode_data { Character, UnicodeData }
 
 pub fn describe(request: Name, outcome: Outcome, lookalikes: Lookalikes) -> Text {
+  claim if outcome.is_accepted() {
+    result == "accepted {request.text}\n"
+  } else {
+    result.starts_with("refused")
+  }
+
   :refused(clash) = outcome.verdict else return "accepted {request.text}\n"
   var text = describe_refusal(request, clash, lookalikes)
   if not outcome.alternatives.is_empty() {
