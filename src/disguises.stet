@@ -15,39 +15,69 @@ pub data Disguise { indexes: List<Size>, imitated: Text } where indexes.size > 0
 // A character and the marks on it.
 type Letter { indexes: List<Size>, text: Text }
 
+// A point where the two names are in step, as the number of letters before it in each.
+type Cut { ours: Size, theirs: Size }
+
 pub fn find(request: Name, target: Name, lookalikes: Lookalikes) -> List<Disguise> {
-  (request_letters, target_letters) = (letters(request), letters(target))
-  var ours = request_letters[..], theirs = target_letters[..]
+  (ours, theirs) = (letters(request), letters(target))
+  cuts = line_up(ours, theirs, lookalikes)
   var disguises = List<Disguise>()
-  while not ours.is_empty() {
-    (our_count, their_count) =
-      shortest_match(ours, theirs, lookalikes) else (ours.size, theirs.size)
-    (part, imitated) = (ours[..our_count], spell(theirs[..their_count]))
-    if spell(part) != imitated {
+  for index in 1..cuts.size {
+    (from, to) = (cuts[index - 1], cuts[index])
+    (part, imitated) = (ours[from.ours..to.ours], spell(theirs[from.theirs..to.theirs]))
+    if not part.is_empty() and spell(part) != imitated {
       disguises.push(Disguise { indexes: part.flat_map(letter => letter.indexes), imitated })
     }
-
-    ours = ours[our_count..]
-    theirs = theirs[their_count..]
   }
 
   disguises
 }
 
-// Returns the fewest letters from the start of each list that look alike.
-fn shortest_match(ours: [Letter], theirs: [Letter], lookalikes: Lookalikes) -> (Int, Int)? {
-  if spell(ours.first_items(1)) == spell(theirs.first_items(1)) { return (1, 1) }
-  for our_count in 1..=min(ours.size, lookahead) {
-    for their_count in 1..=min(theirs.size, lookahead) {
-      (one, other) = (spell(ours[..our_count]), spell(theirs[..their_count]))
-      if lookalikes.skeleton(one) == lookalikes.skeleton(other)
-          or folding.fold(one) == folding.fold(other) {
-        return (our_count, their_count)
-      }
+// Returns the cuts in order, from the start of both names to their ends.
+fn line_up(ours: [Letter], theirs: [Letter], lookalikes: Lookalikes) -> List<Cut> {
+  var cuts: List<Cut> = [Cut { ours: 0, theirs: 0 }], undone = 0
+  while undone < min(cuts.size, lookahead) {
+    (from, reached) = (cuts[cuts.size - 1 - undone], cuts[cuts.size - 1])
+    if reached.theirs == theirs.size { break }
+    if next_cut(ours, theirs, from, reached, lookalikes) is some(cut) {
+      cuts.truncate(cuts.size - undone)
+      cuts.push(cut)
+      undone = 0
+    } else {
+      // Letters that were already matched may begin a sequence, as "c" does if "cl" is like "ci".
+      undone += 1
+    }
+  }
+
+  cuts + [Cut { ours: ours.size, theirs: theirs.size }]
+}
+
+// Returns the nearest cut beyond `reached` where the letters since `from` look alike.
+fn next_cut(
+  ours: [Letter],
+  theirs: [Letter],
+  from: Cut,
+  reached: Cut,
+  lookalikes: Lookalikes,
+) -> Cut? {
+  for our_end in max(from.ours + 1, reached.ours)..=min(from.ours + lookahead, ours.size) {
+    for their_end in max(from.theirs + 1, reached.theirs)..=min(
+      from.theirs + lookahead,
+      theirs.size,
+    ) {
+      cut = Cut { ours: our_end, theirs: their_end }
+      (one, other) = (spell(ours[from.ours..our_end]), spell(theirs[from.theirs..their_end]))
+      if cut != reached and look_alike(one, other, lookalikes) { return cut }
     }
   }
 
   none
+}
+
+fn look_alike(one: Str, other: Str, lookalikes: Lookalikes) -> Bool {
+  one == other
+    or lookalikes.skeleton(one) == lookalikes.skeleton(other)
+    or folding.fold(one) == folding.fold(other)
 }
 
 // Flawed characters are left out, since they're reported as flaws.

@@ -26,3 +26,15 @@ test "what can't be lined up is reported whole" {
   expect compare("xabcdey", "xzy", [("abcde", "z")]) == ["[1, 2, 3, 4, 5, 6] zy"]
   expect compare("a__", "a_", [("__", "_")]) == ["[2] "]
 }
+
+test "sequences that begin alike are pointed out whole, and the letters after them aren't" {
+  expect compare("ciara", "clara", [("cl", "ci")]) == ["[0, 1] cl"]
+  expect compare("Ciara", "clarA", [("cl", "ci")]) == ["[0, 1] cl", "[4] A"]
+  expect compare("xabcdy", "xabcey", [("abcd", "abce")]) == ["[1, 2, 3, 4] abce"]
+  expect compare("a__b", "a_b", [("__", "_")]) == ["[1, 2] _"]
+}
+
+test "a character that passes for more of itself is pointed out" {
+  expect compare("a_b", "a__b", [("__", "_")]) == ["[1] __"]
+  expect compare("a_", "a___", [("__", "_")]) == ["[1] ___"]
+}
