@@ -80,12 +80,13 @@ fn look_alike(one: Str, other: Str, lookalikes: Lookalikes) -> Bool {
     or folding.fold(one) == folding.fold(other)
 }
 
-// Flawed characters are left out, since they're reported as flaws.
+// Flawed characters are left out, since they're reported as flaws. Unknown ones stay, since a table
+// may say what they look like.
 fn letters(name: Name) -> List<Letter> {
-  flawed = name.flawed_indexes()
+  skipped = Set.of(name.flaws.filter(flaw => flaw.kind is not :unknown).map(flaw => flaw.index))
   var found = List<Letter>()
   for index, character in UnicodeData.describe(name.text) {
-    if flawed.has(index) { continue }
+    if skipped.has(index) { continue }
     if not character.is_mark() { found.push(Letter { indexes: [], text: "" }) }
     edit letter = found.last() else panic("a mark with no letter is a flaw")
     letter.indexes.push(index)

@@ -47,6 +47,17 @@ test "a refusal gives every reason" with scenarios {
   })
 }
 
+test "an unknown character that's in the table is the one that's pointed out" with scenarios {
+  with_tool(() => {
+    write_file("table", "a U+E000\n")
+    write_file("existing", "ab\n\u{e000}c\n")
+    expect output_for("\u{e000}b\nac").filter(line => line.contains("passes for")) == [
+      "  at 1, passes for a: U+E000",
+      "  at 1, passes for <U+E000>: U+0061 LATIN SMALL LETTER A",
+    ]
+  })
+}
+
 test "an alternative isn't one that a later request takes" with scenarios {
   with_tool(() => {
     expect output_for("Bill\nbi112") == [

@@ -1,6 +1,7 @@
 // Words each verdict for a moderator.
 import ./batch { Outcome }
 import ./disguises { Disguise }
+import ./flaws
 import ./lookalikes { Lookalikes }
 import ./names { Name }
 import ./registry { Holder }
@@ -31,7 +32,7 @@ fn describe_refusal(request: Name, clash: Holder?, lookalikes: Lookalikes) -> Te
     target = Name(holder.text, lookalikes)
     text.add("  looks like the {holder.source.label} {printable(target)}\n")
     for disguise in disguises.find(request, target, lookalikes) {
-      text.add("  {describe_disguise(disguise, characters)}\n")
+      text.add("  {describe_disguise(disguise, characters, lookalikes)}\n")
     }
   }
 
@@ -42,11 +43,13 @@ fn describe_refusal(request: Name, clash: Holder?, lookalikes: Lookalikes) -> Te
   text
 }
 
-fn describe_disguise(disguise: Disguise, characters: [Character]) -> Text {
+fn describe_disguise(disguise: Disguise, characters: [Character], lookalikes: Lookalikes) -> Text {
   effect = if disguise.imitated.is_empty() {
     "easily missed"
-  } else {
+  } else if flaws.is_visible_ascii(disguise.imitated) {
     "passes for {disguise.imitated}"
+  } else {
+    "passes for {printable(Name(disguise.imitated, lookalikes))}"
   }
 
   culprits = disguise.indexes.map(index => identify(characters[index])).join(", ")
