@@ -2,6 +2,7 @@
 import unicode
 import server/scenarios { CommandResult, run_command, write_file }
 import ./helpers
+import ./model { Site }
 
 const site = "--table table --existing existing --reserved reserved"
 
@@ -146,6 +147,53 @@ test "verdicts match a simple model" (members: List<Spelling>, requests: List<Sp
   with_tool(() => {
     write_file("existing", queue_of(members))
     expect headlines_for(queue_of(requests)).map(line => line.contains("accepted")) == expected
+  })
+}
+
+fn as_file(lines: [Text]) -> Text { lines.map(line => "{line}\n").join("") }
+
+// Returns the lines that are printed for each request.
+fn reports_for(drawn: Site) -> List<List<Text>> {
+  write_file("table", as_file(drawn.table()))
+  write_file("reserved", as_file(drawn.reserved))
+  write_file("existing", as_file(drawn.existing))
+  var reports = List<List<Text>>()
+  for line in output_for(as_file(drawn.queue)) {
+    if not line.starts_with(" ") { reports.push([]) }
+    reports[reports.size - 1].push(line)
+  }
+
+  reports
+}
+
+test "a whole site matches the model" (seed: u64) with scenarios {
+  set_time_limit(120s)
+  drawn = Site.draw(seed)
+  with_tool(() => {
+    reports = reports_for(drawn)
+    expect reports.size == drawn.queue.size
+
+    var taken = drawn.reserved.map(word => ("reserved word", word))
+      + drawn.existing.map(member => ("existing name", member))
+    for index, request in drawn.queue {
+      if model.is_clean(request) and not taken.any(((_, name)) => drawn.are_alike(name, request)) {
+        expect reports[index] == ["{index + 1}: accepted {model.shown(request)}"]
+        taken.push(("newly accepted name", request))
+      } else {
+        expect reports[index][0] == "{index + 1}: refused {model.shown(request)}"
+      }
+    }
+
+    // Each refusal offers three names that are free after the batch, and unlike each other.
+    for refusal in reports.filter(lines => lines[0].contains("refused")) {
+      offer = refusal[refusal.size - 1].strip_prefix("  free: ") else panic("no alternatives")
+      offered = offer.words().list()
+      expect offered.size == 3
+      for index, name in offered {
+        expect model.is_clean(name) and not taken.any(((_, other)) => drawn.are_alike(name, other))
+        expect not offered[..index].any(other => drawn.are_alike(name, other))
+      }
+    }
   })
 }
 

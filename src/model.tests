@@ -1,0 +1,111 @@
+// A plain model of the command, written from SPEC.md and NOTES.md. It shares no code with the
+// program, and uses Stet's own Unicode data in place of Python's.
+import random { Rng }
+import unicode
+
+const hidden = '\u{200b}'
+const acute = '\u{301}'
+
+// The lines that a table may have. To find what a name looks like, each `from` is replaced by its
+// `to`, in this order.
+table Line   | entries: Str | from: Str  | to: Str {
+  cyrillic_e | "e U+0435"   | "\u{435}"  | "e"
+  accented_e | "é e"        | "e\u{301}" | "e"
+  small_nu   | "v U+03BD"   | "\u{3bd}"  | "v"
+  capital_nu | "N U+039D"   | "\u{3bd}"  | "n"
+  capital_i  | "I l"        | "i"        | "l"
+  one        | "1 l"        | "1"        | "l"
+  two        | "2 Z"        | "2"        | "z"
+  m          | "m rn"       | "m"        | "rn"
+  w          | "w vv"       | "w"        | "vv"
+  same_start | "ln lr"      | "lr"       | "ln"
+}
+
+// The pieces in a family are alike under some tables, and not under others.
+const families: List<List<Text>> = [
+  ["e", "E", "Ｅ", "\u{435}", "\u{415}", "é", "e\u{301}"],
+  ["n", "N", "\u{39d}", "\u{3bd}", "r"],
+  ["v", "\u{39d}", "\u{3bd}", "\u{1d6b4}"],
+  ["l", "L", "I", "i", "1"],
+  ["m", "M", "rn", "nn"],
+  ["w", "vv", "v\u{3bd}", "v"],
+  ["2", "z", "3"],
+]
+
+pub data Site { lines: List<Line>, reserved: List<Text>, existing: List<Text>, queue: List<Text> }
+
+// All the names are variations on three, so that they often clash.
+pub fn Site.draw(seed: u64) -> Site {
+  var rng = random.new(seed)
+  var lines = Line.all.filter(_ => rng.below(4) > 0)
+  rng.shuffle(edit lines)
+  stems = List.filled_by(3, _ => List.filled_by(1 + rng.below(3), _ => rng.below(families.size)))
+  names = List.filled_by(36, _ => vary(stems[rng.below(stems.size)], edit rng))
+  Site { lines, reserved: names[..2], existing: names[2..6], queue: names[6..] }
+}
+
+fn vary(stem: [Int], edit rng: Rng) -> Text {
+  var name = ""
+  for family in stem.map(index => families[index]) {
+    if rng.below(20) == 0 { name.push_char(acute) }
+    name.add(family[rng.below(family.size)])
+    if rng.below(20) == 0 { name.push_char(hidden) }
+  }
+
+  name
+}
+
+pub fn Site.table(self) -> List<Text> { @lines.map(line => "{line.entries}") }
+
+fn folded(name: Str) -> Text {
+  unicode.fold_full(unicode.nfkd(name)).replace("{hidden}", "")
+}
+
+fn Site.look_of(self, name: Str) -> Text {
+  // The two cases of nu only look different if the table lists both.
+  var look = unicode.nfkd(name)
+  if @lines.has(:capital_nu) { look = look.replace("\u{39d}", "n") }
+  look = folded(look)
+  for line in Line.all.filter(line => @lines.has(line)) {
+    while look.contains(line.from) { look = look.replace(line.from, line.to) }
+  }
+
+  look
+}
+
+pub fn Site.are_alike(self, one: Str, other: Str) -> Bool {
+  folded(one) == folded(other) or @look_of(one) == @look_of(other)
+}
+
+// A character of a name in normal form C, with its position from 1 and the reason that it's flawed.
+pub data Spot { char: Char, position: Int, flaw: Text? }
+
+pub fn spots_of(name: Str) -> List<Spot> {
+  var spots = List<Spot>(), letter = ""
+  for index, char in unicode.nfc(name).char_list() {
+    flaw: Text? = if char == hidden {
+      "invisible character"
+    } else if char == acute and letter == "" {
+      "accent with nothing to sit on"
+    } else if char == acute and unicode.nfd(letter).contains("{acute}") {
+      "repeated accent"
+    } else {
+      letter = if char == acute { "{letter}{char}" } else { "{char}" }
+      none
+    }
+
+    spots.push(Spot { char, position: index + 1, flaw })
+  }
+
+  spots
+}
+
+pub fn code_of(char: Char) -> Text { "U+{Int(char).hex(4).upper_ascii()}" }
+
+pub fn shown(name: Str) -> Text {
+  spots_of(name)
+    .map(spot => if spot.flaw is none { "{spot.char}" } else { "<{code_of(spot.char)}>" })
+    .join("")
+}
+
+pub fn is_clean(name: Str) -> Bool { name != "" and spots_of(name).all(spot => spot.flaw is none) }
