@@ -2,7 +2,7 @@
 import unicode
 import server/scenarios { CommandResult, run_command, write_file }
 import ./helpers
-import ./model { Site }
+import ./model { Site, Spot }
 
 const site = "--table table --existing existing --reserved reserved"
 
@@ -173,12 +173,11 @@ test "a whole site matches the model" (seed: u64) with scenarios {
     reports = reports_for(drawn)
     expect reports.size == drawn.queue.size
 
-    var taken = drawn.reserved.map(word => ("reserved word", word))
-      + drawn.existing.map(member => ("existing name", member))
+    var taken = drawn.reserved + drawn.existing
     for index, request in drawn.queue {
-      if model.is_clean(request) and not taken.any(((_, name)) => drawn.are_alike(name, request)) {
+      if model.is_clean(request) and not taken.any(name => drawn.are_alike(name, request)) {
         expect reports[index] == ["{index + 1}: accepted {model.shown(request)}"]
-        taken.push(("newly accepted name", request))
+        taken.push(request)
       } else {
         expect reports[index][0] == "{index + 1}: refused {model.shown(request)}"
       }
@@ -190,9 +189,88 @@ test "a whole site matches the model" (seed: u64) with scenarios {
       offered = offer.words().list()
       expect offered.size == 3
       for index, name in offered {
-        expect model.is_clean(name) and not taken.any(((_, other)) => drawn.are_alike(name, other))
+        expect model.is_clean(name) and not taken.any(other => drawn.are_alike(name, other))
         expect not offered[..index].any(other => drawn.are_alike(name, other))
       }
+    }
+  })
+}
+
+// A line of a refusal, such as "  at 3, passes for m: U+0072 LATIN SMALL LETTER R, U+006E LATIN …".
+data Pointer { position: Int, reason: Text, codes: List<Text> }
+
+fn parse_pointer(line: Str) -> Pointer? {
+  (position, rest) = (try line.strip_prefix("  at ")).cut_text(", ")
+  (reason, culprits) = (try rest).cut_text(": ")
+  codes = (try culprits).split_text(", ").map(culprit => "{culprit.cut(' ').0}")
+  Pointer { position: try position.to_int(), reason, codes }
+}
+
+fn spell(spots: [Spot]) -> Text { spots.map(spot => "{spot.char}").join("") }
+
+fn sound_spots(name: Str) -> List<Spot> { model.spots_of(name).filter(spot => spot.flaw is none) }
+
+// Puts back what each disguise is said to pass for, and checks that this is true of it.
+fn unmasked(request: Str, disguises: [Pointer], drawn: Site) -> Text {
+  spots = sound_spots(request)
+  var name = "", done = 0
+  for disguise in disguises {
+    start =
+      spots.find_where(spot => spot.position == disguise.position) else panic("no such letter")
+    culprits = spots[start..start + disguise.codes.size]
+    expect culprits.map(spot => model.code_of(spot.char)) == disguise.codes
+
+    (typed, imitated) = (spell(culprits), disguise.reason.trim_prefix("passes for "))
+    expect typed != imitated and drawn.are_alike(typed, imitated)
+
+    // No letter at either end is blamed if the rest would do without it.
+    for end in typed.char_list().map(char => "{char}") {
+      if typed.strip_prefix(end) is some(ours) and imitated.strip_prefix(end) is some(theirs) {
+        expect ours.starts_with("\u{301}") or not drawn.are_alike(ours, theirs)
+      }
+
+      if typed.strip_suffix(end) is some(ours) and imitated.strip_suffix(end) is some(theirs) {
+        expect end == "\u{301}" or not drawn.are_alike(ours, theirs)
+      }
+    }
+
+    name.add(spell(spots[done..start]) + imitated)
+    done = start + culprits.size
+  }
+
+  name + spell(spots[done..])
+}
+
+test "a refusal names a real lookalike, and points to the right characters" (seed: u64)
+    with scenarios {
+  set_time_limit(120s)
+  drawn = Site.draw(seed)
+  with_tool(() => {
+    var taken = drawn.reserved.map(word => ("reserved word", word))
+      + drawn.existing.map(member => ("existing name", member))
+    for index, lines in reports_for(drawn) {
+      request = drawn.queue[index]
+      pointers = lines.filter_map(line => parse_pointer(line))
+      disguises = pointers.filter(pointer => pointer.reason.starts_with("passes for "))
+      expect pointers[disguises.size..] == model.spots_of(request).filter_map(spot => Pointer {
+        position: spot.position,
+        reason: try spot.flaw,
+        codes: [model.code_of(spot.char)],
+      })
+
+      alike = taken.filter(((_, name)) => drawn.are_alike(name, request))
+      named = alike.first_where(
+        ((label, name)) => lines.has("  looks like the {label} {model.shown(name)}")
+      )
+      if named is some((_, holder)) {
+        expect unicode.nfc(unmasked(request, disguises, drawn))
+          == unicode.nfc(spell(sound_spots(holder)))
+      } else {
+        expect alike.is_empty() and disguises.is_empty()
+        expect not lines.any(line => line.contains("looks like"))
+      }
+
+      if lines[0].contains("accepted") { taken.push(("newly accepted name", request)) }
     }
   })
 }
