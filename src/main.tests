@@ -321,3 +321,45 @@ test "canonically equivalent queues get the same output" (pieces: List<Tricky>) 
     expect output_for(unicode.nfd(queue)) == expected
   })
 }
+
+type Word = List<Tricky> where 1 <= it.size <= 3
+type Words = List<Word> where it.size <= 3
+type TableLines = List<(Word, Word)> where it.size <= 3
+
+// Each has a letter, so that it's visible, and can be an entry in the table.
+fn word_of(word: Word) -> Text {
+  "o" + word.map(piece => piece.text).join("").replace("\n", "e")
+}
+
+test "respelling the table, the reserved words or the existing names changes nothing" (
+  lines: TableLines,
+  reserved: Words,
+  existing: Words,
+) with scenarios {
+  set_time_limit(120s)
+
+  // The site's names are requested again, as they are and with each side of each line after them.
+  (words, members) = (reserved.map(word_of), existing.map(word_of))
+  entries = lines.flat_map(((one, other)) => [word_of(one), word_of(other)])
+  queue =
+    as_file((words + members + ["x"]).flat_map(name => ([""] + entries).map(entry => name + entry)))
+  files = [
+    ("table", as_file(lines.map(((one, other)) => "{word_of(one)} {word_of(other)}"))),
+    ("reserved", as_file(words)),
+    ("existing", as_file(members)),
+  ]
+
+  with_tool(() => {
+    for (file, text) in files { write_file(file, text) }
+    expected = run_command(site, input: queue)
+    expect expected.exit_code == 0
+    for (file, text) in files {
+      for respelled in [unicode.nfc(text), unicode.nfd(text)].filter(other => other != text) {
+        write_file(file, respelled)
+        expect run_command(site, input: queue) == expected
+      }
+
+      write_file(file, text)
+    }
+  })
+}
