@@ -1,4 +1,6 @@
+import random
 import ./helpers
+import ./table_file
 
 fn Lookalikes.confuses(self, one: Str, other: Str) -> Bool { @skeleton(one) == @skeleton(other) }
 
@@ -85,9 +87,44 @@ test "in any table, swapping one side of a pair for the other keeps the skeleton
   before: Entry,
   after: Entry,
 ) {
-  lookalikes = Lookalikes.of(pairs.map(((one, other)) => (spell(one), spell(other))))
+  spelled = pairs.map(((one, other)) => (spell(one), spell(other)))
+  lookalikes = Lookalikes.of(spelled + [("xy", "pq"), ("d", "cl")])
+
+  // Pairs that overlap no other hold even in a table that's incomplete.
+  expect lookalikes.confuses(
+    "{spell(before)}xyd{spell(after)}",
+    "{spell(before)}pqcl{spell(after)}",
+  )
+
   if not lookalikes.is_complete() { return }
   for (one, other) in pairs {
     expect lookalikes.confuses(spell(before + one + after), spell(before + other + after))
   }
+}
+
+// The test above asks little of an incomplete table, so these two check that few are.
+test "the sample table stays complete with the usual lines added" {
+  usual = [
+    "m nn", "h ln", "k lc", "g cj", "a ci", "u ii", "b lo", "é e", "_ __", "ß B", "ы bl", "ю lo",
+    "æ ae",
+  ]
+  extra = usual[..each(1..=usual.size)]
+  lookalikes =
+    Lookalikes.of(helpers.sample_pairs() + extra.flat_map(line => table_file.parse_line(line)))
+  expect lookalikes.is_complete()
+}
+
+test "four in five tables of the drawn kind are complete, though their few letters overlap so much" {
+  set_time_limit(120s)
+  var rng = random.new(1), complete = 0
+  for _ in 0..200 {
+    entries = List.filled_by(
+      8,
+      _ => spell(List.filled_by(1 + rng.below(2), _ => Glyph.all[rng.below(Glyph.all.size)])),
+    )
+    pairs = entries.chunks(2).map(pair => (pair[0], pair[1])).first_items(1 + rng.below(4))
+    if Lookalikes.of(pairs).is_complete() { complete += 1 }
+  }
+
+  expect complete >= 160
 }
