@@ -25,5 +25,6 @@
 - Names are printed in normal form C, and positions count its characters from 1. A flawed character is shown as `<U+200B>`.
 - A refusal gets up to three alternatives, none like another: the name without its flaws (or `user` if nothing's left), and then with a number. An ASCII name that was imitated with some foreign letters is suggested in ASCII. Alternatives aren't held, so two refusals may offer the same one.
 - Looking alike carries over: `a b` and `b c` make `a` look like `c`. A line also covers other cases and styles of its characters, unless that would join different ASCII letters through a foreign one, as Greek's `Ν` and `ν` would join `n` and `v`. Names that differ only in case always clash.
+- If the table pairs an accent with a character that normalization sorts to another place, such as an Arabic vowel or an apostrophe, then its order among a letter's marks doesn't tell names apart.
 - A sequence of several characters is only matched where they're adjacent in normal form D, so another accent between them hides it.
 - If a table's sequences overlap in too many ways to work out, as in `aba bab`, it's still used, with a warning that lookalikes may be missed where they overlap.

@@ -128,3 +128,57 @@ test "four in five tables of the drawn kind are complete, though their few lette
 
   expect complete >= 160
 }
+
+// Normalization puts marks in order of their classes, and these are in six.
+table Mark   | text: Str {
+  acute      | "\u{301}"
+  circumflex | "\u{302}"
+  dot_below  | "\u{323}"
+  fatha      | "\u{64e}"
+  nukta      | "\u{93c}"
+  iota_below | "\u{345}"
+  apostrophe | "'"
+  iota       | "ι"
+}
+
+type MarkPairs = List<(Mark, Mark)> where it.size <= 3
+type Marks = List<Mark> where it.size <= 2
+
+fn spell_marks(marks: [Mark]) -> Text { marks.map(mark => mark.text).join("") }
+
+test "swapping one mark for another keeps the skeleton, whatever other marks the letter has" (
+  pairs: MarkPairs,
+  before: Marks,
+  after: Marks,
+) {
+  lookalikes = Lookalikes.of(pairs.map(((one, other)) => ("{one.text}", "{other.text}")))
+  expect lookalikes.is_complete()
+  for (one, other) in pairs {
+    expect lookalikes.confuses(
+      "a{spell_marks(before + [one] + after)}n",
+      "a{spell_marks(before + [other] + after)}n",
+    )
+  }
+}
+
+test "a lookalike accent doesn't escape by being sorted past another" {
+  lookalikes = Lookalikes.of([("\u{301}", "\u{64e}")])
+  expect lookalikes.confuses("Tuấn", "Tuâ\u{64e}n")
+
+  // It stays on its own letter, and the order of other accents still counts.
+  expect not lookalikes.confuses("Tuấn", each("Túân", "Tuâń", "Tuân"))
+  expect not lookalikes.confuses("áa\u{302}\u{303}", "áa\u{303}\u{302}")
+}
+
+test "an iota below doesn't come between a letter and a lookalike of its accent" {
+  quote = each("'", "\u{2019}")
+  expect Lookalikes.of([("\u{313}", quote)]).confuses("ᾀ", each("ᾳ{quote}", "α{quote}ι"))
+}
+
+test "an iota below still folds to the letter" {
+  expect Lookalikes.of([(each("ι", "\u{37a}"), "i")]).confuses("αi", each("ᾳ", "αι"))
+}
+
+test "accents that are sorted alike keep their order" {
+  expect not Lookalikes.of([("\u{301}", "\u{300}")]).confuses("a\u{302}\u{301}", "a\u{301}\u{302}")
+}

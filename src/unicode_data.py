@@ -42,6 +42,10 @@ def categories(text: str) -> list[str]:
     return [unicodedata.category(char) for char in text]
 
 
+def combining_classes(text: str) -> bytes:
+    return bytes(unicodedata.combining(char) for char in text)
+
+
 def marks_in(char: str) -> list[Mark]:
     return [
         Mark(part, unicodedata.name(part).startswith("COMBINING "))

@@ -27,6 +27,10 @@ pub port UnicodeData {
   // Returns each character's general category. It's several times quicker than `describe`.
   categories(text: Str) readonly -> List<Text>
 
+  // Returns each character's combining class. Normalization sorts a run of marks by it, and moves
+  // nothing whose class is 0.
+  combining_classes(text: Str) readonly -> List<u8>
+
   // Describes each character of the text, in order.
   describe(text: Str) readonly -> List<Character>
     guarded claim result.map(character => character.char) == text.char_list()
