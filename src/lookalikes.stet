@@ -37,15 +37,16 @@ pub fn Lookalikes.of(pairs: [(Text, Text)]) -> Lookalikes {
 
   // A listed character still matches its plain spelling, unless the table has tied the two to
   // different ASCII letters. Greek's nu looks like "N" or "v" by its case, but "n" isn't "v".
-  for char in listed {
-    spellings = ["{char}", with_iota_folded(UnicodeData.simplify("{char}")[0])]
-    if not spellings.all(spelling => lookalikes.expand(spelling).bytes.is_ascii()) {
-      lookalikes.join_by_expansion(spellings[0], spellings[1])
-    }
+  var plain_pairs =
+    listed.map(char => ("{char}", with_iota_folded(UnicodeData.simplify("{char}")[0])))
+  for (char, plain) in plain_pairs {
+    if not lookalikes.are_both_ascii(char, plain) { lookalikes.join_by_expansion(char, plain) }
   }
 
+  plain_pairs.retain(((char, plain)) => not lookalikes.are_both_ascii(char, plain))
   lookalikes.floating = lookalikes.floating_chars()
-  reduced = pairs.map(((one, other)) => (lookalikes.reduce(one), lookalikes.reduce(other)))
+  reduced =
+    (pairs + plain_pairs).map(((one, other)) => (lookalikes.reduce(one), lookalikes.reduce(other)))
   Lookalikes { ..lookalikes, sequences: Rewriter.of(reduced) }
 }
 
@@ -63,6 +64,10 @@ fn listed_chars(pairs: [(Text, Text)]) -> Set<Char> {
 fn only_char(text: Str) -> Char? {
   [char] = text.char_list() else return none
   char
+}
+
+fn Lookalikes.are_both_ascii(self, one: Str, other: Str) -> Bool {
+  @expand(one).bytes.is_ascii() and @expand(other).bytes.is_ascii()
 }
 
 // If one side is a single character, has it stand for the other. Replacing "w" by "vv" gives "vw"

@@ -45,6 +45,11 @@ test "a letter that's listed in both cases still matches across them" {
   expect lookalikes.confuses("\u{3a0}", "\u{43f}")
 }
 
+test "two cases that each look like a sequence join those, unless both are ASCII" {
+  expect Lookalikes.of([("Ы", "ьі"), ("ы", "ъі")]).confuses("ьі", each("ы", "ъі"))
+  expect not Lookalikes.of([("Ы", "bl"), ("ы", "bi")]).confuses("bl", "bi")
+}
+
 test "accents are put back in order after an expansion" {
   expect Lookalikes.of([("ɓ", "b\u{314}")]).confuses("ɓ\u{323}", "b\u{323}\u{314}")
 }
