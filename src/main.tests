@@ -363,3 +363,13 @@ test "respelling the table, the reserved words or the existing names changes not
     }
   })
 }
+
+test "an entry of one character means the same in either spelling" with scenarios {
+  // The ohm sign is equivalent to the capital omega.
+  (listed, typed) = (each("\u{2126}", "\u{3a9}"), each("\u{2126}", "\u{3a9}"))
+  with_tool(() => {
+    write_file("table", "Q {listed}\nw ω\n")
+    write_file("existing", "q1\nw2\n")
+    expect headlines_for("{typed}1\n{typed}2") == ["1: refused \u{3a9}1", "2: accepted \u{3a9}2"]
+  })
+}
