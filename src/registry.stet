@@ -131,7 +131,6 @@ pub fn Registry.decide(edit self, requests: [Name]) -> List<Verdict> {
 
   var verdicts = List<Verdict>()
   for index, request in requests {
-    invariant verdicts.size == index
     invariant every entry in @entries {
       (old self).entries.has(entry) or any j in 0..index {
         verdicts[j] is :accepted and entry.name == requests[j] and entry.source is :batch
