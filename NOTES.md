@@ -6,6 +6,7 @@
 - Should spaces, or the joiners that Persian, Indic scripts and emoji use, be allowed? Here they're refused as invisible.
 - Does "requested next" mean straight after the refusal, or after the batch? An alternative is free at both points.
 - Should the order on screen count? Names are compared in the order they're typed, so a right-to-left name with a digit in front isn't matched with the same name with that digit behind, though a page may draw them alike.
+- Should marks that take room of their own, such as Devanagari's `ा`, count toward a stack? Here they don't, since they can be seen side by side. So one may be repeated, though it can't begin a name.
 
 ## Rules that must always hold
 1. No two accepted names share a comparison form, even in one batch, and none shares one with an existing name or a reserved word.
@@ -19,10 +20,11 @@
 - Requests are decided in order. The first of two lookalikes wins, and a refused request holds nothing.
 - Every line of the queue is a request, and isn't trimmed. An empty line is refused, and so is one that isn't UTF-8. Blank lines in the other files are skipped.
 - Any visible character may be used, at any length. Private-use characters are refused, as are those that are newer than Python's Unicode data.
-- A letter may carry two accents, and four marks in all, counting its own script's. A ready-made letter may have more accents. No mark may be repeated on a letter, or begin a name.
+- A letter may carry two accents, and four marks in all, counting its own script's. A ready-made letter may have more accents. None of those may be repeated on a letter, and no mark may begin a name.
 - A reserved word blocks only a whole name, so `admin2` is free.
 - Existing names and reserved words are protected even if they're flawed or look like each other.
 - Names are printed in normal form C, and positions count its characters from 1. A flawed character is shown as `<U+200B>`.
+- A refusal points to the shortest runs of letters that pass for others. If it finds none within four letters, it points to all the rest of the name.
 - A refusal gets up to three alternatives, none like another: the name without its flaws (or `user` if nothing's left), and then with a number. An ASCII name that was imitated with some foreign letters is suggested in ASCII. Alternatives aren't held, so two refusals may offer the same one.
 - Looking alike carries over: `a b` and `b c` make `a` look like `c`. A line also covers other cases and styles of its characters, unless that would join different ASCII letters through a foreign one, as Greek's `Ν` and `ν` would join `n` and `v`. Names that differ only in case always clash.
 - If the table pairs an accent with a character that normalization sorts to another place, such as an Arabic vowel or an apostrophe, then its order among a letter's marks doesn't tell names apart.

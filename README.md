@@ -40,14 +40,23 @@ Each line of the table lists two or more sequences that look alike, in any order
 A name's skeleton is what's left once case, styles and invisible characters are folded away, and each lookalike is given one spelling. Normalization, case folding, categories and character names come from Python (src/unicode_data.py), in a sandbox. The decisions are made in Stet: start at src/batch.stet.
 
 ## What's proved
-These hold for whatever skeletons and flaws were found:
-- No two names that are accepted in a batch share a skeleton, and none shares one with an existing name or reserved word that was loaded.
-- No accepted name is empty, or has a flaw that was found.
-- A request is only refused if it's empty, is flawed, or shares its skeleton or its folded spelling with a loaded name or one accepted earlier.
-- Every alternative would be accepted straight after the batch, and is like no name that was loaded or accepted. The search makes sure of that by judging each one before it's offered.
+Two names are *alike* here if they have the same skeleton, or the same spelling once case and style are folded away. The proofs take both of those as they were found. They start from the lines that were read, and end at each verdict's first word.
+- Every existing name and reserved word that was read is protected, and all names are reduced by the one table.
+- No two names that are accepted in a batch are alike, and none is like an existing name or a reserved word.
+- A request is accepted just if it isn't empty, has no flaw, and is like no existing name, reserved word or name accepted earlier. If it's like any of those, the verdict holds one that it's like.
+- A name has no flaw just if it's all visible ASCII, or if by Python's description it has no invisible or unknown character, and no stray, repeated or stacked accent. Whatever Python says, an accepted name has no character outside ASCII that Unicode lists as ignorable.
+- Names in visible ASCII that differ only in case are alike.
+- Canonically equivalent spellings of a name get the same verdict, on two conditions: that Python gives them one normal form, and that the same text always gets the same flaws, skeleton and folded spelling. Working those out uses nothing but Python's answers and the table, but Python can't be proved to repeat itself.
+- Every alternative would be accepted straight after its refusal, or after the batch, and one refusal's alternatives are unlike each other. The search makes sure of that by judging each one before it's offered.
+- A request is only ever described with its own verdict, as "accepted" or "refused".
+
+## What's checked as it runs
+- Python's description of a text has to be of that text's characters, in order, or the program stops.
 
 ## What's only tested
-- Finding the skeletons, the invisible characters and the stacked accents, and all of the Python.
-- That canonically equivalent spellings get the same verdict, word for word.
+- That the table's lookalikes get one skeleton, and other names don't. The whole command is compared with a model (src/model.tests) on drawn tables, reserved words, existing names and queues. Overlapping sequences are compared with a plain search, and other tests count how many tables get the warning about overlaps.
+- All of the Python. Which characters are invisible, unknown or marks is compared with Stet's own Unicode data, for every character.
+- That respelling the queue, the existing names, the reserved words or the table leaves the output the same, word for word.
+- That a refusal prints the right name, and points to the right characters at the right positions.
 - That any alternatives are found, and that they're accepted when they're typed back in as printed.
-- Reading the files, choosing which characters to point to, and printing.
+- Reading the files, and that every verdict is printed, in order.
