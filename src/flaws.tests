@@ -107,6 +107,12 @@ test "every mark counts toward a stack" {
   }
 }
 
+test "every mark that takes room of its own is let through, but needs a letter" {
+  marks = known_to_python(chars_with("Mc"))
+  expect marks.size > 400
+  for mark in marks { expect has_flaw("{mark}x") and not has_flaw("x{mark}") }
+}
+
 table Base | text: Str {
   x        | "x"
   e        | "e"
