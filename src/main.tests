@@ -103,6 +103,16 @@ test "a fault in the site's files stops the run before any verdict" with scenari
   })
 }
 
+test "a second file for one option isn't allowed to replace the first" with scenarios {
+  option = each("--table", "--existing", "--reserved")
+  with_tool(() => {
+    write_file("more", "")
+    outcome = run_command("{site} {option} more", input: "p\u{430}ypal\nadmin")
+    expect outcome.exit_code == 2 and outcome.stdout == ""
+    expect outcome.stderr.contains("{option} was given twice")
+  })
+}
+
 test "a table that may miss lookalikes gets a warning" with scenarios {
   with_tool(() => {
     write_file("table", "aba bab\n")
