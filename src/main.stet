@@ -129,7 +129,7 @@ fn run(options: Options) {
 }
 
 fn main() -> u8 {
-  options = cli.read<Options>("lookalike") catch e { return cli.report(e) }
+  options = cli.read<Options>("lookalike", reject_repeats: true) catch e { return cli.report(e) }
   run(options) catch e {
     return match e {
       BadLine(bad) => io.report(2, "lookalike: {bad.message}")
