@@ -103,6 +103,14 @@ test "a fault in the site's files stops the run before any verdict" with scenari
   })
 }
 
+test "names that are only parted by carriage returns aren't taken for one name" with scenarios {
+  with_tool(() => {
+    write_file("existing", "paypal\rBill\r")
+    expect run_command(site, input: "paypal")
+      == stopped_by("existing: line 1: lines have to end with LF or CR LF, and not CR alone")
+  })
+}
+
 test "a second file for one option isn't allowed to replace the first" with scenarios {
   option = each("--table", "--existing", "--reserved")
   with_tool(() => {
