@@ -111,6 +111,25 @@ test "names that are only parted by carriage returns aren't taken for one name" 
   })
 }
 
+test "however a site's file ends its lines, every line counts or the run stops" with scenarios {
+  (file, first, second) = each(
+    ("table", "# Cyrillic", "a \u{430}"),
+    ("existing", "ann", "paypal"),
+    ("reserved", "root", "admin"),
+  )
+  (between, last) = (each("\n", "\r\n", "\r\r\n", "\n\r", "\r"), each("", "\n", "\r\n", "\r"))
+  with_tool(() => {
+    write_file(file, "{first}{between}{second}{last}")
+    queue = "p\u{430}ypal\n\u{430}dmin"
+    if between.contains("\n") {
+      expect headlines_for(queue) == ["1: refused p\u{430}ypal", "2: refused \u{430}dmin"]
+    } else {
+      outcome = run_command(site, input: queue)
+      expect outcome.exit_code == 2 and outcome.stdout == ""
+    }
+  })
+}
+
 test "a second file for one option isn't allowed to replace the first" with scenarios {
   option = each("--table", "--existing", "--reserved")
   with_tool(() => {
