@@ -8,3 +8,8 @@ test "a code that isn't a character's is refused" {
   code = each("", "41", "zzzz", "D800", "110000", "0000041")
   expect parse_line("a U+{code}") fails Problem.bad_code_point
 }
+
+test "any kind of space parts two entries" {
+  space = each("\u{a0}", "\u{2003}", "\u{3000}")
+  expect parse_line("口 ロ{space}囗") == [("口", "ロ"), ("口", "囗")]
+}
