@@ -1,4 +1,5 @@
 // Reads the lines of a table of lookalikes, such as "m rn" or "a U+0430  # Cyrillic".
+import unicode
 import ./folding
 
 pub table Problem | message: Str {
@@ -10,7 +11,7 @@ pub table Problem | message: Str {
 // Pairs the line's first entry with each of the others.
 pub fn parse_line(line: Str) -> List<(Text, Text)> {
   (content, _comment) = line.cut('#')
-  entries = content.words().list().map(parse_entry)
+  entries = unicode.words(content).map(parse_entry)
   first = entries.first() else return []
   if entries.size == 1 { fail Problem.one_entry }
   entries[1..].map(entry => (first, entry))
