@@ -13,3 +13,6 @@ test "any kind of space parts two entries" {
   space = each("\u{a0}", "\u{2003}", "\u{3000}")
   expect parse_line("口 ロ{space}囗") == [("口", "ロ"), ("口", "囗")]
 }
+
+expect parse_line("æ U+0430e") fails Problem.bad_code_point
+expect parse_line("a u+0430") == [("a", "\u{430}")]
