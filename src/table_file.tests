@@ -16,3 +16,18 @@ test "any kind of space parts two entries" {
 
 expect parse_line("æ U+0430e") fails Problem.bad_code_point
 expect parse_line("a u+0430") == [("a", "\u{430}")]
+
+test "a letter or a digit after a code is never taken into it" {
+  (code, char) = each(("0131", 'ı'), ("04cf", 'ӏ'), ("2019", '’'), ("1D41A", '𝐚'))
+  (prefix, next) = (each("U+", "u+"), each("abcdefglz019AFZ".char_list()))
+
+  // U+2019A is how Unicode writes another character, so nothing could tell that it wasn't meant.
+  if code == "2019" and next is '0'..='9' | 'A'..='F' { return }
+
+  line = "x {prefix}{code}{next}"
+  if next.to_digit(16) is none {
+    expect parse_line(line) == [("x", "{char}{next}")]
+  } else {
+    expect parse_line(line) fails Problem.bad_code_point
+  }
+}
