@@ -19,6 +19,7 @@
 ## Other rules
 - Requests are decided in order. The first of two lookalikes wins, and a refused request holds nothing.
 - Every line of the queue is a request, and isn't trimmed. An empty line is refused, and so is one that isn't UTF-8. Blank lines in the other files are skipped, and the run stops at one that isn't UTF-8 or has a carriage return in the middle.
+- In the table, a code of five or six digits has to be in capitals, with no zero in front. So `U+0430e` stops the run, and is written `U+0430U+0065`.
 - Any visible character may be used, at any length. Private-use characters are refused, as are those that are newer than Python's Unicode data.
 - A letter may carry two accents, and four marks in all, counting its own script's. A ready-made letter may have more accents. None of those may be repeated on a letter, and no mark may begin a name.
 - A reserved word blocks only a whole name, so `admin2` is free.

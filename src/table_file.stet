@@ -4,7 +4,7 @@ import ./folding
 
 pub table Problem | message: Str {
   one_entry       | "a line needs at least two entries that look alike"
-  bad_code_point  | "U+ has to be followed by a character's code, in 4 to 6 hex digits"
+  bad_code_point  | "U+ needs a code like 04cf or 1D41A, and a hex digit after it needs its own U+"
   invisible_entry | "an entry has nothing visible in it"
 }
 
@@ -18,7 +18,7 @@ pub fn parse_line(line: Str) -> List<(Text, Text)> {
 }
 
 fn parse_entry(word: Str) -> Text {
-  parts = word.split_text("U+")
+  parts = word.replace("u+", "U+").split_text("U+")
   var entry: Text = parts[0]
   for part in parts[1..] {
     digit_count = part.bytes.find_where(byte => byte.to_digit(16) is none) else part.size
@@ -30,7 +30,10 @@ fn parse_entry(word: Str) -> Text {
   entry
 }
 
+// A long code has to be written as Unicode writes it. "0430e" is more likely a code and a letter.
 fn parse_code_point(digits: Str) -> Char? {
   if digits.size is not 4..=6 { return none }
-  Char.of(u32(try digits.parse_digits(16)))
+  code = try digits.parse_digits(16)
+  if digits.size > 4 and digits != code.hex(4).upper_ascii() { return none }
+  Char.of(u32(code))
 }
