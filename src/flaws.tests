@@ -9,6 +9,11 @@ test "invisible characters are found, whatever their category" {
   expect find("é{hidden}b") == [Flaw { index: 1, kind: :invisible }]
 }
 
+test "the blank hieroglyphs are invisible, once Python knows them as letters" {
+  blank = Character { char: each('\u{13441}', '\u{13442}'), category: "Lo", name: none, marks: [] }
+  expect find_among([blank]) == [Flaw { index: 0, kind: :invisible }]
+}
+
 test "unassigned, private and damaged characters are unknown" {
   expect find(each("\u{ffff}", "\u{e000}", "\u{fffd}")) == [Flaw { index: 0, kind: :unknown }]
 }
