@@ -24,7 +24,8 @@ pub spec fn is_plain_ascii(text: Str) -> Bool {
 
 // Drawn as nothing, whatever Python says of it.
 pub spec fn is_blank(char: Char) -> Bool {
-  unicode.is_default_ignorable(char) or Int(char) is 0x2800 | 0xfffc | 0x16fe4 | 0x1d159
+  unicode.is_default_ignorable(char)
+    or Int(char) is 0x2800 | 0xfffc | 0x13441 | 0x13442 | 0x16fe4 | 0x1d159
 }
 
 spec fn is_legible(character: Character) -> Bool {

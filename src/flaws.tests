@@ -91,8 +91,8 @@ test "every other letter, number, punctuation mark and symbol is let through" {
   set_time_limit(120s)
   chars = known_to_python(["L", "N", "P", "S"].flat_map(chars_with))
   expect chars.size > 140_000
-  expect spell(find(spell(chars)).map(flaw => chars[flaw.index]))
-    == "\u{115f}\u{1160}\u{3164}\u{ffa0}\u{2800}\u{fffc}\u{fffd}\u{1d159}"
+  flawed = "\u{115f}\u{1160}\u{3164}\u{ffa0}\u{13441}\u{13442}\u{2800}\u{fffc}\u{fffd}\u{1d159}"
+  expect find(spell(chars)).map(flaw => chars[flaw.index]) == known_to_python(flawed.char_list())
 }
 
 fn has_flaw(spelling: Str) -> Bool { not find(unicode.nfc(spelling)).is_empty() }
