@@ -71,11 +71,12 @@ spec fn is_accent(character: Character) -> Bool {
 
 // Many invisible characters are filed as letters, marks or symbols, and unicodedata lacks the
 // property that lists them. Those named here lack that property too, but are drawn blank: the empty
-// Braille cell, the object placeholder, the Khitan filler and the null notehead.
+// Braille cell, the object placeholder, two blank hieroglyphs, the Khitan filler and the null
+// notehead.
 pub fn is_invisible(char: Char, category: Str) -> Bool {
   category is "Cc" | "Cf" | "Zs" | "Zl" | "Zp"
     or unicode.is_default_ignorable(char)
-    or char is '\u{2800}' | '\u{fffc}' | '\u{16fe4}' | '\u{1d159}'
+    or char is '\u{2800}' | '\u{fffc}' | '\u{13441}' | '\u{13442}' | '\u{16fe4}' | '\u{1d159}'
 }
 
 // Most names are, and Python needn't be asked about their characters.
