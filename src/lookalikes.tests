@@ -39,6 +39,21 @@ test "a character that changes its look when folded doesn't join two letters" {
   expect lookalikes.skeleton("nvfs") == "nvfs"
 }
 
+test "a Greek letter doesn't join two ASCII ones through its accented form" {
+  lines = each(
+    "u ύ υ\nY Υ",  // The accented letter comes before the bare one.
+    "u ύ\nY Ύ",    // The bare ones aren't listed.
+  )
+  lookalikes = Lookalikes.of(lines.lines().flat_map(line => table_file.parse_line(line)))
+  expect lookalikes.confuses("Ruan", "Rύan")
+  expect not lookalikes.confuses("Ruan", "Ryan")
+}
+
+test "a long s in a sequence doesn't make s look like f" {
+  lookalikes = Lookalikes.of([("ſt", "ft")])
+  expect lookalikes.confuses("liſt", "lift") and not lookalikes.confuses("list", "lift")
+}
+
 test "a letter that's listed in both cases still matches across them" {
   // Greek's pi and Cyrillic's pe.
   lookalikes = Lookalikes.of([("\u{3a0}", "\u{41f}"), ("\u{3c0}", "\u{43f}")])
