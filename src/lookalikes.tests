@@ -202,3 +202,65 @@ test "an iota below still folds to the letter" {
 test "accents that are sorted alike keep their order" {
   expect not Lookalikes.of([("\u{301}", "\u{300}")]).confuses("a\u{302}\u{301}", "a\u{301}\u{302}")
 }
+
+// Letters that folding changes or leads to. Each has a stand-in that has no case or style.
+table Foreign     | text: Str | stand_in: Str {
+  upsilon         | "υ"       | "一"
+  capital_upsilon | "Υ"       | "二"
+  mu              | "\u{3bc}" | "三"
+  capital_mu      | "\u{39c}" | "四"
+  micro           | "\u{b5}"  | "五"
+  long_s          | "ſ"       | "六"
+}
+
+const ascii_letters: List<Text> = ["f", "m", "s", "u", "y"]
+
+// Each line has an ASCII letter and some foreign entries, in any order.
+fn draw_lines(edit rng: random.Rng) -> List<List<Text>> {
+  List.filled_by(2 + rng.below(2), _ => {
+    var line = List.filled_by(1 + rng.below(2), _ => draw_foreign(edit rng))
+    line.push(ascii_letters[rng.below(ascii_letters.size)])
+    rng.shuffle(edit line)
+    line
+  })
+}
+
+fn draw_foreign(edit rng: random.Rng) -> Text {
+  (first, second) = (Foreign.all[rng.below(6)].text, Foreign.all[rng.below(6)].text)
+  match rng.below(6) {
+    0 => "{first}{second}"
+    1 | 2 => "{first}\u{301}"
+    else => "{first}"
+  }
+}
+
+fn lookalikes_for(lines: [List<Text>]) -> Lookalikes {
+  Lookalikes.of(lines.flat_map(line => table_file.parse_line(line.join(" "))))
+}
+
+fn with_stand_ins(entry: Str) -> Text {
+  var text: Text = entry
+  for letter in Foreign.all { text = text.replace(letter.text, letter.stand_in) }
+  text
+}
+
+// Gives each word the position of the first one that it looks like.
+fn Lookalikes.groups(self, words: [Text]) -> List<Size?> {
+  skeletons = words.map(word => @skeleton(word))
+  skeletons.map(skeleton => skeletons.find(skeleton))
+}
+
+test "only the lines join ASCII letters, and never a foreign letter's case or style" {
+  set_time_limit(120s)
+  var rng = random.new(1), compared = 0
+  for _ in 0..400 {
+    lines = draw_lines(edit rng)
+    lookalikes = lookalikes_for(lines)
+    caseless = lookalikes_for(lines.map(line => line.map(entry => with_stand_ins(entry))))
+    if not lookalikes.is_complete() or not caseless.is_complete() { continue }
+    expect (lines, lookalikes.groups(ascii_letters)) == (lines, caseless.groups(ascii_letters))
+    compared += 1
+  }
+
+  expect compared >= 360
+}
