@@ -9,15 +9,16 @@ const iota_below = '\u{345}'
 const spacing_iota_below = '\u{37a}'
 
 pub type Lookalikes {
-  // Characters outside ASCII that the table lists by themselves. They're looked up before they're
-  // folded, since folding can change their look: "ſ" is drawn like "f", but folds to "s". The
-  // iota below is here too, since it's folded last.
+  // The table's characters outside ASCII. They're looked up before they're folded, since folding
+  // can change their look: "ſ" is drawn like "f", but folds to "s". The iota below is here too,
+  // since it's folded last.
   kept: Set<Char>,
 
   // What each character is replaced by, which may be replaced in turn. There are no cycles.
   expansions: Map<Char, Text> = Map(),
 
-  // The pairs that can't be settled by replacing one character.
+  // The pairs that can't be settled by replacing one character, and what settles them.
+  sequence_pairs: List<(Text, Text)> = [],
   sequences: Rewriter,
 
   // What replaces a mark that normalization would sort to another place. Swapping the two can move
@@ -27,27 +28,16 @@ pub type Lookalikes {
 
 // Looking alike goes both ways and carries over, so neither side of a pair is special.
 pub fn Lookalikes.of(pairs: [(Text, Text)]) -> Lookalikes {
-  listed = listed_chars(pairs)
-  var lookalikes = Lookalikes {
-    kept: Set.of(listed.keys() + [iota_below]),
-    sequences: Rewriter.of([]),
-  }
+  listed = listed_chars(sides(pairs))
+  var lookalikes = Lookalikes { kept: Set.of(listed + [iota_below]), sequences: Rewriter.of([]) }
+  lookalikes.join(pairs)
 
-  for (one, other) in pairs { lookalikes.join_by_expansion(one, other) }
-
-  // A listed character still matches its plain spelling, unless the table has tied the two to
-  // different ASCII letters. Greek's nu looks like "N" or "v" by its case, but "n" isn't "v".
-  var plain_pairs =
-    listed.map(char => ("{char}", with_iota_folded(UnicodeData.simplify("{char}")[0])))
-  for (char, plain) in plain_pairs {
-    if not lookalikes.are_both_ascii(char, plain) { lookalikes.join_by_expansion(char, plain) }
-  }
-
-  plain_pairs.retain(((char, plain)) => not lookalikes.are_both_ascii(char, plain))
-  lookalikes.floating = lookalikes.floating_chars()
-  reduced =
-    (pairs + plain_pairs).map(((one, other)) => (lookalikes.reduce(one), lookalikes.reduce(other)))
-  Lookalikes { ..lookalikes, sequences: Rewriter.of(reduced) }
+  // A listed character still matches its plain spelling, unless that would join different ASCII
+  // texts. Greek's nu looks like "N" or "v" by its case, but "n" isn't "v".
+  plain_pairs = listed.map(char => ("{char}", with_iota_folded(UnicodeData.simplify("{char}")[0])))
+  ascii = lookalikes.ascii_spellings(sides(pairs + plain_pairs))
+  lookalikes.join_keeping_apart(plain_pairs, ascii)
+  lookalikes
 }
 
 pub fn Lookalikes.skeleton(self, text: Str) -> Text { @settle(@sequences.rewrite(@reduce(text))) }
@@ -55,10 +45,19 @@ pub fn Lookalikes.skeleton(self, text: Str) -> Text { @settle(@sequences.rewrite
 // False if the table's sequences overlap so much that some lookalikes may be missed.
 pub fn Lookalikes.is_complete(self) -> Bool { @sequences.is_complete }
 
-fn listed_chars(pairs: [(Text, Text)]) -> Set<Char> {
-  entries = pairs.map(pair => pair.0) + pairs.map(pair => pair.1)
-  chars = entries.filter_map(entry => only_char(UnicodeData.decompose(entry)))
-  Set.of(chars.filter(char => char.utf8_size() > 1) + [spacing_iota_below])
+fn sides(pairs: [(Text, Text)]) -> List<Text> { pairs.flat_map(((one, other)) => [one, other]) }
+
+// Returns the entries' characters outside ASCII. An iota below only counts if it's a whole entry.
+fn listed_chars(entries: [Text]) -> List<Char> {
+  var listed = Set.of([spacing_iota_below])
+  for entry in entries {
+    chars = UnicodeData.decompose(entry).char_list()
+    listed.extend(
+      chars.filter(char => char.utf8_size() > 1 and (char != iota_below or chars.size == 1))
+    )
+  }
+
+  listed.keys()
 }
 
 fn only_char(text: Str) -> Char? {
@@ -66,8 +65,44 @@ fn only_char(text: Str) -> Char? {
   char
 }
 
-fn Lookalikes.are_both_ascii(self, one: Str, other: Str) -> Bool {
-  @expand(one).bytes.is_ascii() and @expand(other).bytes.is_ascii()
+// False if the two look alike already, or if each looks like something in ASCII.
+fn Lookalikes.is_worth_joining(self, one: Str, other: Str) -> Bool {
+  (a, b) = (@skeleton(one), @skeleton(other))
+  a != b and not (a.bytes.is_ascii() and b.bytes.is_ascii())
+}
+
+// Returns the ASCII texts that the entries are, fold to or look like.
+fn Lookalikes.ascii_spellings(self, entries: [Text]) -> List<Text> {
+  spellings = entries + entries.map(entry => folding.fold(entry))
+  looks = spellings.map(spelling => @skeleton(spelling))
+  Set.of((spellings + looks).filter(text => text.bytes.is_ascii())).keys()
+}
+
+fn Lookalikes.count_skeletons(self, texts: [Text]) -> Size {
+  Set.of(texts.map(text => @skeleton(text))).size
+}
+
+// Joins the pairs in order, but for those that would make two more of the ASCII texts look alike.
+// Few do, so they're found by halving.
+fn Lookalikes.join_keeping_apart(edit self, pairs: [(Text, Text)], ascii: [Text]) {
+  wanted = pairs.filter(((one, other)) => @is_worth_joining(one, other))
+  if wanted.is_empty() { return }
+
+  var joined = copy self
+  joined.join(wanted)
+  if joined.count_skeletons(ascii) >= @count_skeletons(ascii) {
+    self = joined
+  } else if wanted.size > 1 {
+    @join_keeping_apart(wanted[..wanted.size / 2], ascii)
+    @join_keeping_apart(wanted[wanted.size / 2..], ascii)
+  }
+}
+
+fn Lookalikes.join(edit self, pairs: [(Text, Text)]) {
+  for (one, other) in pairs { @join_by_expansion(one, other) }
+  @floating = @floating_chars()
+  @sequence_pairs.extend(pairs.filter(((one, other)) => @expand(one) != @expand(other)))
+  @sequences = Rewriter.of(@sequence_pairs.map(((one, other)) => (@reduce(one), @reduce(other))))
 }
 
 // If one side is a single character, has it stand for the other. Replacing "w" by "vv" gives "vw"
