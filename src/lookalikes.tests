@@ -54,6 +54,12 @@ test "a long s in a sequence doesn't make s look like f" {
   expect lookalikes.confuses("liſt", "lift") and not lookalikes.confuses("list", "lift")
 }
 
+test "a line about the micro sign covers mu, wherever the line about the capital is" {
+  (micro, capital) = ("u \u{b5}", "M \u{39c}")
+  lookalikes = lookalikes_for(each([micro, capital], [capital, micro]).map(line => [line]))
+  expect lookalikes.confuses("user", "\u{3bc}ser") and lookalikes.confuses("Max", "\u{39c}ax")
+}
+
 test "a letter that's listed in both cases still matches across them" {
   // Greek's pi and Cyrillic's pe.
   lookalikes = Lookalikes.of([("\u{3a0}", "\u{41f}"), ("\u{3c0}", "\u{43f}")])
