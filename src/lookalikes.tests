@@ -270,3 +270,20 @@ test "only the lines join ASCII letters, and never a foreign letter's case or st
 
   expect compared >= 360
 }
+
+test "the order of a table's lines, and of their entries, changes nothing" {
+  set_time_limit(120s)
+  letters = ascii_letters + Foreign.all.map(letter => "{letter.text}")
+  words = letters + letters.map(letter => "{letter}\u{301}")
+  var rng = random.new(2), compared = 0
+  for _ in 0..200 {
+    lines = draw_lines(edit rng)
+    lookalikes = lookalikes_for(lines)
+    reversed = lookalikes_for(lines.reversed().map(line => line.reversed()))
+    if not lookalikes.is_complete() or not reversed.is_complete() { continue }
+    expect (lines, lookalikes.groups(words)) == (lines, reversed.groups(words))
+    compared += 1
+  }
+
+  expect compared >= 180
+}
