@@ -48,6 +48,8 @@ pub fn Lookalikes.is_complete(self) -> Bool { @sequences.is_complete }
 fn sides(pairs: [(Text, Text)]) -> List<Text> { pairs.flat_map(((one, other)) => [one, other]) }
 
 // Returns the entries' characters outside ASCII. An iota below only counts if it's a whole entry.
+// Where two fold to one letter, the first has the better claim to it. So styles come first, since
+// they're drawn more like it than another case is.
 fn listed_chars(entries: [Text]) -> List<Char> {
   var listed = Set.of([spacing_iota_below])
   for entry in entries {
@@ -57,12 +59,7 @@ fn listed_chars(entries: [Text]) -> List<Char> {
     )
   }
 
-  listed.keys()
-}
-
-fn only_char(text: Str) -> Char? {
-  [char] = text.char_list() else return none
-  char
+  listed.keys().sorted_by(char => (not UnicodeData.is_styled(char), Int(char)))
 }
 
 // False if the two look alike already, or if each looks like something in ASCII.
@@ -108,14 +105,21 @@ fn Lookalikes.join(edit self, pairs: [(Text, Text)]) {
 // If one side is a single character, has it stand for the other. Replacing "w" by "vv" gives "vw"
 // and "wv" one skeleton, which replacing "vv" by "w" wouldn't.
 fn Lookalikes.join_by_expansion(edit self, one: Str, other: Str) {
-  // The higher side is tried first, so that skeletons are ASCII where they can be.
   (a, b) = (@expand(one), @expand(other))
   (low, high) = if a < b { (a, b) } else { (b, a) }
-  if only_char(high) is some(char) and not low.contains(high) {
+  if replaceable_char(high, low) is some(char) {
     @expansions[char] = low
-  } else if only_char(low) is some(char) and not high.contains(low) {
+  } else if replaceable_char(low, high) is some(char) {
     @expansions[char] = high
   }
+}
+
+// Returns the text's only character, if it can stand for the replacement. ASCII stays ASCII, so
+// that a skeleton shows whether it looks like any ASCII text.
+fn replaceable_char(text: Str, replacement: Str) -> Char? {
+  [char] = text.char_list() else return none
+  leaves_ascii = text.bytes.is_ascii() and not replacement.bytes.is_ascii()
+  if leaves_ascii or replacement.contains(text) { none } else { char }
 }
 
 fn Lookalikes.expand(self, text: Str) -> Text {

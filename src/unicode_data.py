@@ -29,9 +29,12 @@ def decompose(text: str) -> str:
     return unicodedata.normalize("NFD", presorted(text))
 
 
+def is_styled(char: str) -> bool:
+    return unicodedata.normalize("NFKD", char) != char
+
+
 def simpler(char: str) -> str:
-    compatible = unicodedata.normalize("NFKD", char)
-    return compatible if compatible != char else decompose(char.casefold())
+    return unicodedata.normalize("NFKD", char) if is_styled(char) else decompose(char.casefold())
 
 
 def simplify(text: str) -> list[str]:

@@ -24,6 +24,9 @@ pub port UnicodeData {
   // and "A" becomes "a". A character that's already plain is returned as it is.
   simplify(text: Str) readonly -> List<Text>
 
+  // Says whether a character in normal form D is a style of another, as "𝐀" and the micro sign are.
+  is_styled(char: Char) readonly -> Bool
+
   // Returns each character's general category. It's several times quicker than `describe`.
   categories(text: Str) readonly -> List<Text>
 
