@@ -77,6 +77,15 @@ pub fn process(edit registry: Registry, requests: [Name], lookalikes: Lookalikes
     }
   }
 
+  // One refusal's alternatives are unlike each other.
+  claim every outcome in result {
+    every i in 0..outcome.alternatives.size {
+      every j in 0..i {
+        not are_alike(outcome.alternatives[j], outcome.alternatives[i])
+      }
+    }
+  }
+
   verdicts = registry.decide(requests)
   var outcomes = List<Outcome>()
   for index, verdict in verdicts {

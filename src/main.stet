@@ -79,10 +79,10 @@ fn protect(edit registry: Registry, spellings: [Text], source: Source, lookalike
 }
 
 fn print_outcomes(requests: [Name], outcomes: [Outcome], lookalikes: Lookalikes) {
-  // Each request is described with its own outcome.
+  // The requests are described in order, each with its own outcome, even if two are the same.
   claim before report.describe(request, outcome, _) {
     any i in 0..min(requests.size, outcomes.size) {
-      requests[i] == request and outcomes[i] == outcome
+      i == report.describe.calls.size and requests[i] == request and outcomes[i] == outcome
     }
   }
 
