@@ -2,11 +2,16 @@
 
 ## Open questions
 - Should case tell names apart? The spec is silent. Here it doesn't, so a table that says `I` looks like `l` also makes `mail` clash with `mall`. Refusing too much seemed safer than letting `ADMIN` or `BiII` in.
+- Should a change of case together with a lookalike be caught in names with Greek's nu or upsilon? The sample table ties their two cases to different ASCII letters. So beside the member `Νίκος`, `νίκος` is refused, but the same with a Latin `o` is accepted. Catching all of those takes a second, coarser comparison for such names.
+- Should a line about an accented letter cover that letter with a second accent? Here `â ă` catches `Tuắn` for `Tuấn`, but not `Hặn` for `Hận`, whose dot is sorted between the letter and its accent. For now, list `ậ ặ` too, or pair the accents themselves.
+- Should a table whose overlaps can't be worked out stop the run? Here it only gets a warning, and the exit code is 0.
+- Should names have a greatest length? Here they don't. With a table whose sequences can slide past each other, such as `w vv uu`, a crafted request of 80,000 letters holds up the batch for 20 seconds, and twice the letters take four times as long.
 - Should one accent tell names apart? Here it does (`José` and `Jose` can both join), unless the table pairs them.
 - Should spaces, or the joiners that Persian, Indic scripts and emoji use, be allowed? Here they're refused as invisible.
 - Does "requested next" mean straight after the refusal, or after the batch? An alternative is free at both points.
 - Should the order on screen count? Names are compared in the order they're typed, so a right-to-left name with a digit in front isn't matched with the same name with that digit behind, though a page may draw them alike.
-- Should marks that take room of their own, such as Devanagari's `ा`, count toward a stack? Here they don't, since they can be seen side by side. So one may be repeated, though it can't begin a name.
+- Should marks that take room of their own, such as Devanagari's `ा`, count toward a stack? Here they don't, since they can be seen side by side. So one may be repeated without limit, though it can't begin a name, and a font may pile some of them up. The same goes for Hangul's conjoining letters.
+- Should a letter carry another script's marks? Here it may, up to the four, so a Latin `a` with four Hebrew cantillation marks is accepted.
 
 ## Rules that must always hold
 1. No two accepted names share a comparison form, even in one batch, and none shares one with an existing name or a reserved word.
@@ -21,13 +26,14 @@
 - Every line of the queue is a request, and isn't trimmed. An empty line is refused, and so is one that isn't UTF-8. Blank lines in the other files are skipped, and the run stops at one that isn't UTF-8 or has a carriage return in the middle.
 - In the table, a code of five or six digits has to be in capitals, with no zero in front. So `U+0430e` stops the run, and is written `U+0430U+0065`.
 - Any visible character may be used, at any length. Private-use characters are refused, as are those that are newer than Python's Unicode data.
-- A letter may carry two accents, and four marks in all, counting its own script's. A ready-made letter may have more accents. None of those may be repeated on a letter, and no mark may begin a name.
+- A letter may carry two accents, and four marks in all, counting those that belong to a script, such as Thai's vowels. A ready-made letter may have more accents. None of those may be repeated on a letter, and no mark may begin a name.
 - A reserved word blocks only a whole name, so `admin2` is free.
 - Existing names and reserved words are protected even if they're flawed or look like each other.
 - Names are printed in normal form C, and positions count its characters from 1. A flawed character is shown as `<U+200B>`.
 - A refusal points to the shortest runs of letters that pass for others. If it finds none within four letters, it points to all the rest of the name.
 - A refusal gets up to three alternatives, none like another: the name without its flaws (or `user` if nothing's left), and then with a number. An ASCII name that was imitated with some foreign letters is suggested in ASCII. Alternatives aren't held, so two refusals may offer the same one.
-- Looking alike carries over: `a b` and `b c` make `a` look like `c`. A line also covers other cases and styles of its characters, unless that would join different ASCII letters through a foreign one, as Greek's `Ν` and `ν` would join `n` and `v`. Names that differ only in case always clash.
+- Looking alike carries over: `a b` and `b c` make `a` look like `c`. A line also covers other cases and styles of its characters, unless that would join different ASCII letters through a foreign one, as Greek's `Ν` and `ν` would join `n` and `v`. If two listed characters would give an unlisted one different ASCII letters, a style wins over another case: with `u µ` (the micro sign) and `M Μ`, Greek's `μ` looks like `u`. The table's order doesn't matter. Names that differ only in case always clash.
+- A free-standing accent counts as being on the letter before it, so `Jose´` clashes with `José`. If the table pairs `´` with the apostrophe, so does `Jose'`.
 - If the table pairs an accent with a character that normalization sorts to another place, such as an Arabic vowel or an apostrophe, then its order among a letter's marks doesn't tell names apart.
 - A sequence of several characters is only matched where they're adjacent in normal form D, so another accent between them hides it.
 - If a table's sequences overlap in too many ways to work out, as in `aba bab`, it's still used, with a warning that lookalikes may be missed where they overlap.

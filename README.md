@@ -32,9 +32,9 @@ tmp/main --table sample/lookalikes.txt --existing sample/existing.txt \
   free: René René2 René3
 ```
 
-Files are UTF-8, with one name on each line. With no file of requests, or `-`, it reads standard input. It changes no file, so add the accepted names to your existing ones before the next batch. It exits with 0 once every request has a verdict, and with 2 for a wrong option, a bad file or output that was lost.
+Files are UTF-8, with one name on each line, ending in LF or CR LF. With no file of requests, or `-`, it reads standard input. It changes no file, so add the accepted names to your existing ones before the next batch. It exits with 0 once every request has a verdict, and with 2 for a wrong or repeated option, a bad file or output that was lost.
 
-Each line of the table lists two or more sequences that look alike, in any order, as in `m rn`. `U+0430` stands for a character, and `#` begins a comment. The sample table is only a start: apart from case and styles such as full width, **a lookalike that isn't in your table isn't caught.**
+Each line of the table lists two or more sequences that look alike, in any order, as in `m rn`. `U+0430` stands for a character, and `#` begins a comment. A hex digit straight after a code needs a code of its own, as in `U+2019U+0041`. The sample table is only a start: apart from case and styles such as full width, **a lookalike that isn't in your table isn't caught.**
 
 ## How it works
 A name's skeleton is what's left once case, styles and invisible characters are folded away, and each lookalike is given one spelling. Normalization, case folding, categories and character names come from Python (src/unicode_data.py), in a sandbox. The decisions are made in Stet: start at src/batch.stet.
@@ -44,19 +44,20 @@ Two names are *alike* here if they have the same skeleton, or the same spelling 
 - Every existing name and reserved word that was read is protected, and all names are reduced by the one table.
 - No two names that are accepted in a batch are alike, and none is like an existing name or a reserved word.
 - A request is accepted just if it isn't empty, has no flaw, and is like no existing name, reserved word or name accepted earlier. If it's like any of those, the verdict holds one that it's like.
-- A name has no flaw just if it's all visible ASCII, or if by Python's description it has no invisible or unknown character, and no stray, repeated or stacked accent. Whatever Python says, an accepted name has no character outside ASCII that Unicode lists as ignorable.
+- A name has no flaw just if it's all visible ASCII, or if by Python's description it has no invisible or unknown character, and no stray, repeated or stacked accent, by the limits in NOTES.md. Whatever Python says, an accepted name has no character outside ASCII that Unicode lists as ignorable.
 - Names in visible ASCII that differ only in case are alike.
 - Canonically equivalent spellings of a name get the same verdict, on two conditions: that Python gives them one normal form, and that the same text always gets the same flaws, skeleton and folded spelling. Working those out uses nothing but Python's answers and the table, but Python can't be proved to repeat itself.
 - Every alternative would be accepted straight after its refusal, or after the batch, and one refusal's alternatives are unlike each other. The search makes sure of that by judging each one before it's offered.
-- A request is only ever described with its own verdict, as "accepted" or "refused".
+- Requests are described in order, each with its own verdict, as "accepted" or "refused".
 
 ## What's checked as it runs
 - Python's description of a text has to be of that text's characters, in order, or the program stops.
 
 ## What's only tested
 - That the table's lookalikes get one skeleton, and other names don't. The whole command is compared with a model (src/model.tests) on drawn tables, reserved words, existing names and queues. Overlapping sequences are compared with a plain search, and other tests count how many tables get the warning about overlaps.
+- That the order of a table doesn't matter, and that only its lines make ASCII letters look alike.
 - All of the Python. Which characters are invisible, unknown or marks is compared with Stet's own Unicode data, for every character.
 - That respelling the queue, the existing names, the reserved words or the table leaves the output the same, word for word.
 - That a refusal prints the right name, and points to the right characters at the right positions.
 - That any alternatives are found, and that they're accepted when they're typed back in as printed.
-- Reading the files, and that every verdict is printed, in order.
+- Reading the options and the files, and that every verdict is printed, in order.
