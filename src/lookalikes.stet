@@ -34,8 +34,10 @@ pub fn Lookalikes.of(pairs: [(Text, Text)]) -> Lookalikes {
 
   // A listed character still matches its plain spelling, unless that would join different ASCII
   // texts. Greek's nu looks like "N" or "v" by its case, but "n" isn't "v".
-  plain_pairs = listed.map(char => ("{char}", with_iota_folded(UnicodeData.simplify("{char}")[0])))
-  ascii = lookalikes.ascii_spellings(sides(pairs + plain_pairs))
+  plain_pairs = listed
+    .map(char => ("{char}", with_iota_folded(UnicodeData.simplify("{char}")[0])))
+    .filter(((char, plain)) => char != plain)
+  ascii = lookalikes.ascii_skeletons(sides(pairs + plain_pairs))
   lookalikes.join_keeping_apart(plain_pairs, ascii)
   lookalikes
 }
@@ -59,7 +61,8 @@ fn listed_chars(entries: [Text]) -> List<Char> {
     )
   }
 
-  listed.keys().sorted_by(char => (not UnicodeData.is_styled(char), Int(char)))
+  ranked = listed.map(char => (not UnicodeData.is_styled(char), char))
+  ranked.sorted().map(((_, char)) => char)
 }
 
 // False if the two look alike already, or if each looks like something in ASCII.
@@ -68,11 +71,12 @@ fn Lookalikes.is_worth_joining(self, one: Str, other: Str) -> Bool {
   a != b and not (a.bytes.is_ascii() and b.bytes.is_ascii())
 }
 
-// Returns the ASCII texts that the entries are, fold to or look like.
-fn Lookalikes.ascii_spellings(self, entries: [Text]) -> List<Text> {
-  spellings = entries + entries.map(entry => folding.fold(entry))
-  looks = spellings.map(spelling => @skeleton(spelling))
-  Set.of((spellings + looks).filter(text => text.bytes.is_ascii())).keys()
+// Returns the ASCII skeletons of the entries, and of what they fold to.
+fn Lookalikes.ascii_skeletons(self, entries: [Text]) -> List<Text> {
+  var spellings = Set.of(entries)
+  spellings.extend(spellings.map(entry => folding.fold(entry)))
+  looks = Set.of(spellings.map(spelling => @skeleton(spelling)))
+  looks.keys().filter(look => look.bytes.is_ascii())
 }
 
 fn Lookalikes.count_skeletons(self, texts: [Text]) -> Size {
@@ -96,22 +100,28 @@ fn Lookalikes.join_keeping_apart(edit self, pairs: [(Text, Text)], ascii: [Text]
 }
 
 fn Lookalikes.join(edit self, pairs: [(Text, Text)]) {
-  for (one, other) in pairs { @join_by_expansion(one, other) }
+  for (one, other) in pairs {
+    if not @join_by_expansion(one, other) { @sequence_pairs.push((one, other)) }
+  }
+
   @floating = @floating_chars()
-  @sequence_pairs.extend(pairs.filter(((one, other)) => @expand(one) != @expand(other)))
   @sequences = Rewriter.of(@sequence_pairs.map(((one, other)) => (@reduce(one), @reduce(other))))
 }
 
 // If one side is a single character, has it stand for the other. Replacing "w" by "vv" gives "vw"
-// and "wv" one skeleton, which replacing "vv" by "w" wouldn't.
-fn Lookalikes.join_by_expansion(edit self, one: Str, other: Str) {
+// and "wv" one skeleton, which replacing "vv" by "w" wouldn't. Returns whether the two are joined.
+fn Lookalikes.join_by_expansion(edit self, one: Str, other: Str) -> Bool {
   (a, b) = (@expand(one), @expand(other))
   (low, high) = if a < b { (a, b) } else { (b, a) }
   if replaceable_char(high, low) is some(char) {
     @expansions[char] = low
   } else if replaceable_char(low, high) is some(char) {
     @expansions[char] = high
+  } else {
+    return a == b
   }
+
+  true
 }
 
 // Returns the text's only character, if it can stand for the replacement. ASCII stays ASCII, so
@@ -145,10 +155,10 @@ fn with_iota_folded(text: Str) -> Text { text.replace("{iota_below}", "ι") }
 
 fn Lookalikes.floating_chars(self) -> Set<Char> {
   var floating = Set<Char>()
-  for mark, _ in @expansions {
-    class = UnicodeData.combining_classes("{mark}")[0]
+  replaced = @expansions.map((char, _) => "{char}")
+  for at, class in UnicodeData.combining_classes(replaced.join("")) {
     if class == 0 { continue }
-    expansion = @expand("{mark}")
+    expansion = @expand(replaced[at])
     classes = UnicodeData.combining_classes(expansion)
     for index, char in expansion.char_list() {
       if classes[index] != class { floating.add(char) }
