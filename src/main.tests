@@ -148,6 +148,40 @@ test "a table that may miss lookalikes gets a warning" with scenarios {
   })
 }
 
+test "a change of case with a lookalike is refused" with scenarios {
+  with_tool(() => {
+    write_file("existing", "Νίκος\nΕλένη\nnan\nRyan\n")
+    expect headlines_for("EΛΈΝΗ") == ["1: refused EΛΈΝΗ"]  // Its first letter is Latin.
+    expect output_for("νίκoς\nvίκος\nvan\nRuan") == [
+      "1: refused νίκoς",
+      "  looks like the existing name Νίκος",
+      "  at 1, passes for Ν: U+03BD GREEK SMALL LETTER NU",
+      "  at 4, passes for ο: U+006F LATIN SMALL LETTER O",
+      "  free: νίκoς2 νίκoς3 νίκoς4",
+      "2: refused vίκος",
+      "  looks like the existing name Νίκος",
+      "  at 1, passes for Ν: U+0076 LATIN SMALL LETTER V",
+      "  free: vίκος2 vίκος3 vίκος4",
+      "3: accepted van",
+      "4: accepted Ruan",
+    ]
+  })
+}
+
+test "an upsilon clashes with both of its looks, which don't clash with each other" with scenarios {
+  with_tool(() => {
+    expect output_for("uρo\nΥρο\nYρo") == [
+      "1: accepted uρo",
+      "2: refused Υρο",
+      "  looks like the newly accepted name uρo",
+      "  at 1, passes for u: U+03A5 GREEK CAPITAL LETTER UPSILON",
+      "  at 3, passes for o: U+03BF GREEK SMALL LETTER OMICRON",
+      "  free: Υρο2 Υρο3 Υρο4",
+      "3: accepted Yρo",
+    ]
+  })
+}
+
 // Generated names are built from a few pieces, so that they often clash. `look` is what a reader
 // takes the piece for.
 table Piece  | text: Str  | look: Str {
