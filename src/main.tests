@@ -282,8 +282,9 @@ fn spell(spots: [Spot]) -> Text { spots.map(spot => "{spot.char}").join("") }
 fn sound_spots(name: Str) -> List<Spot> { model.spots_of(name).filter(spot => spot.flaw is none) }
 
 // Puts back what each disguise is said to pass for, and checks that this is true of it.
-fn unmasked(request: Str, disguises: [Pointer], drawn: Site) -> Text {
+fn unmasked(request: Str, holder: Str, disguises: [Pointer], drawn: Site) -> Text {
   spots = sound_spots(request)
+  names = (request, holder)
   var name = "", done = 0
   for disguise in disguises {
     start =
@@ -292,16 +293,16 @@ fn unmasked(request: Str, disguises: [Pointer], drawn: Site) -> Text {
     expect culprits.map(spot => model.code_of(spot.char)) == disguise.codes
 
     (typed, imitated) = (spell(culprits), disguise.reason.trim_prefix("passes for "))
-    expect typed != imitated and drawn.are_alike(typed, imitated)
+    expect typed != imitated and drawn.match_within(names, typed, imitated)
 
     // No letter at either end is blamed if the rest would do without it.
     for end in typed.char_list().map(char => "{char}") {
       if typed.strip_prefix(end) is some(ours) and imitated.strip_prefix(end) is some(theirs) {
-        expect ours.starts_with("\u{301}") or not drawn.are_alike(ours, theirs)
+        expect ours.starts_with("\u{301}") or not drawn.match_within(names, ours, theirs)
       }
 
       if typed.strip_suffix(end) is some(ours) and imitated.strip_suffix(end) is some(theirs) {
-        expect end == "\u{301}" or not drawn.are_alike(ours, theirs)
+        expect end == "\u{301}" or not drawn.match_within(names, ours, theirs)
       }
     }
 
@@ -334,7 +335,7 @@ test "a refusal names a real lookalike, and points to the right characters" (see
         ((label, name)) => lines.has("  looks like the {label} {model.shown(name)}")
       )
       if named is some((_, holder)) {
-        expect unicode.nfc(unmasked(request, disguises, drawn))
+        expect unicode.nfc(unmasked(request, holder, disguises, drawn))
           == unicode.nfc(spell(sound_spots(holder)))
       } else {
         expect alike.is_empty() and disguises.is_empty()

@@ -61,20 +61,30 @@ fn folded(name: Str) -> Text {
   unicode.fold_full(unicode.nfkd(name)).replace("{hidden}", "")
 }
 
-fn Site.look_of(self, name: Str) -> Text {
+fn Site.look_of(self, name: Str, n_is_v: Bool) -> Text {
   // The two cases of nu only look different if the table lists both.
   var look = unicode.nfkd(name)
   if @lines.has(:capital_nu) { look = look.replace("\u{39d}", "n") }
   look = folded(look)
   for line in Line.all.filter(line => @lines.has(line)) {
     while look.contains(line.from) { look = look.replace(line.from, line.to) }
+    if n_is_v { look = look.replace("v", "n") }
   }
 
   look
 }
 
+// Compares a part of each of two names, or all of them.
+pub fn Site.match_within(self, names: (Str, Str), one: Str, other: Str) -> Bool {
+  // If the table lists both cases of nu, and either name has one, "n" and "v" count as one.
+  n_is_v = @lines.has(:small_nu)
+    and @lines.has(:capital_nu)
+    and folded(names.0 + names.1).contains("\u{3bd}")
+  folded(one) == folded(other) or @look_of(one, n_is_v) == @look_of(other, n_is_v)
+}
+
 pub fn Site.are_alike(self, one: Str, other: Str) -> Bool {
-  folded(one) == folded(other) or @look_of(one) == @look_of(other)
+  @match_within((one, other), one, other)
 }
 
 // A character of a name in normal form C, with its position from 1 and the reason that it's flawed.

@@ -1,4 +1,8 @@
+import random { Rng }
+import unicode
+import ./helpers
 import ./lookalikes { Lookalikes }
+import ./table_file
 
 fn named(spelling: Str) -> Name {
   Name(spelling, Lookalikes.of([("m", "rn"), ("\u{39d}", "N"), ("\u{3bd}", "v")]))
@@ -37,4 +41,51 @@ test "case doesn't tell names apart, even where it changes the skeleton" {
 test "older names are protected even if they're flawed or alike" {
   expect verdicts_for(["oldtimer", "arny"])
     == [like("old\u{200b} timer", :existing), like("arny", :existing)]
+}
+
+// Each of these, added to the sample table, gives the cases of one more letter different looks.
+const splitting_lines: List<Text> = [
+  "R Я\nq я",
+  "lO Ю\nro ю",  // As sequences.
+  "e ς\no σ",    // In two small forms.
+  "u \u{b5}",    // By a style, the micro sign.
+  "B ß",         // Its capitals are "SS" and "ẞ".
+  "N Й\nu й",    // Only with an accent.
+  "Z Дa\ns дa",  // Only before another letter.
+]
+
+fn pick(choices: [Text], edit rng: Rng) -> Text { choices[rng.below(choices.size)] }
+
+fn in_any_case(text: Str, edit rng: Rng) -> Text {
+  pick([text, unicode.upper(text), unicode.lower(text), unicode.fold_full(text)], edit rng)
+}
+
+fn lookalikes_of(text: Str, pairs: [(Text, Text)]) -> List<Text> {
+  firsts = pairs.filter(((_, other)) => other == text).map(((first, _)) => first) + [text]
+  firsts + pairs.filter(((first, _)) => firsts.has(first)).map(((_, other)) => other)
+}
+
+test "changing a member's case and swapping in lookalikes never gets a newcomer in" {
+  set_time_limit(120s)
+  extra = each(splitting_lines + ["", splitting_lines.join("\n")])
+  pairs = helpers.sample_pairs() + extra.lines().flat_map(line => table_file.parse_line(line))
+  lookalikes = Lookalikes.of(pairs)
+
+  // The long s is left out, as a style of an ASCII letter. NOTES.md has the question.
+  entries = pairs.flat_map(((one, other)) => [one, other]).filter(entry => entry != "ſ")
+  likely = ["ν", "ύ", "\u{1d6b4}", "ẞ", "ϋ"] + extra.words().map(word => "{word}")
+  var rng = random.new(1)
+  for _ in 0..150 {
+    var member = "", request = ""
+    for _ in 0..1 + rng.below(4) {
+      piece = if rng.below(3) == 0 { pick(likely, edit rng) } else { pick(entries, edit rng) }
+      member.add(piece)
+      request.add(pick(lookalikes_of(in_any_case(piece, edit rng), pairs), edit rng))
+    }
+
+    var registry = Registry()
+    registry.hold(Name(member, lookalikes), :existing)
+    expect (request, registry.judge(Name(request, lookalikes)))
+      == (request, like(unicode.nfc(member), :existing))
+  }
 }
