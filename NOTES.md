@@ -2,7 +2,7 @@
 
 ## Open questions
 - Should case tell names apart? The spec is silent. Here it doesn't, so a table that says `I` looks like `l` also makes `mail` clash with `mall`. Refusing too much seemed safer than letting `ADMIN` or `BiII` in.
-- Should a change of case together with a lookalike be caught in names with Greek's nu or upsilon? The sample table ties their two cases to different ASCII letters. So beside the member `Νίκος`, `νίκος` is refused, but the same with a Latin `o` is accepted. Catching all of those takes a second, coarser comparison for such names.
+- Does writing the long `ſ` as `S` count as a change of case, for rule 7? Here it's a change of style, since `ſ` is a style of `s` and no foreign letter. The sample table makes it look like `f`. So beside the member `Meiſter`, `MEISTER` is refused, but `MElSTER` is accepted. Making it a split letter would count `f` and `s` as one in every name with a nu or an upsilon too.
 - Should a line about an accented letter cover that letter with a second accent? Here `â ă` catches `Tuắn` for `Tuấn`, but not `Hặn` for `Hận`, whose dot is sorted between the letter and its accent. For now, list `ậ ặ` too, or pair the accents themselves.
 - Should a table whose overlaps can't be worked out stop the run? Here it only gets a warning, and the exit code is 0.
 - Should names have a greatest length? Here they don't. With a table whose sequences can slide past each other, such as `w vv uu`, a crafted request of 80,000 letters holds up the batch for 20 seconds, and twice the letters take four times as long.
@@ -20,6 +20,7 @@
 4. Canonically equivalent spellings get the same verdict.
 5. Every suggested alternative would be accepted if it were requested next.
 6. Nobody is refused without a reason: a clean name that's like no other is accepted.
+7. Changing the case of a member's letters and swapping in the table's lookalikes never gets a newcomer in, within the limits on sequences.
 
 ## Other rules
 - Requests are decided in order. The first of two lookalikes wins, and a refused request holds nothing.
@@ -33,6 +34,8 @@
 - A refusal points to the shortest runs of letters that pass for others. If it finds none within four letters, it points to all the rest of the name.
 - A refusal gets up to three alternatives, none like another: the name without its flaws (or `user` if nothing's left), and then with a number. An ASCII name that was imitated with some foreign letters is suggested in ASCII. Alternatives aren't held, so two refusals may offer the same one.
 - Looking alike carries over: `a b` and `b c` make `a` look like `c`. A line also covers other cases and styles of its characters, unless that would join different ASCII letters through a foreign one, as Greek's `Ν` and `ν` would join `n` and `v`. If two listed characters would give an unlisted one different ASCII letters, a style wins over another case: with `u µ` (the micro sign) and `M Μ`, Greek's `μ` looks like `u`. The table's order doesn't matter. Names that differ only in case always clash.
+- A table *splits* a foreign letter if it makes its capital and small forms look like ASCII texts that don't clash, as the sample does for nu (`N`, `v`) and upsilon (`Y`, `u`). If either of two names has a split letter, in any case or style, accented or not, they also clash when they would with each such pair of texts counted as one. So `νan` clashes with both `nan` and `van`, which don't clash with each other. A name that it clashes with anyway is the one that the refusal gives.
+- A letter is also split if its cases only get their different looks in a style, under an accent or in a sequence, as with `u ύ` and `Y Ύ`. `B ß` splits `ß`, whose capital is `SS`, but a plain `ss` isn't that letter.
 - A free-standing accent counts as being on the letter before it, so `Jose´` clashes with `José`. If the table pairs `´` with the apostrophe, so does `Jose'`.
 - If the table pairs an accent with a character that normalization sorts to another place, such as an Arabic vowel or an apostrophe, then its order among a letter's marks doesn't tell names apart.
 - A sequence of several characters is only matched where they're adjacent in normal form D, so another accent between them hides it.

@@ -37,16 +37,16 @@ Files are UTF-8, with one name on each line, ending in LF or CR LF. With no file
 Each line of the table lists two or more sequences that look alike, in any order, as in `m rn`. `U+0430` stands for a character, and `#` begins a comment. A hex digit straight after a code needs a code of its own, as in `U+2019U+0041`. The sample table is only a start: apart from case and styles such as full width, **a lookalike that isn't in your table isn't caught.**
 
 ## How it works
-A name's skeleton is what's left once case, styles and invisible characters are folded away, and each lookalike is given one spelling. Normalization, case folding, categories and character names come from Python (src/unicode_data.py), in a sandbox. The decisions are made in Stet: start at src/batch.stet.
+A name's skeleton is what's left once case, styles and invisible characters are folded away, and each lookalike is given one spelling. If the table gives a letter's cases different looks, as the sample does for Greek's nu (`N`, `v`), names with that letter are also compared by a coarse skeleton, in which those looks count as one. Normalization, case folding, categories and character names come from Python (src/unicode_data.py), in a sandbox. The decisions are made in Stet: start at src/batch.stet.
 
 ## What's proved
-Two names are *alike* here if they have the same skeleton, or the same spelling once case and style are folded away. The proofs take both of those as they were found. They start from the lines that were read, and end at each verdict's first word.
+Two names are *alike* here if they have the same skeleton, or the same spelling once case and style are folded away, or the same coarse skeleton where either has such a letter. The proofs take all of those as they were found. They start from the lines that were read, and end at each verdict's first word.
 - Every existing name and reserved word that was read is protected, and all names are reduced by the one table.
 - No two names that are accepted in a batch are alike, and none is like an existing name or a reserved word.
 - A request is accepted just if it isn't empty, has no flaw, and is like no existing name, reserved word or name accepted earlier. If it's like any of those, the verdict holds one that it's like.
 - A name has no flaw just if it's all visible ASCII, or if by Python's description it has no invisible or unknown character, and no stray, repeated or stacked accent, by the limits in NOTES.md. Whatever Python says, an accepted name has no character outside ASCII that Unicode lists as ignorable.
 - Names in visible ASCII that differ only in case are alike.
-- Canonically equivalent spellings of a name get the same verdict, on two conditions: that Python gives them one normal form, and that the same text always gets the same flaws, skeleton and folded spelling. Working those out uses nothing but Python's answers and the table, but Python can't be proved to repeat itself.
+- Canonically equivalent spellings of a name get the same verdict, on two conditions: that Python gives them one normal form, and that the same text always gets the same flaws, skeletons and folded spelling. Working those out uses nothing but Python's answers and the table, but Python can't be proved to repeat itself.
 - Every alternative would be accepted straight after its refusal, or after the batch, and one refusal's alternatives are unlike each other. The search makes sure of that by judging each one before it's offered.
 - Requests are described in order, each with its own verdict, as "accepted" or "refused".
 
@@ -55,6 +55,7 @@ Two names are *alike* here if they have the same skeleton, or the same spelling 
 
 ## What's only tested
 - That the table's lookalikes get one skeleton, and other names don't. The whole command is compared with a model (src/model.tests) on drawn tables, reserved words, existing names and queues. Overlapping sequences are compared with a plain search, and other tests count how many tables get the warning about overlaps.
+- That a change of case together with lookalikes never gets a newcomer in, on drawn names. The long `ſ` is an exception (see NOTES.md).
 - That the order of a table doesn't matter, and that only its lines make ASCII letters look alike.
 - All of the Python. Which characters are invisible, unknown or marks is compared with Stet's own Unicode data, for every character.
 - That respelling the queue, the existing names, the reserved words or the table leaves the output the same, word for word.

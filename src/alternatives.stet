@@ -25,7 +25,7 @@ pub fn suggest(
   var found = List<Name>(), number = 1
   while found.size < wanted {
     name = Name(if number == 1 { stem } else { "{stem}{number}" }, lookalikes)
-    is_new = found.all(other => other.skeleton != name.skeleton and other.folded != name.folded)
+    is_new = found.all(other => not other.is_like(name))
     is_free = is_new and registry.judge(name) is :accepted
     if is_free { found.push(name) }
 

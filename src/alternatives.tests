@@ -19,6 +19,11 @@ test "a number that would look like a member, or like another suggestion, is pas
   expect suggestions("bo", ["bo", "boz"], [("2", "z"), ("4", "5")]) == ["bo4", "bo10", "bo11"]
 }
 
+test "suggestions that are only alike by a split letter aren't offered together" {
+  pairs: List<(Text, Text)> = [("3", "З"), ("2", "з")]
+  expect suggestions("з", ["з"], pairs) == ["з2", "з6", "з7"]
+}
+
 test "a foreign letter in an ASCII name isn't handed back, but a foreign name is" {
   pairs: List<(Text, Text)> = [("o", "\u{43e}"), ("x", "\u{445}")]
   expect suggestions("\u{43e}x", ["ox"], pairs)[0] == "ox2"

@@ -1,7 +1,7 @@
 // Lines up a request with the name that it looks like, to find the characters that stand in for
 // others. This only explains a refusal, and has no say in it.
 import ./folding
-import ./lookalikes { Lookalikes }
+import ./lookalikes { Lookalikes, Reducer }
 import ./names { Name }
 import ./unicode_data { UnicodeData }
 
@@ -20,7 +20,8 @@ type Cut { ours: Size, theirs: Size }
 
 pub fn find(request: Name, target: Name, lookalikes: Lookalikes) -> List<Disguise> {
   (ours, theirs) = (letters(request), letters(target))
-  cuts = line_up(ours, theirs, lookalikes)
+  reducer = if request.is_closely_like(target) { lookalikes.fine } else { lookalikes.coarse }
+  cuts = line_up(ours, theirs, reducer)
   var disguises = List<Disguise>()
   for index in 1..cuts.size {
     (from, to) = (cuts[index - 1], cuts[index])
@@ -34,12 +35,12 @@ pub fn find(request: Name, target: Name, lookalikes: Lookalikes) -> List<Disguis
 }
 
 // Returns the cuts in order, from the start of both names to their ends.
-fn line_up(ours: [Letter], theirs: [Letter], lookalikes: Lookalikes) -> List<Cut> {
+fn line_up(ours: [Letter], theirs: [Letter], reducer: Reducer) -> List<Cut> {
   var cuts: List<Cut> = [Cut { ours: 0, theirs: 0 }], undone = 0
   while undone < min(cuts.size, lookahead) {
     (from, reached) = (cuts[cuts.size - 1 - undone], cuts[cuts.size - 1])
     if reached.theirs == theirs.size { break }
-    if next_cut(ours, theirs, from, reached, lookalikes) is some(cut) {
+    if next_cut(ours, theirs, from, reached, reducer) is some(cut) {
       cuts.truncate(cuts.size - undone)
       cuts.push(cut)
       undone = 0
@@ -53,13 +54,7 @@ fn line_up(ours: [Letter], theirs: [Letter], lookalikes: Lookalikes) -> List<Cut
 }
 
 // Returns the nearest cut beyond `reached` where the letters since `from` look alike.
-fn next_cut(
-  ours: [Letter],
-  theirs: [Letter],
-  from: Cut,
-  reached: Cut,
-  lookalikes: Lookalikes,
-) -> Cut? {
+fn next_cut(ours: [Letter], theirs: [Letter], from: Cut, reached: Cut, reducer: Reducer) -> Cut? {
   for our_end in max(from.ours + 1, reached.ours)..=min(from.ours + lookahead, ours.size) {
     for their_end in max(from.theirs + 1, reached.theirs)..=min(
       from.theirs + lookahead,
@@ -67,16 +62,16 @@ fn next_cut(
     ) {
       cut = Cut { ours: our_end, theirs: their_end }
       (one, other) = (spell(ours[from.ours..our_end]), spell(theirs[from.theirs..their_end]))
-      if cut != reached and look_alike(one, other, lookalikes) { return cut }
+      if cut != reached and look_alike(one, other, reducer) { return cut }
     }
   }
 
   none
 }
 
-fn look_alike(one: Str, other: Str, lookalikes: Lookalikes) -> Bool {
+fn look_alike(one: Str, other: Str, reducer: Reducer) -> Bool {
   one == other
-    or lookalikes.skeleton(one) == lookalikes.skeleton(other)
+    or reducer.skeleton(one) == reducer.skeleton(other)
     or folding.fold(one) == folding.fold(other)
 }
 

@@ -18,6 +18,10 @@ test "only the characters that differ are pointed out" {
   expect compare("νίκος", "Νίκος", pairs) == ["[0] Ν"]
 }
 
+test "a split letter's looks are pointed out one by one, wherever the letter is" {
+  expect compare("vabn\u{3c5}", "nabv\u{3c5}", helpers.sample_pairs()) == ["[0] n", "[3] v"]
+}
+
 test "flaws in either name don't put the two out of step" {
   expect compare("a\u{200b}bC", "ab c", []) == ["[3] c"]
 }

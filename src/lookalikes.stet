@@ -8,7 +8,52 @@ import ./unicode_data { UnicodeData }
 const iota_below = '\u{345}'
 const spacing_iota_below = '\u{37a}'
 
+// A table may *split* a letter, by giving its cases different skeletons. Greek's nu looks like "N"
+// or "v" by its case, but "n" isn't "v". So names that have such a letter get a coarser comparison
+// too, in which each letter's cases count as one, and so does all that they look like.
 pub type Lookalikes {
+  pub readonly fine: Reducer,
+  pub readonly coarse: Reducer,
+  split_letters: Set<Text>,  // In each case and folded, but never in ASCII.
+}
+
+pub fn Lookalikes.of(pairs: [(Text, Text)]) -> Lookalikes {
+  fine = Reducer.of(pairs)
+  split = listed_chars(sides(pairs))
+    .flat_map(case_pairs)
+    .filter(((one, other)) => fine.skeleton(one) != fine.skeleton(other))
+  var coarse = copy fine
+  coarse.join(split)
+  forms = sides(split).flat_map(form => [form, folding.fold(form)])
+  Lookalikes {
+    fine,
+    coarse,
+    split_letters: Set.of(forms.filter(form => not form.bytes.is_ascii())),
+  }
+}
+
+// Returns the fine skeleton and the coarse one. They share the folding, which takes the most time.
+pub fn Lookalikes.skeletons(self, text: Str) -> (Text, Text) {
+  folded = folding.fold_except(text, @fine.kept)
+  (@fine.skeleton_of_folded(folded), @coarse.skeleton_of_folded(folded))
+}
+
+// Folding finds the letter under any style or accent. The text is searched too, since "ß" folds to
+// ASCII.
+pub fn Lookalikes.has_split_letter(self, text: Str, folded: Str) -> Bool {
+  @split_letters.any(letter => folded.contains(letter) or text.contains(letter))
+}
+
+// False if the table's sequences overlap so much that some lookalikes may be missed.
+pub fn Lookalikes.is_complete(self) -> Bool { @fine.is_complete() and @coarse.is_complete() }
+
+// Pairs a foreign letter with its other cases. A style of ASCII, such as "ſ", isn't foreign.
+fn case_pairs(char: Char) -> List<(Text, Text)> {
+  if UnicodeData.is_styled(char) and folding.fold("{char}").bytes.is_ascii() { return [] }
+  UnicodeData.other_cases(char).map(other => ("{char}", other))
+}
+
+pub type Reducer {
   // The table's characters outside ASCII. They're looked up before they're folded, since folding
   // can change their look: "ſ" is drawn like "f", but folds to "s". The iota below is here too,
   // since it's folded last.
@@ -27,25 +72,30 @@ pub type Lookalikes {
 }
 
 // Looking alike goes both ways and carries over, so neither side of a pair is special.
-pub fn Lookalikes.of(pairs: [(Text, Text)]) -> Lookalikes {
+fn Reducer.of(pairs: [(Text, Text)]) -> Reducer {
   listed = listed_chars(sides(pairs))
-  var lookalikes = Lookalikes { kept: Set.of(listed + [iota_below]), sequences: Rewriter.of([]) }
-  lookalikes.join(pairs)
+  var reducer = Reducer { kept: Set.of(listed + [iota_below]), sequences: Rewriter.of([]) }
+  reducer.join(pairs)
 
   // A listed character still matches its plain spelling, unless that would join different ASCII
-  // texts. Greek's nu looks like "N" or "v" by its case, but "n" isn't "v".
+  // texts.
   plain_pairs = listed
     .map(char => ("{char}", with_iota_folded(UnicodeData.simplify("{char}")[0])))
     .filter(((char, plain)) => char != plain)
-  ascii = lookalikes.ascii_skeletons(sides(pairs + plain_pairs))
-  lookalikes.join_keeping_apart(plain_pairs, ascii)
-  lookalikes
+  ascii = reducer.ascii_skeletons(sides(pairs + plain_pairs))
+  reducer.join_keeping_apart(plain_pairs, ascii)
+  reducer
 }
 
-pub fn Lookalikes.skeleton(self, text: Str) -> Text { @settle(@sequences.rewrite(@reduce(text))) }
+pub fn Reducer.skeleton(self, text: Str) -> Text {
+  @skeleton_of_folded(folding.fold_except(text, @kept))
+}
 
-// False if the table's sequences overlap so much that some lookalikes may be missed.
-pub fn Lookalikes.is_complete(self) -> Bool { @sequences.is_complete }
+fn Reducer.skeleton_of_folded(self, folded: Str) -> Text {
+  @settle(@sequences.rewrite(@reduce(@expand_folded(folded))))
+}
+
+fn Reducer.is_complete(self) -> Bool { @sequences.is_complete }
 
 fn sides(pairs: [(Text, Text)]) -> List<Text> { pairs.flat_map(((one, other)) => [one, other]) }
 
@@ -66,26 +116,26 @@ fn listed_chars(entries: [Text]) -> List<Char> {
 }
 
 // False if the two look alike already, or if each looks like something in ASCII.
-fn Lookalikes.is_worth_joining(self, one: Str, other: Str) -> Bool {
+fn Reducer.is_worth_joining(self, one: Str, other: Str) -> Bool {
   (a, b) = (@skeleton(one), @skeleton(other))
   a != b and not (a.bytes.is_ascii() and b.bytes.is_ascii())
 }
 
 // Returns the ASCII skeletons of the entries, and of what they fold to.
-fn Lookalikes.ascii_skeletons(self, entries: [Text]) -> List<Text> {
+fn Reducer.ascii_skeletons(self, entries: [Text]) -> List<Text> {
   var spellings = Set.of(entries)
   spellings.extend(spellings.map(entry => folding.fold(entry)))
   looks = Set.of(spellings.map(spelling => @skeleton(spelling)))
   looks.keys().filter(look => look.bytes.is_ascii())
 }
 
-fn Lookalikes.count_skeletons(self, texts: [Text]) -> Size {
+fn Reducer.count_skeletons(self, texts: [Text]) -> Size {
   Set.of(texts.map(text => @skeleton(text))).size
 }
 
 // Joins the pairs in order, but for those that would make two more of the ASCII texts look alike.
 // Few do, so they're found by halving.
-fn Lookalikes.join_keeping_apart(edit self, pairs: [(Text, Text)], ascii: [Text]) {
+fn Reducer.join_keeping_apart(edit self, pairs: [(Text, Text)], ascii: [Text]) {
   wanted = pairs.filter(((one, other)) => @is_worth_joining(one, other))
   if wanted.is_empty() { return }
 
@@ -99,18 +149,19 @@ fn Lookalikes.join_keeping_apart(edit self, pairs: [(Text, Text)], ascii: [Text]
   }
 }
 
-fn Lookalikes.join(edit self, pairs: [(Text, Text)]) {
+fn Reducer.join(edit self, pairs: [(Text, Text)]) {
   for (one, other) in pairs {
     if not @join_by_expansion(one, other) { @sequence_pairs.push((one, other)) }
   }
 
   @floating = @floating_chars()
-  @sequences = Rewriter.of(@sequence_pairs.map(((one, other)) => (@reduce(one), @reduce(other))))
+  reduced = @sequence_pairs.map(((one, other)) => (@reduce(@expand(one)), @reduce(@expand(other))))
+  @sequences = Rewriter.of(reduced)
 }
 
 // If one side is a single character, has it stand for the other. Replacing "w" by "vv" gives "vw"
 // and "wv" one skeleton, which replacing "vv" by "w" wouldn't. Returns whether the two are joined.
-fn Lookalikes.join_by_expansion(edit self, one: Str, other: Str) -> Bool {
+fn Reducer.join_by_expansion(edit self, one: Str, other: Str) -> Bool {
   (a, b) = (@expand(one), @expand(other))
   (low, high) = if a < b { (a, b) } else { (b, a) }
   if replaceable_char(high, low) is some(char) {
@@ -132,8 +183,10 @@ fn replaceable_char(text: Str, replacement: Str) -> Char? {
   if leaves_ascii or replacement.contains(text) { none } else { char }
 }
 
-fn Lookalikes.expand(self, text: Str) -> Text {
-  var done = "", pending = folding.fold_except(text, @kept).char_list().reversed()
+fn Reducer.expand(self, text: Str) -> Text { @expand_folded(folding.fold_except(text, @kept)) }
+
+fn Reducer.expand_folded(self, folded: Str) -> Text {
+  var done = "", pending = folded.char_list().reversed()
   while pending.pop() is some(char) {
     match @expansions.get(char) {
       some(expansion) => pending.append(expansion.char_list().reversed())
@@ -141,19 +194,19 @@ fn Lookalikes.expand(self, text: Str) -> Text {
     }
   }
 
-  UnicodeData.decompose(done)  // An expansion may have put accents out of order.
+  // An expansion may have put accents out of order.
+  if done.bytes.is_ascii() { done } else { UnicodeData.decompose(done) }
 }
 
 // The iota below stays a mark until the others are in order, or it would come between them.
-fn Lookalikes.reduce(self, text: Str) -> Text {
-  expanded = @expand(text)
+fn Reducer.reduce(self, take expanded: Text) -> Text {
   if not expanded.contains("{iota_below}") { return expanded }
   @expand(with_iota_folded(@settle(expanded)))
 }
 
 fn with_iota_folded(text: Str) -> Text { text.replace("{iota_below}", "ι") }
 
-fn Lookalikes.floating_chars(self) -> Set<Char> {
+fn Reducer.floating_chars(self) -> Set<Char> {
   var floating = Set<Char>()
   replaced = @expansions.map((char, _) => "{char}")
   for at, class in UnicodeData.combining_classes(replaced.join("")) {
@@ -170,7 +223,7 @@ fn Lookalikes.floating_chars(self) -> Set<Char> {
 
 // Moves the floating characters behind their letter's other marks, in one order. The iota below
 // stays last.
-fn Lookalikes.settle(self, take text: Text) -> Text {
+fn Reducer.settle(self, take text: Text) -> Text {
   if @floating.is_empty() or not text.char_list().any(char => @floating.has(char)) { return text }
 
   classes = UnicodeData.combining_classes(text)

@@ -2,6 +2,8 @@ import random
 import ./helpers
 import ./table_file
 
+fn Lookalikes.skeleton(self, text: Str) -> Text { @skeletons(text).0 }
+
 fn Lookalikes.confuses(self, one: Str, other: Str) -> Bool { @skeleton(one) == @skeleton(other) }
 
 test "with no table, only folding applies" {
@@ -122,7 +124,7 @@ test "in any table, swapping one side of a pair for the other keeps the skeleton
     "{spell(before)}pqcl{spell(after)}",
   )
 
-  if not lookalikes.is_complete() { return }
+  if not lookalikes.fine.is_complete() { return }
   for (one, other) in pairs {
     expect lookalikes.confuses(spell(before + one + after), spell(before + other + after))
   }
@@ -263,7 +265,7 @@ test "only the lines join ASCII letters, and never a foreign letter's case or st
     lines = draw_lines(edit rng)
     lookalikes = lookalikes_for(lines)
     caseless = lookalikes_for(lines.map(line => line.map(entry => with_stand_ins(entry))))
-    if not lookalikes.is_complete() or not caseless.is_complete() { continue }
+    if not lookalikes.fine.is_complete() or not caseless.fine.is_complete() { continue }
     expect (lines, lookalikes.groups(ascii_letters)) == (lines, caseless.groups(ascii_letters))
     compared += 1
   }
@@ -280,7 +282,7 @@ test "the order of a table's lines, and of their entries, changes nothing" {
     lines = draw_lines(edit rng)
     lookalikes = lookalikes_for(lines)
     reversed = lookalikes_for(lines.reversed().map(line => line.reversed()))
-    if not lookalikes.is_complete() or not reversed.is_complete() { continue }
+    if not lookalikes.fine.is_complete() or not reversed.fine.is_complete() { continue }
     expect (lines, lookalikes.groups(words)) == (lines, reversed.groups(words))
     compared += 1
   }

@@ -142,7 +142,7 @@ test "a second file for one option isn't allowed to replace the first" with scen
 
 test "a table that may miss lookalikes gets a warning" with scenarios {
   with_tool(() => {
-    write_file("table", "aba bab\n")
+    write_file("table", each("aba bab\n", "aba Ж\nbab ж\n"))  // The second only joins them by case.
     outcome = run_command(site, input: "b")
     expect outcome.stdout == "1: accepted b\n" and outcome.stderr.contains("may be missed")
   })
@@ -441,7 +441,10 @@ test "an entry of one character means the same in either spelling" with scenario
   (listed, typed) = (each("\u{2126}", "\u{3a9}"), each("\u{2126}", "\u{3a9}"))
   with_tool(() => {
     write_file("table", "Q {listed}\nw ω\n")
-    write_file("existing", "q1\nw2\n")
-    expect headlines_for("{typed}1\n{typed}2") == ["1: refused \u{3a9}1", "2: accepted \u{3a9}2"]
+
+    // It clashes with both, but is named as the one that this case looks like.
+    write_file("existing", "w1\nq1\n")
+    expect output_for("{typed}1")[..2]
+      == ["1: refused \u{3a9}1", "  looks like the existing name q1"]
   })
 }

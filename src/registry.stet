@@ -22,17 +22,34 @@ pub spec fn Holder.stands_for(self, entry: Entry) -> Bool {
 pub type Registry {
   by_skeleton: Map<Text, Holder> = Map(),
   by_folded: Map<Text, Holder> = Map(),
+  by_coarse: Map<Text, Holder> = Map(),
+  split_by_coarse: Map<Text, Holder> = Map(),  // Only the names that have a split letter.
   pub readonly entries: ProofOnly<List<Entry>> = proof_only([]),
 }
-  // Every entry can be looked up both ways, and a lookup finds nothing else.
+  // Every entry can be looked up each way, and a lookup finds nothing else.
   claim every entry in @entries {
-    @by_skeleton.has(entry.name.skeleton) and @by_folded.has(entry.name.folded)
+    @by_skeleton.has(entry.name.skeleton)
+      and @by_folded.has(entry.name.folded)
+      and @by_coarse.has(entry.name.coarse_skeleton)
+      and if entry.name.has_split_letter { @split_by_coarse.has(entry.name.coarse_skeleton) }
   }
   claim every skeleton, holder in @by_skeleton {
     any entry in @entries { entry.name.skeleton == skeleton and holder.stands_for(entry) }
   }
   claim every folded, holder in @by_folded {
     any entry in @entries { entry.name.folded == folded and holder.stands_for(entry) }
+  }
+  claim every coarse, holder in @by_coarse {
+    any entry in @entries {
+      entry.name.coarse_skeleton == coarse and holder.stands_for(entry)
+    }
+  }
+  claim every coarse, holder in @split_by_coarse {
+    any entry in @entries {
+      entry.name.has_split_letter
+        and entry.name.coarse_skeleton == coarse
+        and holder.stands_for(entry)
+    }
   }
 
 pub fn Registry.new() -> Registry {
@@ -42,7 +59,10 @@ pub fn Registry.new() -> Registry {
 }
 
 pub spec fn are_alike(one: Name, other: Name) -> Bool {
-  one.skeleton == other.skeleton or one.folded == other.folded
+  one.skeleton == other.skeleton
+    or one.folded == other.folded
+    or ((one.has_split_letter or other.has_split_letter)
+      and one.coarse_skeleton == other.coarse_skeleton)
 }
 
 pub spec fn Registry.is_taken(self, name: Name) -> Bool {
@@ -65,6 +85,10 @@ pub fn Registry.hold(edit self, name: Name, source: Source) {
   holder = Holder { text: name.text, source }
   if not @by_skeleton.has(name.skeleton) { @by_skeleton[name.skeleton] = holder }
   if not @by_folded.has(name.folded) { @by_folded[name.folded] = holder }
+  if not @by_coarse.has(name.coarse_skeleton) { @by_coarse[name.coarse_skeleton] = holder }
+  if name.has_split_letter and not @split_by_coarse.has(name.coarse_skeleton) {
+    @split_by_coarse[name.coarse_skeleton] = holder
+  }
 }
 
 // Returns the verdict that the name would get if it were requested next.
@@ -75,6 +99,8 @@ pub fn Registry.judge(self, name: Name) -> Verdict {
 
   if @by_folded.get(name.folded) is some(holder) { return :refused(holder) }
   if @by_skeleton.get(name.skeleton) is some(holder) { return :refused(holder) }
+  rivals = if name.has_split_letter { @by_coarse } else { @split_by_coarse }
+  if rivals.get(name.coarse_skeleton) is some(holder) { return :refused(holder) }
   if name.is_clean() { :accepted } else { :refused(none) }
 }
 

@@ -89,3 +89,30 @@ test "changing a member's case and swapping in lookalikes never gets a newcomer 
       == (request, like(unicode.nfc(member), :existing))
   }
 }
+
+fn clash(member: Str, request: Str, extra: Str = "") -> Bool {
+  pairs = helpers.sample_pairs() + extra.lines().flat_map(line => table_file.parse_line(line))
+  lookalikes = Lookalikes.of(pairs)
+  var registry = Registry()
+  registry.hold(Name(member, lookalikes), :existing)
+  registry.judge(Name(request, lookalikes)) is :refused(some(_))
+}
+
+test "one split letter in either name makes every split letter's looks count as one" {
+  (one, other) = each(("\u{3bd}an", "nav"), ("\u{1d6b4}ay", "vau"), ("\u{3cd}n", "ýv"))
+  expect clash(one, other) and clash(other, one)
+}
+
+test "other names keep those looks apart" {
+  expect not clash("nan", "van") and not clash("n\u{3b1}y", "v\u{3b1}u")
+  expect not clash("Strasse", "Strabe", "B ß") and clash("Strasse", "Straß\u{435}", "B ß")
+}
+
+test "a letter is split even if one of its cases is only listed in a style" {
+  expect clash("\u{1d6aa}a", "\u{3b3}\u{430}", "T \u{1d6aa}\nr \u{3b3}")  // Gamma, in bold.
+}
+
+test "neither the long s nor a character without cases is a split letter" {
+  expect not clash("f\u{3c5}n", "s\u{3c5}n") and not clash("neſt", "veſt")
+  expect not clash("\u{3c5}-", "\u{3c5}_", "_ U+2011")  // That's a style of the hyphen.
+}

@@ -41,6 +41,14 @@ def simplify(text: str) -> list[str]:
     return [simpler(char) for char in text]
 
 
+def other_cases(char: str) -> list[str]:
+    plain = unicodedata.normalize("NFKD", char)
+
+    # `upper` never leads to the capital sharp s.
+    forms = {plain.upper(), plain.casefold(), "\u1e9e"} - {plain}
+    return sorted(form for form in forms if form.casefold() == plain.casefold())
+
+
 def categories(text: str) -> list[str]:
     return [unicodedata.category(char) for char in text]
 

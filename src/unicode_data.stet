@@ -27,6 +27,9 @@ pub port UnicodeData {
   // Says whether a character in normal form D is a style of another, as "𝐀" and the micro sign are.
   is_styled(char: Char) readonly -> Bool
 
+  // Returns a character's other cases, without its style: its capital, and what it folds to.
+  other_cases(char: Char) readonly -> List<Text>
+
   // Returns each character's general category. It's several times quicker than `describe`.
   categories(text: Str) readonly -> List<Text>
 
