@@ -182,6 +182,45 @@ test "an upsilon clashes with both of its looks, which don't clash with each oth
   })
 }
 
+test "a digit in front can't imitate a digit behind" with scenarios {
+  with_tool(() => {
+    write_file("existing", "דן1\nمحمد123\n")
+    expect output_for("1דן\n123محمد\nمحمد_7\n7eleven\n123") == [
+      "1: refused <U+0031>דן",
+      "  at 1, may be drawn out of order: U+0031 DIGIT ONE",
+      "  free: דן דן2 דן3",
+      "2: refused <U+0031><U+0032><U+0033>محمد",
+      "  at 1, may be drawn out of order: U+0031 DIGIT ONE",
+      "  at 2, may be drawn out of order: U+0032 DIGIT TWO",
+      "  at 3, may be drawn out of order: U+0033 DIGIT THREE",
+      "  free: محمد محمد2 محمد3",
+      "3: accepted محمد_7",
+      "4: accepted 7eleven",
+      "5: accepted 123",
+    ]
+  })
+}
+
+test "a character that runs the other way is a flaw, and may be a disguise too" with scenarios {
+  with_tool(() => {
+    write_file("table", "l U+05D5\n")
+    expect output_for("paypa\u{5d5}\nדןx\u{200b}\n\u{200f}sam") == [
+      "1: refused paypa<U+05D5>",
+      "  looks like the existing name paypal",
+      "  at 6, passes for l: U+05D5 HEBREW LETTER VAV",
+      "  at 6, may be drawn out of order: U+05D5 HEBREW LETTER VAV",
+      "  free: paypa paypa2 paypa3",
+      "2: refused דן<U+0078><U+200B>",
+      "  at 3, may be drawn out of order: U+0078 LATIN SMALL LETTER X",
+      "  at 4, invisible character: U+200B ZERO WIDTH SPACE",
+      "  free: דן דן2 דן3",
+      "3: refused <U+200F>sam",
+      "  at 1, invisible character: U+200F RIGHT-TO-LEFT MARK",
+      "  free: sam sam2 sam3",
+    ]
+  })
+}
+
 // Generated names are built from a few pieces, so that they often clash. `look` is what a reader
 // takes the piece for.
 table Piece  | text: Str  | look: Str {
