@@ -65,6 +65,16 @@ pub spec fn is_sound(characters: [Character]) -> Bool {
   every at in 0..characters.size { is_sound_at(characters, at) }
 }
 
+spec fn runs_leftward(character: Character) -> Bool { character.bidi_class is "R" | "AL" }
+
+// If anything in the name runs from right to left, the name begins with such a character, and has
+// none that runs from left to right.
+pub spec fn runs_one_way(characters: [Character]) -> Bool {
+  if any character in characters { runs_leftward(character) } {
+    runs_leftward(characters[0]) and every character in characters { character.bidi_class != "L" }
+  }
+}
+
 spec fn is_accent(character: Character) -> Bool {
   character.category.starts_with("M") and character.marks.count(mark => mark.is_accent) > 0
 }
@@ -102,12 +112,13 @@ fn stacking_flaw(stack: [Mark], added: [Mark]) -> Kind? {
 // Returns at most one flaw for each character, in order. The name should be in normal form C, so
 // that a letter that Unicode has ready-made, such as Greek's "ᾅ", is let through with its accents.
 pub fn find(name: Str) -> List<Flaw> {
-  // A name has no flaws just if it's plain ASCII, or Python's description of it is sound.
+  // A name has no flaws just if it's plain ASCII, or Python's description of it is sound and
+  // runs one way.
   claim if is_plain_ascii(name) {
     result.size == 0
   } else {
     any UnicodeData.describe(text) returned characters {
-      text == name and (result.size == 0) == is_sound(characters)
+      text == name and (result.size == 0) == (is_sound(characters) and runs_one_way(characters))
     }
   }
 

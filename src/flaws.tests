@@ -10,7 +10,14 @@ test "invisible characters are found, whatever their category" {
 }
 
 test "the blank hieroglyphs are invisible, once Python knows them as letters" {
-  blank = Character { char: each('\u{13441}', '\u{13442}'), category: "Lo", name: none, marks: [] }
+  blank = Character {
+    char: each('\u{13441}', '\u{13442}'),
+    category: "Lo",
+    bidi_class: "L",
+    name: none,
+    marks: [],
+  }
+
   expect find_among([blank]) == [Flaw { index: 0, kind: :invisible }]
 }
 

@@ -67,6 +67,12 @@ def marks_in(char: str) -> list[Mark]:
 
 def describe(text: str) -> list[Character]:
     return [
-        Character(char, unicodedata.category(char), unicodedata.name(char, None), marks_in(char))
+        Character(
+            char,
+            unicodedata.category(char),
+            unicodedata.bidirectional(char),
+            unicodedata.name(char, None),
+            marks_in(char),
+        )
         for char in text
     ]

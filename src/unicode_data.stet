@@ -3,6 +3,7 @@
 pub data Character {
   char: Char,
   category: Text,     // The general category, such as "Lu".
+  bidi_class: Text,   // The bidirectional class, such as "AL".
   name: Text?,        // Controls and unassigned characters have none.
   marks: List<Mark>,  // The marks that it decomposes to, such as the acute in "é".
 }
