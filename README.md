@@ -36,6 +36,8 @@ Files are UTF-8, with one name on each line, ending in LF or CR LF. With no file
 
 Each line of the table lists two or more sequences that look alike, in any order, as in `m rn`. `U+0430` stands for a character, and `#` begins a comment. A hex digit straight after a code needs a code of its own, as in `U+2019U+0041`. The sample table is only a start: apart from case and styles such as full width, **a lookalike that isn't in your table isn't caught.**
 
+A request has to run one way, so `1דן`, which a page may draw like `דן1`, is refused. Existing names and reserved words needn't, but **one that breaks this rule isn't protected against the same characters in another order.** Beside the member `1דן`, `דן1` is accepted.
+
 ## How it works
 A name's skeleton is what's left once case, styles and invisible characters are folded away, and each lookalike is given one spelling. If the table gives a letter's cases different looks, as the sample does for Greek's nu (`N`, `v`), names with that letter are also compared by a coarse skeleton, in which those looks count as one. Normalization, case folding, categories and character names come from Python (src/unicode_data.py), in a sandbox. The decisions are made in Stet: start at src/batch.stet.
 
@@ -44,7 +46,7 @@ Two names are *alike* here if they have the same skeleton, or the same spelling 
 - Every existing name and reserved word that was read is protected, and all names are reduced by the one table.
 - No two names that are accepted in a batch are alike, and none is like an existing name or a reserved word.
 - A request is accepted just if it isn't empty, has no flaw, and is like no existing name, reserved word or name accepted earlier. If it's like any of those, the verdict holds one that it's like.
-- A name has no flaw just if it's all visible ASCII, or if by Python's description it has no invisible or unknown character, and no stray, repeated or stacked accent, by the limits in NOTES.md. Whatever Python says, an accepted name has no character outside ASCII that Unicode lists as ignorable.
+- A name has no flaw just if it's all visible ASCII, or if by Python's description it has no invisible or unknown character, no stray, repeated or stacked accent, and nothing that may be drawn out of order, by the rules in NOTES.md. Whatever Python says, an accepted name has no character outside ASCII that Unicode lists as ignorable.
 - Names in visible ASCII that differ only in case are alike.
 - Canonically equivalent spellings of a name get the same verdict, on two conditions: that Python gives them one normal form, and that the same text always gets the same flaws, skeletons and folded spelling. Working those out uses nothing but Python's answers and the table, but Python can't be proved to repeat itself.
 - Every alternative would be accepted straight after its refusal, or after the batch, and one refusal's alternatives are unlike each other. The search makes sure of that by judging each one before it's offered.

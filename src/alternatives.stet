@@ -21,10 +21,13 @@ pub fn suggest(
     every j in 0..i { not are_alike(result[j], result[i]) }
   }
 
-  stem = choose_stem(request, clash)
+  // Taking out a letter leaves its accents on the one before, where they may be flaws in turn.
+  var stem = Name(choose_stem(request, clash), lookalikes)
+  while not stem.flaws.is_empty() { stem = Name(stem.without_flaws(), lookalikes) }
+
   var found = List<Name>(), number = 1
   while found.size < wanted {
-    name = Name(if number == 1 { stem } else { "{stem}{number}" }, lookalikes)
+    name = if number == 1 { stem } else { Name("{stem.text}{number}", lookalikes) }
     is_new = found.all(other => not other.is_like(name))
     is_free = is_new and registry.judge(name) is :accepted
     if is_free { found.push(name) }
@@ -39,12 +42,7 @@ pub fn suggest(
 // The stem is the request without its flaws. If it mixes foreign lookalikes into an ASCII name,
 // the ASCII spelling is used instead, so that the trick isn't handed back.
 fn choose_stem(request: Name, clash: Holder?) -> Text {
-  flawed = request.flawed_indexes()
-  var stem = ""
-  for index, char in request.text.char_list() {
-    if not flawed.has(index) { stem.push_char(char) }
-  }
-
+  stem = request.without_flaws()
   if stem.is_empty() { return fallback_stem }
   is_mixed = stem.bytes.any(byte => byte.is_letter()) and not stem.bytes.is_ascii()
   if is_mixed and clash is some(holder) and flaws.is_visible_ascii(holder.text) {

@@ -11,6 +11,10 @@ test "the name without its flaws comes first" {
   expect suggestions("Zo\u{200b}é\u{301}", []) == ["Zoé", "Zoé2", "Zoé3"]
 }
 
+test "an accent goes too if it can't move to the letter before its own" {
+  expect suggestions("é\u{5d5}\u{301}", []) == ["é", "é2", "é3"]
+}
+
 test "a name with nothing left gets a plain stem" {
   expect suggestions(each("", "\u{200b}\u{301}"), []) == ["user", "user2", "user3"]
 }

@@ -76,9 +76,10 @@ fn look_alike(one: Str, other: Str, reducer: Reducer) -> Bool {
 }
 
 // Flawed characters are left out, since they're reported as flaws. Unknown ones stay, since a table
-// may say what they look like.
+// may say what they look like, and so do those that may be drawn out of order.
 fn letters(name: Name) -> List<Letter> {
-  skipped = Set.of(name.flaws.filter(flaw => flaw.kind is not :unknown).map(flaw => flaw.index))
+  left_out = name.flaws.filter(flaw => flaw.kind is not :unknown | :out_of_order)
+  skipped = Set.of(left_out.map(flaw => flaw.index))
   var found = List<Letter>()
   for index, character in UnicodeData.describe(name.text) {
     if skipped.has(index) { continue }

@@ -11,6 +11,7 @@ pub table Kind    | reason: Str {
   stray_accent    | "accent with nothing to sit on"
   repeated_accent | "repeated accent"
   stacked_accent  | "too many accents on one letter"
+  out_of_order    | "may be drawn out of order"
 }
 
 // `index` counts the name's characters from 0.
@@ -127,7 +128,36 @@ pub fn find(name: Str) -> List<Flaw> {
     every char in name.char_list() { not is_blank(char) }
   }
 
-  if is_visible_ascii(name) { [] } else { find_among(UnicodeData.describe(name)) }
+  if is_visible_ascii(name) { return [] }
+  characters = UnicodeData.describe(name)
+  others = find_among(characters)
+  (others + find_out_of_order(characters, others)).sorted_by(flaw => flaw.index)
+}
+
+type Direction = left_to_right | right_to_left
+
+table direction_of(bidi_class: Str) -> Direction? {
+  "L"         => :left_to_right
+  "R" or "AL" => :right_to_left
+  else        => none
+}
+
+// The first character that runs either way sets the name's direction. Characters that have one of
+// the `others` are left aside.
+fn find_out_of_order(characters: [Character], others: [Flaw]) -> List<Flaw> {
+  claim if others.size == 0 { (result.size == 0) == runs_one_way(characters) }
+
+  flawed = Set.of(others.map(flaw => flaw.index))
+  indexes = List.filled_by(characters.size, index => index).filter(index => not flawed.has(index))
+  directions = characters.map(character => direction_of(character.bidi_class))
+  first = indexes.first_where(index => directions[index] is not none) else return []
+  misplaced = if directions[first] == :left_to_right {
+    indexes.filter(index => directions[index] == :right_to_left)
+  } else {
+    indexes.filter(index => directions[index] == :left_to_right or index < first)
+  }
+
+  misplaced.map(index => Flaw { index, kind: :out_of_order })
 }
 
 fn find_among(characters: [Character]) -> List<Flaw> {

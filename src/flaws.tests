@@ -53,6 +53,24 @@ test "an invisible character neither splits a stack nor carries an accent" {
   expect find("\u{3164}\u{301}").map(flaw => flaw.kind) == [:invisible, :stray_accent]
 }
 
+fn out_of_order(name: Str) -> List<Size> {
+  find(name).filter(flaw => flaw.kind is :out_of_order).map(flaw => flaw.index)
+}
+
+test "the first character that runs either way sets the direction" {
+  letter = each("\u{5d3}", "\u{645}")  // Hebrew's class is R, and Arabic's is AL.
+  expect out_of_order("_1x{letter}2{letter}y") == [3, 5]
+  expect out_of_order("_\u{661}\u{301}{letter}x2{letter}山") == [0, 1, 2, 4, 7]
+  expect find("{letter}\u{5d3}\u{645}_1\u{661}") == []
+}
+
+test "a character with another flaw has no direction, and gets no second flaw" {
+  expect find("\u{200e}\u{e000}\u{93e}\u{5d3}").map(flaw => flaw.kind)
+    == [:invisible, :unknown, :stray_accent]
+  expect find("1\u{200b}\u{5d3}\u{200e}x").map(flaw => flaw.kind)
+    == [:out_of_order, :invisible, :invisible, :out_of_order]
+}
+
 // The tests below go by Stet's own Unicode data, so that Python isn't checked against itself.
 fn chars_with(property: Str) -> List<Char> {
   bounds = unicode.property_ranges(property) else panic("no such property")
@@ -99,7 +117,10 @@ test "every other letter, number, punctuation mark and symbol is let through" {
   chars = known_to_python(["L", "N", "P", "S"].flat_map(chars_with))
   expect chars.size > 140_000
   flawed = "\u{115f}\u{1160}\u{3164}\u{ffa0}\u{13441}\u{13442}\u{2800}\u{fffc}\u{fffd}\u{1d159}"
-  expect find(spell(chars)).map(flaw => chars[flaw.index]) == known_to_python(flawed.char_list())
+
+  // They run both ways, since they're all in one name.
+  found = find(spell(chars)).filter(flaw => flaw.kind is not :out_of_order)
+  expect found.map(flaw => chars[flaw.index]) == known_to_python(flawed.char_list())
 }
 
 fn has_flaw(spelling: Str) -> Bool { not find(unicode.nfc(spelling)).is_empty() }

@@ -318,7 +318,9 @@ fn parse_pointer(line: Str) -> Pointer? {
 
 fn spell(spots: [Spot]) -> Text { spots.map(spot => "{spot.char}").join("") }
 
-fn sound_spots(name: Str) -> List<Spot> { model.spots_of(name).filter(spot => spot.flaw is none) }
+fn sound_spots(name: Str) -> List<Spot> {
+  model.spots_of(name).filter(spot => spot.flaw is none or spot.flaw == model.out_of_order)
+}
 
 // Puts back what each disguise is said to pass for, and checks that this is true of it.
 fn unmasked(request: Str, holder: Str, disguises: [Pointer], drawn: Site) -> Text {

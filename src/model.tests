@@ -5,6 +5,7 @@ import unicode
 
 const hidden = '\u{200b}'
 const acute = '\u{301}'
+const vav = '\u{5d5}'  // The only character here that runs from right to left.
 
 // The lines that a table may have. To find what a name looks like, each `from` is replaced by its
 // `to`, in this order.
@@ -15,6 +16,7 @@ table Line   | entries: Str | from: Str  | to: Str {
   capital_nu | "N U+039D"   | "\u{3bd}"  | "n"
   capital_i  | "I l"        | "i"        | "l"
   one        | "1 l"        | "1"        | "l"
+  hebrew_vav | "l U+05D5"   | "\u{5d5}"  | "l"
   two        | "2 Z"        | "2"        | "z"
   m          | "m rn"       | "m"        | "rn"
   w          | "w vv"       | "w"        | "vv"
@@ -26,7 +28,7 @@ const families: List<List<Text>> = [
   ["e", "E", "Ｅ", "\u{435}", "\u{415}", "é", "e\u{301}"],
   ["n", "N", "\u{39d}", "\u{3bd}", "r"],
   ["v", "\u{39d}", "\u{3bd}", "\u{1d6b4}"],
-  ["l", "L", "I", "i", "1"],
+  ["l", "L", "I", "i", "1", "\u{5d5}"],
   ["m", "M", "rn", "nn"],
   ["w", "vv", "v\u{3bd}", "v"],
   ["2", "z", "3"],
@@ -90,6 +92,8 @@ pub fn Site.are_alike(self, one: Str, other: Str) -> Bool {
 // A character of a name in normal form C, with its position from 1 and the reason that it's flawed.
 pub data Spot { char: Char, position: Int, flaw: Text? }
 
+pub const out_of_order = "may be drawn out of order"
+
 pub fn spots_of(name: Str) -> List<Spot> {
   var spots = List<Spot>(), letter = ""
   for index, char in unicode.nfc(name).char_list() {
@@ -105,6 +109,15 @@ pub fn spots_of(name: Str) -> List<Spot> {
     }
 
     spots.push(Spot { char, position: index + 1, flaw })
+  }
+
+  first = spots.first_where(spot => unicode.is_letter(spot.char)) else return spots
+  (start, runs_leftward) = (first.position, first.char == vav)
+  for edit spot in spots {
+    runs_other_way = unicode.is_letter(spot.char) and (spot.char == vav) != runs_leftward
+    if spot.flaw is none and (runs_other_way or (runs_leftward and spot.position < start)) {
+      spot.flaw = out_of_order
+    }
   }
 
   spots

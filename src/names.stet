@@ -64,4 +64,12 @@ pub fn Name.is_like(self, other: Name) -> Bool {
     or ((@has_split_letter or other.has_split_letter) and @coarse_skeleton == other.coarse_skeleton)
 }
 
-pub fn Name.flawed_indexes(self) -> Set<Size> { Set.of(@flaws.map(flaw => flaw.index)) }
+pub fn Name.without_flaws(self) -> Text {
+  flawed = Set.of(@flaws.map(flaw => flaw.index))
+  var kept = ""
+  for index, char in @text.char_list() {
+    if not flawed.has(index) { kept.push_char(char) }
+  }
+
+  kept
+}
