@@ -221,6 +221,44 @@ test "a character that runs the other way is a flaw, and may be a disguise too" 
   })
 }
 
+const too_long = "  the name is longer than 64 characters"
+
+test "a request may have 64 characters, counted in normal form C" with scenarios {
+  (longest, stem) = ("é".repeat(64), "é".repeat(63))
+  queue = ["e\u{301}".repeat(64), longest, "b".repeat(65), "e\u{301}".repeat(65)]
+  with_tool(() => {
+    expect output_for(queue.join("\n")) == [
+      "1: accepted {longest}",
+      "2: refused {longest}",
+      "  looks like the newly accepted name {longest}",
+      "  free: {stem}2 {stem}3 {stem}4",
+      "3: refused",
+      too_long,
+      "  free: user user2 user3",
+      "4: refused",
+      too_long,
+      "  free: user user2 user3",
+    ]
+  })
+}
+
+test "a longer member is protected, but a longer request isn't compared" with scenarios {
+  stem = "a".repeat(63)
+  with_tool(() => {
+    write_file("existing", "{stem}rn\n")
+    write_file("reserved", "user\n")
+    expect output_for("{stem}m\n{stem}rn") == [
+      "1: refused {stem}m",
+      "  looks like the existing name {stem}rn",
+      "  at 64, passes for rn: U+006D LATIN SMALL LETTER M",
+      "  free: {stem}2 {stem}3 {stem}4",
+      "2: refused",
+      too_long,
+      "  free: user2 user3 user4",
+    ]
+  })
+}
+
 // Generated names are built from a few pieces, so that they often clash. `look` is what a reader
 // takes the piece for.
 table Piece  | text: Str  | look: Str {
