@@ -77,6 +77,12 @@ pub fn process(edit registry: Registry, requests: [Name], lookalikes: Lookalikes
     }
   }
 
+  // No name that's accepted or suggested is longer than 64 characters.
+  claim every i, request in requests {
+    (if result[i].is_accepted() { request.text.char_count() <= 64 })
+      and every name in result[i].alternatives { name.text.char_count() <= 64 }
+  }
+
   // One refusal's alternatives are unlike each other.
   claim every outcome in result {
     every i in 0..outcome.alternatives.size {

@@ -2,7 +2,10 @@
 # Runs a large site, and some huge requests, through the built program.
 set -eu
 
-check() { timeout 120 "$PROGRAM" --table table --existing existing --reserved reserved queue > out; }
+check() {
+  timeout "${1:-120}" "$PROGRAM" --table table --existing existing --reserved reserved queue > out
+}
+
 repeat() { yes "$(printf "$1")" | head -n "$2" | tr -d '\n'; }
 
 printf 'm rn nn\nl I 1\n' > table
@@ -21,3 +24,13 @@ repeat m 100000 > existing
 check
 test "$(grep -c 'passes for m' out)" = 100000
 test "$(grep -c 'repeated accent' out)" = 399998
+
+# Requests of a million characters, of the kinds that are slowest to rewrite, to describe and to
+# normalize. Each takes a few seconds at most, and gets the same three lines.
+echo 'w vv uu' > table
+: > existing
+for halves in 'vu w' 'a \314\201' '\314\201 \314\243' '\341\276\202 \360\235\205\240' '\357\267\272 \342\200\213'; do
+  { repeat "${halves% *}" 500000; repeat "${halves#* }" 500000; } > queue
+  check 20
+  printf '1: refused\n  the name is longer than 64 characters\n  free: user user2 user3\n' | cmp - out
+done
