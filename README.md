@@ -36,6 +36,8 @@ Files are UTF-8, with one name on each line, ending in LF or CR LF. With no file
 
 Each line of the table lists two or more sequences that look alike, in any order, as in `m rn`. `U+0430` stands for a character, and `#` begins a comment. A hex digit straight after a code needs a code of its own, as in `U+2019U+0041`. The sample table is only a start: apart from case and styles such as full width, **a lookalike that isn't in your table isn't caught.**
 
+A request may have up to 64 characters, while existing names and reserved words are protected at any length.
+
 A request has to run one way, so `1דן`, which a page may draw like `דן1`, is refused. Existing names and reserved words needn't, but **one that breaks this rule isn't protected against the same characters in another order.** Beside the member `1דן`, `דן1` is accepted.
 
 ## How it works
@@ -45,11 +47,11 @@ A name's skeleton is what's left once case, styles and invisible characters are 
 Two names are *alike* here if they have the same skeleton, or the same spelling once case and style are folded away, or the same coarse skeleton where either has such a letter. The proofs take all of those as they were found. They start from the lines that were read, and end at each verdict's first word.
 - Every existing name and reserved word that was read is protected, and all names are reduced by the one table.
 - No two names that are accepted in a batch are alike, and none is like an existing name or a reserved word.
-- A request is accepted just if it isn't empty, has no flaw, and is like no existing name, reserved word or name accepted earlier. If it's like any of those, the verdict holds one that it's like.
+- A request is accepted just if it has 1 to 64 characters in normal form C, has no flaw, and is like no existing name, reserved word or name accepted earlier. If it's like any of those, and isn't too long, the verdict holds one that it's like.
 - A name has no flaw just if it's all visible ASCII, or if by Python's description it has no invisible or unknown character, no stray, repeated or stacked accent, and nothing that may be drawn out of order, by the rules in NOTES.md. Whatever Python says, an accepted name has no character outside ASCII that Unicode lists as ignorable.
 - Names in visible ASCII that differ only in case are alike.
 - Canonically equivalent spellings of a name get the same verdict, on two conditions: that Python gives them one normal form, and that the same text always gets the same flaws, skeletons and folded spelling. Working those out uses nothing but Python's answers and the table, but Python can't be proved to repeat itself.
-- Every alternative would be accepted straight after its refusal, or after the batch, and one refusal's alternatives are unlike each other. The search makes sure of that by judging each one before it's offered.
+- Every alternative keeps to the 64 characters, and would be accepted straight after its refusal, or after the batch, and one refusal's alternatives are unlike each other. The search makes sure of that by judging each one before it's offered.
 - Requests are described in order, each with its own verdict, as "accepted" or "refused".
 
 ## What's checked as it runs
@@ -63,4 +65,5 @@ Two names are *alike* here if they have the same skeleton, or the same spelling 
 - That respelling the queue, the existing names, the reserved words or the table leaves the output the same, word for word.
 - That a refusal prints the right name, and points to the right characters at the right positions.
 - That any alternatives are found, and that they're accepted when they're typed back in as printed.
+- That a request of a million characters is quickly refused, and that an alternative loses no more characters than it has to.
 - Reading the options and the files, and that every verdict is printed, in order.

@@ -27,7 +27,7 @@ pub fn suggest(
 
   var found = List<Name>(), number = 1
   while found.size < wanted {
-    name = if number == 1 { stem } else { Name("{stem.text}{number}", lookalikes) }
+    name = if number == 1 { stem } else { Name(numbered(stem.text, number), lookalikes) }
     is_new = found.all(other => not other.is_like(name))
     is_free = is_new and registry.judge(name) is :accepted
     if is_free { found.push(name) }
@@ -37,6 +37,14 @@ pub fn suggest(
   }
 
   found
+}
+
+// Takes just enough characters off the end of the stem to make room for the number.
+fn numbered(stem: Str, number: Int) -> Text {
+  digits = "{number}"
+  var text = ""
+  for char in stem.char_list().first_items(names.max_length - digits.size) { text.push_char(char) }
+  text + digits
 }
 
 // The stem is the request without its flaws. If it mixes foreign lookalikes into an ASCII name,

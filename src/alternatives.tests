@@ -39,6 +39,25 @@ test "a long run of taken numbers is skipped" {
   expect suggestions("bo", members) == ["bo1024", "bo1025", "bo1026"]
 }
 
+test "just enough characters come off the end to make room for the number" {
+  stem = "я".repeat(62)
+  members = ["{stem}ab", "{stem}a2", "{stem}a4"]
+  expect suggestions("{stem}ab", members) == ["{stem}a8", "{stem}a9", "{stem}10"]
+  expect suggestions(stem, [stem]) == ["{stem}2", "{stem}3", "{stem}4"]
+}
+
+test "room is counted once the name's flaws are gone, and its accents composed" {
+  stem = "a".repeat(61)
+  members = ["{stem}é", "{stem}é2", "{stem}é4"]
+  expect suggestions("{stem}e\u{200b}\u{301}", members) == ["{stem}é8", "{stem}é9", "{stem}é10"]
+}
+
+test "a member's ASCII name that's too long is only suggested with a number" {
+  stem = "a".repeat(62)
+  expect suggestions("{stem}\u{430}m", ["{stem}arn"], [("a", "\u{430}"), ("m", "rn")])
+    == ["{stem}a2", "{stem}a3", "{stem}a4"]
+}
+
 test "the search ends if no number can help" {
   expect suggestions("bo", ["bo"], List.filled_by(10, digit => ("o{digit}", "o"))) == []
 }

@@ -32,6 +32,7 @@ pub fn process(edit registry: Registry, requests: [Name], lookalikes: Lookalikes
   claim every i, request in requests {
     result[i].is_accepted()
       == (request.text.size > 0
+        and request.text.char_count() <= 64
         and request.flaws.size == 0
         and not (old registry).is_taken(request)
         and not any j in 0..i { result[j].is_accepted() and are_alike(requests[j], request) })

@@ -43,3 +43,11 @@ pub fn are_treated_alike(one: Str, other: Str, registry: Registry, lookalikes: L
   (first, second) = (Name(one, lookalikes), Name(other, lookalikes))
   first == second and registry.judge(first) == registry.judge(second)
 }
+
+// The same goes for requests, which may be too long to keep.
+pub fn are_judged_alike(one: Str, other: Str, registry: Registry, lookalikes: Lookalikes) -> Bool {
+  claim if are_equivalent(one, other) and same_text_gets_same_answers() { result }
+
+  (first, second) = (Name.requested(one, lookalikes), Name.requested(other, lookalikes))
+  first == second and registry.judge(first) == registry.judge(second)
+}

@@ -58,7 +58,7 @@ fn read_table(file: cli.File) -> Lookalikes {
 fn read_requests(file: cli.FileOrDash?, lookalikes: Lookalikes) -> List<Name> {
   var requests = List<Name>()
   io.reader_or_stdin(file?.path())
-    .each_line(line => { requests.push(Name(line.utf8_lossy(), lookalikes)) })
+    .each_line(line => { requests.push(Name.requested(line.utf8_lossy(), lookalikes)) })
 
   requests
 }
@@ -96,6 +96,10 @@ fn print_outcomes(requests: [Name], outcomes: [Outcome], lookalikes: Lookalikes)
 fn run(options: Options) {
   // Every name is reduced by the one table.
   claim before Name.new(_, used) {
+    any read_table(file) returned table { file == options.lookalikes and identical(used, table) }
+  }
+
+  claim before Name.requested(_, used) {
     any read_table(file) returned table { file == options.lookalikes and identical(used, table) }
   }
 

@@ -473,6 +473,16 @@ test "canonically equivalent queues get the same output" (pieces: List<Tricky>) 
   })
 }
 
+test "the limit on length falls at one place in any spelling" with scenarios {
+  (name, count) = (each("ᾅ", "각", "\u{958}"), each(32, 33, 64, 65))
+  queue = name.repeat(count)
+  with_tool(() => {
+    expected = output_for(queue)
+    expect expected[0].contains("accepted") == (unicode.nfc(queue).char_count() <= 64)
+    expect output_for(unicode.nfd(queue)) == expected
+  })
+}
+
 type Word = List<Tricky> where 1 <= it.size <= 3
 type Words = List<Word> where it.size <= 3
 type TableLines = List<(Word, Word)> where it.size <= 3

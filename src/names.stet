@@ -4,6 +4,8 @@ import ./folding
 import ./lookalikes { Lookalikes }
 import ./unicode_data { UnicodeData }
 
+pub const max_length = 64  // For a new name, in characters of normal form C.
+
 pub type Name {
   pub readonly text: Text,  // In normal form C.
   pub readonly flaws: List<Flaw>,
@@ -17,6 +19,9 @@ pub type Name {
   // Compared if either name has a letter whose cases the table splits, as it may Greek's nu.
   pub readonly coarse_skeleton: Text,
   pub readonly has_split_letter: Bool,
+
+  // A request that's too long isn't kept. The empty name stands in for it, with this set.
+  pub readonly was_too_long: Bool = false,
 }
   // These hold whatever Python answers.
   claim if flaws.is_plain_ascii(@text) {
@@ -29,6 +34,28 @@ pub type Name {
 // equivalent spellings differently.
 pub fn Name.new(spelling: Str, lookalikes: Lookalikes) -> Name uses UnicodeData {
   claim any UnicodeData.compose(asked) returned text { asked == spelling and text == result.text }
+
+  of_normal(UnicodeData.compose(spelling), lookalikes)
+}
+
+// Like `new`, but does no more work on a request that's too long.
+pub fn Name.requested(spelling: Str, lookalikes: Lookalikes) -> Name uses UnicodeData {
+  claim any UnicodeData.compose(asked) returned text {
+    asked == spelling
+      and result.was_too_long == (text.char_count() > 64)
+      and result.text == if result.was_too_long { "" } else { text }
+  }
+
+  text = UnicodeData.compose(spelling)
+  if text.char_count() > max_length {
+    Name { ..of_normal("", lookalikes), was_too_long: true }
+  } else {
+    of_normal(text, lookalikes)
+  }
+}
+
+fn of_normal(take normal: Text, lookalikes: Lookalikes) -> Name {
+  claim result.text == normal and not result.was_too_long
   claim any flaws.find(text) returned found { text == result.text and found == result.flaws }
   claim any folding.fold(text) returned folded { text == result.text and folded == result.folded }
   claim any Lookalikes.skeletons(used, text) returned skeletons {
@@ -39,20 +66,21 @@ pub fn Name.new(spelling: Str, lookalikes: Lookalikes) -> Name uses UnicodeData 
 
   claim result.has_split_letter == lookalikes.has_split_letter(result.text, result.folded)
 
-  text = UnicodeData.compose(spelling)
-  (skeleton, coarse_skeleton) = lookalikes.skeletons(text)
-  folded = folding.fold(text)
+  (skeleton, coarse_skeleton) = lookalikes.skeletons(normal)
+  folded = folding.fold(normal)
   Name {
-    flaws: flaws.find(text),
-    has_split_letter: lookalikes.has_split_letter(text, folded),
+    flaws: flaws.find(normal),
+    has_split_letter: lookalikes.has_split_letter(normal, folded),
     skeleton,
     coarse_skeleton,
     folded,
-    text,
+    text: normal,
   }
 }
 
-pub fn Name.is_clean(self) -> Bool { not @text.is_empty() and @flaws.is_empty() }
+pub fn Name.is_clean(self) -> Bool {
+  not @text.is_empty() and @text.char_count() <= max_length and @flaws.is_empty()
+}
 
 // Says whether the two are alike even without the coarse comparison.
 pub fn Name.is_closely_like(self, other: Name) -> Bool {

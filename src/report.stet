@@ -24,6 +24,10 @@ pub fn describe(request: Name, outcome: Outcome, lookalikes: Lookalikes) -> Text
 }
 
 fn describe_refusal(request: Name, clash: Holder?, lookalikes: Lookalikes) -> Text {
+  if request.was_too_long {
+    return "refused\n  the name is longer than {names.max_length} characters\n"
+  }
+
   if request.text.is_empty() { return "refused\n  the name is empty\n" }
 
   characters = UnicodeData.describe(request.text)

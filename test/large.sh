@@ -18,12 +18,13 @@ check
 test "$(grep -c ': accepted ' out)" = 5000
 test "$(grep -c '^  free: ' out)" = 5000
 
-# A very long imitation, and a stack of 400,000 accents in the worst order for normalizing.
-repeat m 100000 > existing
-{ repeat rn 100000; printf '\nx'; repeat '\314\201' 200000; repeat '\314\243' 200000; } > queue
+# Members are protected at any length. One has a stack of 400,000 accents in the worst order for
+# normalizing, and the other is imitated by the longest request there can be.
+{ printf x; repeat '\314\201' 200000; repeat '\314\243' 200000; echo; } > existing
+{ repeat '\342\200\213' 100000; repeat rn 64; } >> existing
+repeat m 64 > queue
 check
-test "$(grep -c 'passes for m' out)" = 100000
-test "$(grep -c 'repeated accent' out)" = 399998
+test "$(grep -c 'passes for rn' out)" = 64
 
 # Requests of a million characters, of the kinds that are slowest to rewrite, to describe and to
 # normalize. Each takes a few seconds at most, and gets the same three lines.
