@@ -1,6 +1,6 @@
 """The Python side of unicode_data.stet."""
+import re
 import unicodedata
-from itertools import groupby
 
 from stet import Character, Mark
 
@@ -16,9 +16,16 @@ def presorted(text: str) -> str:
     if len(text) <= MAX_DIRECT_LENGTH:
         return text
 
-    parts = "".join(unicodedata.normalize("NFD", char) for char in text)
-    runs = groupby(parts, key=lambda char: unicodedata.combining(char) > 0)
-    return "".join("".join(sorted(run, key=unicodedata.combining)) for _, run in runs)
+    parts = text.translate({ord(char): unicodedata.normalize("NFD", char) for char in set(text)})
+
+    # A stack of fewer than 30 marks is left to unicodedata.
+    pieces, done = [], 0
+    for stack in re.finditer(rb"[^\x00]{30,}", combining_classes(parts)):
+        start, end = stack.span()
+        pieces += [parts[done:start], "".join(sorted(parts[start:end], key=unicodedata.combining))]
+        done = end
+
+    return "".join(pieces) + parts[done:]
 
 
 def compose(text: str) -> str:
@@ -54,7 +61,7 @@ def categories(text: str) -> list[str]:
 
 
 def combining_classes(text: str) -> bytes:
-    return bytes(unicodedata.combining(char) for char in text)
+    return bytes(map(unicodedata.combining, text))
 
 
 def marks_in(char: str) -> list[Mark]:

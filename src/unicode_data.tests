@@ -5,3 +5,10 @@ test "short and long texts are normalized as Stet's own library does it" {
   expect UnicodeData.compose(text) == unicode.nfc(text)
   expect UnicodeData.decompose(text) == unicode.nfd(text)
 }
+
+test "tall stacks of marks are put in order too, wherever they stand" {
+  stack = "\u{301}\u{323}\u{300}".repeat(each(9, 10, 40))
+  text = "{stack}ᾅ{stack}e{stack}\u{f73}{stack}{each("", "z")}"
+  expect UnicodeData.compose(text) == unicode.nfc(text)
+  expect UnicodeData.decompose(text) == unicode.nfd(text)
+}
