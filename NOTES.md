@@ -1,22 +1,14 @@
 # Notes
 
 ## Open questions
-- Should case tell names apart? The spec is silent. Here it doesn't, so a table that says `I` looks like `l` also makes `mail` clash with `mall`. Refusing too much seemed safer than letting `ADMIN` or `BiII` in.
 - Does writing the long `ſ` as `S` count as a change of case, for rule 7? Here it's a change of style, since `ſ` is a style of `s` and no foreign letter. The sample table makes it look like `f`. So beside the member `Meiſter`, `MEISTER` is refused, but `MElSTER` is accepted. Making it a split letter would count `f` and `s` as one in every name with a nu or an upsilon too.
-- Should a line about an accented letter cover that letter with a second accent? Here `â ă` catches `Tuắn` for `Tuấn`, but not `Hặn` for `Hận`, whose dot is sorted between the letter and its accent. For now, list `ậ ặ` too, or pair the accents themselves.
-- Should a table whose overlaps can't be worked out stop the run? Here it only gets a warning, and the exit code is 0.
-- Should one accent tell names apart? Here it does (`José` and `Jose` can both join), unless the table pairs them.
-- Should spaces, or the joiners that Persian, Indic scripts and emoji use, be allowed? Here they're refused as invisible.
-- Does "requested next" mean straight after the refusal, or after the batch? An alternative is free at both points.
-- Should marks that take room of their own, such as Devanagari's `ा`, count toward a stack? Here they don't, since they can be seen side by side. So one may be repeated without limit, though it can't begin a name, and a font may pile some of them up. The same goes for Hangul's conjoining letters.
-- Should a letter carry another script's marks? Here it may, up to the four, so a Latin `a` with four Hebrew cantillation marks is accepted.
 
 ## Rules that must always hold
 1. No two accepted names share a comparison form, even in one batch, and none shares one with an existing name or a reserved word.
 2. Swapping part of a member's name for something that the table says looks the same never gets a newcomer in, within the two limits on sequences below.
 3. No accepted name hides an invisible character or a stack of accents.
 4. Canonically equivalent spellings get the same verdict.
-5. Every suggested alternative would be accepted if it were requested next.
+5. Every suggested alternative would be accepted if it were requested next, both straight after the refusal and after the batch.
 6. Nobody is refused without a reason: a clean name that's like no other is accepted.
 7. Changing the case of a member's letters and swapping in the table's lookalikes never gets a newcomer in, within the limits on sequences.
 8. No accepted name is longer than 64 characters, or has a character that may be drawn out of order.
@@ -26,18 +18,22 @@
 - Every line of the queue is a request, and isn't trimmed. An empty line is refused, and so is one that isn't UTF-8. Blank lines in the other files are skipped, and the run stops at one that isn't UTF-8 or has a carriage return in the middle.
 - In the table, a code of five or six digits has to be in capitals, with no zero in front. So `U+0430e` stops the run, and is written `U+0430U+0065`.
 - A request of more than 64 characters, counted in normal form C, is refused without being compared with any name. Its verdict is an empty name's, alternatives included, with the reason `the name is longer than 64 characters`. One of a million characters takes no more than a few seconds.
+- Case doesn't tell names apart, so a table that says `I` looks like `l` also makes `mail` clash with `mall`. Case is as Unicode folds it, so Turkish's `ı` only matches `I` if the table says so.
+- One accent does tell names apart (`José` and `Jose` can both join), unless the table pairs them.
+- Spaces are refused as invisible, and so are the joiners that Persian, Indic scripts and emoji use.
 - Any visible character may be used. Private-use characters are refused, as are those that are newer than Python's Unicode data.
-- A letter may carry two accents, and four marks in all, counting those that belong to a script, such as Thai's vowels. A ready-made letter may have more accents. None of those may be repeated on a letter, and no mark may begin a name.
+- A letter may carry two accents, and four marks in all, counting those that belong to a script, such as Thai's vowels. A ready-made letter may have more accents. None of those may be repeated on a letter, and no mark may begin a name. A letter may carry another script's marks, up to the four.
+- Marks that take room of their own, such as Devanagari's `ा`, don't count toward a stack, and may repeat. So may Hangul's conjoining letters.
 - A character runs left to right if its bidirectional class is L, and right to left if it's R or AL. Leaving aside those with another flaw, the first that runs either way sets the name's direction. Each that runs the other way is a flaw, `may be drawn out of order`, and in a right-to-left name so is each character before that first one. If it also passes for part of a protected name, that's pointed out too.
 - A reserved word blocks only a whole name, so `admin2` is free.
 - Existing names and reserved words are protected at any length, and even if they're flawed or look like each other. A refusal shows their flaws by code too, including characters that may be drawn out of order.
 - Names are printed in normal form C, and positions count its characters from 1. A flawed character is shown as `<U+200B>`.
 - A refusal points to the shortest runs of letters that pass for others. If it finds none within four letters, it points to all the rest of the name.
 - A refusal gets up to three alternatives, none like another: the name without its flaws (or `user` if nothing's left), and then with a number. Just enough characters come off the end to make room for the number within the 64. An accent on a letter that's left out moves to the letter before, unless it would be a flaw there. An ASCII name that was imitated with some foreign letters is suggested in ASCII. Alternatives aren't held, so two refusals may offer the same one.
-- Looking alike carries over: `a b` and `b c` make `a` look like `c`. A line also covers other cases and styles of its characters, unless that would join different ASCII letters through a foreign one, as Greek's `Ν` and `ν` would join `n` and `v`. If two listed characters would give an unlisted one different ASCII letters, a style wins over another case: with `u µ` (the micro sign) and `M Μ`, Greek's `μ` looks like `u`. The table's order doesn't matter. Names that differ only in case always clash.
-- A table *splits* a foreign letter if it makes its capital and small forms look like ASCII texts that don't clash, as the sample does for nu (`N`, `v`) and upsilon (`Y`, `u`). If either of two names has a split letter, in any case or style, accented or not, they also clash when they would with each such pair of texts counted as one. So `νan` clashes with both `nan` and `van`, which don't clash with each other. A name that it clashes with anyway is the one that the refusal gives.
+- Looking alike carries over: `a b` and `b c` make `a` look like `c`. A line also covers other cases and styles of its characters, unless that would join different ASCII letters through a foreign one, as Greek's `Ν` and `ν` would join `n` and `v`. If two listed characters would give an unlisted one different ASCII letters, a style wins over another case: with `u µ` (the micro sign) and `M Μ`, Greek's `μ` looks like `u`. The table's order doesn't matter.
+- A table *splits* a foreign letter if it makes its capital and small forms look like ASCII texts that don't clash, as the sample does for nu (`N`, `v`) and upsilon (`Y`, `u`). If either of two names has a split letter, in any case or style, accented or not, they also clash when they would with each such pair of texts counted as one. So `νan` clashes with both `nan` and `van`, which don't clash with each other. A refusal only names such a clash if there's no ordinary one.
 - A letter is also split if its cases only get their different looks in a style, under an accent or in a sequence, as with `u ύ` and `Y Ύ`. `B ß` splits `ß`, whose capital is `SS`, but a plain `ss` isn't that letter.
 - A free-standing accent counts as being on the letter before it, so `Jose´` clashes with `José`. If the table pairs `´` with the apostrophe, so does `Jose'`.
 - If the table pairs an accent with a character that normalization sorts to another place, such as an Arabic vowel or an apostrophe, then its order among a letter's marks doesn't tell names apart.
-- A sequence of several characters is only matched where they're adjacent in normal form D, so another accent between them hides it.
-- If a table's sequences overlap in too many ways to work out, as in `aba bab`, it's still used, with a warning that lookalikes may be missed where they overlap.
+- A sequence of several characters is only matched where they're adjacent in normal form D, so another accent between them hides it. So a line about an accented letter needn't cover that letter with a second accent sorted in between: `â ă` catches `Tuắn` for `Tuấn`, but not `Hặn` for `Hận`. List `ậ ặ` too, or pair the accents themselves.
+- If a table's sequences overlap in too many ways to work out, as in `aba bab`, it gets a warning that lookalikes may be missed where they overlap, and the run goes on. That includes overlaps that only come of counting a split letter's looks as one.

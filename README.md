@@ -41,10 +41,10 @@ A request may have up to 64 characters, while existing names and reserved words 
 A request has to run one way, so `1דן`, which a page may draw like `דן1`, is refused. Existing names and reserved words needn't, but **one that breaks this rule isn't protected against the same characters in another order.** Beside the member `1דן`, `דן1` is accepted.
 
 ## How it works
-A name's skeleton is what's left once case, styles and invisible characters are folded away, and each lookalike is given one spelling. If the table gives a letter's cases different looks, as the sample does for Greek's nu (`N`, `v`), names with that letter are also compared by a coarse skeleton, in which those looks count as one. Normalization, case folding, categories and character names come from Python (src/unicode_data.py), in a sandbox. The decisions are made in Stet: start at src/batch.stet.
+A name's skeleton is what's left once case, styles and invisible characters are folded away, and each lookalike is given one spelling. If the table gives a letter's cases different looks, as the sample does for Greek's nu (`N`, `v`), it *splits* that letter. Names that have one are also compared by a coarse skeleton, in which those looks count as one. Normalization, case folding, categories and character names come from Python (src/unicode_data.py), in a sandbox. The decisions are made in Stet: start at src/batch.stet.
 
 ## What's proved
-Two names are *alike* here if they have the same skeleton, or the same spelling once case and style are folded away, or the same coarse skeleton where either has such a letter. The proofs take all of those as they were found. They start from the lines that were read, and end at each verdict's first word.
+Two names are *alike* here if they have the same skeleton, or the same spelling once case and style are folded away, or the same coarse skeleton where either has a split letter. The proofs take all of those as they were found. They start from the lines that were read, and end at each verdict's first word.
 - Every existing name and reserved word that was read is protected, and all names are reduced by the one table.
 - No two names that are accepted in a batch are alike, and none is like an existing name or a reserved word.
 - A request is accepted just if it has 1 to 64 characters in normal form C, has no flaw, and is like no existing name, reserved word or name accepted earlier. If it's like any of those, and isn't too long, the verdict holds one that it's like.
@@ -59,7 +59,7 @@ Two names are *alike* here if they have the same skeleton, or the same spelling 
 
 ## What's only tested
 - That the table's lookalikes get one skeleton, and other names don't. The whole command is compared with a model (src/model.tests) on drawn tables, reserved words, existing names and queues. Overlapping sequences are compared with a plain search, and other tests count how many tables get the warning about overlaps.
-- That a change of case together with lookalikes never gets a newcomer in, on drawn names. The long `ſ` is an exception (see NOTES.md).
+- That a change of case together with lookalikes never gets a newcomer in, on drawn names. The long `ſ` is an exception (see NOTES.md). Finding the split letters is only tested too.
 - That the order of a table doesn't matter, and that only its lines make ASCII letters look alike.
 - All of the Python. Which characters are invisible, unknown or marks is compared with Stet's own Unicode data, for every character.
 - That respelling the queue, the existing names, the reserved words or the table leaves the output the same, word for word.
