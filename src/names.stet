@@ -30,10 +30,21 @@ pub type Name {
     every char in @text.char_list() { not flaws.is_blank(char) }
   }
 
+// All that's known of the name was worked out from its text, by this table.
+spec fn Name.follows_from_text(self, lookalikes: Lookalikes) -> Bool {
+  (any flaws.find(text) returned found { text == @text and found == @flaws })
+    and (any folding.fold(text) returned folded { text == @text and folded == @folded })
+    and (any Lookalikes.skeletons(used, text) returned skeletons {
+      identical(used, lookalikes) and text == @text and skeletons == (@skeleton, @coarse_skeleton)
+    })
+    and @has_split_letter == lookalikes.has_split_letter(@text, @folded)
+}
+
 // The spelling is only used to find its normal form, so nothing that follows can treat canonically
 // equivalent spellings differently.
 pub fn Name.new(spelling: Str, lookalikes: Lookalikes) -> Name uses UnicodeData {
   claim any UnicodeData.compose(asked) returned text { asked == spelling and text == result.text }
+  claim result.follows_from_text(lookalikes) and not result.was_too_long
 
   of_normal(UnicodeData.compose(spelling), lookalikes)
 }
@@ -46,6 +57,8 @@ pub fn Name.requested(spelling: Str, lookalikes: Lookalikes) -> Name uses Unicod
       and result.text == if result.was_too_long { "" } else { text }
   }
 
+  claim result.follows_from_text(lookalikes)
+
   text = UnicodeData.compose(spelling)
   if text.char_count() > max_length {
     Name { ..of_normal("", lookalikes), was_too_long: true }
@@ -55,17 +68,6 @@ pub fn Name.requested(spelling: Str, lookalikes: Lookalikes) -> Name uses Unicod
 }
 
 fn of_normal(take normal: Text, lookalikes: Lookalikes) -> Name {
-  claim result.text == normal and not result.was_too_long
-  claim any flaws.find(text) returned found { text == result.text and found == result.flaws }
-  claim any folding.fold(text) returned folded { text == result.text and folded == result.folded }
-  claim any Lookalikes.skeletons(used, text) returned skeletons {
-    identical(used, lookalikes)
-      and text == result.text
-      and skeletons == (result.skeleton, result.coarse_skeleton)
-  }
-
-  claim result.has_split_letter == lookalikes.has_split_letter(result.text, result.folded)
-
   (skeleton, coarse_skeleton) = lookalikes.skeletons(normal)
   folded = folding.fold(normal)
   Name {
