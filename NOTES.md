@@ -1,17 +1,18 @@
 # Notes
 
 ## Open questions
-- Does writing the long `ſ` as `S` count as a change of case, for rule 7? Here it's a change of style, since `ſ` is a style of `s` and no foreign letter. The sample table makes it look like `f`. So beside the member `Meiſter`, `MEISTER` is refused, but `MElSTER` is accepted. Making it a split letter would count `f` and `s` as one in every name with a nu or an upsilon too.
+- Should more characters be separators? By the ticket's definition, `·`, `•`, `…` and a free-standing `´` are neither separators nor marks, unless the table pairs them with ASCII punctuation. So with `admin` guarded and the sample table, `a.d.m.i.n` is refused, but `a·d·m·i·n` is accepted. A line such as `. · •` closes that gap.
 
 ## Rules that must always hold
 1. No two accepted names share a comparison form, even in one batch, and none shares one with an existing name or a reserved word.
 2. Swapping part of a member's name for something that the table says looks the same never gets a newcomer in, within the two limits on sequences below.
 3. No accepted name hides an invisible character or a stack of accents.
-4. Canonically equivalent spellings get the same verdict.
+4. Canonically equivalent spellings, in the queue or in any list, get the same verdict.
 5. Every suggested alternative would be accepted if it were requested next, both straight after the refusal and after the batch.
-6. Nobody is refused without a reason: a clean name that's like no other is accepted.
-7. Changing the case of a member's letters and swapping in the table's lookalikes never gets a newcomer in, within the limits on sequences.
+6. Nobody is refused without a reason: a clean name that's like no other, and has no match that counts, is accepted.
+7. Changing the case of a member's letters and swapping in the table's lookalikes never gets a newcomer in, within the limits on sequences. Writing `ſ` as `S` is a change of style, and not of case.
 8. No accepted name is longer than 64 characters, or has a character that may be drawn out of order.
+9. No accepted name has a match of a guarded name that counts, wherever in the name it is.
 
 ## Other rules
 - Requests are decided in order. The first of two lookalikes wins, and a refused request holds nothing.
@@ -19,17 +20,24 @@
 - In the table, a code of five or six digits has to be in capitals, with no zero in front. So `U+0430e` stops the run, and is written `U+0430U+0065`.
 - A request of more than 64 characters, counted in normal form C, is refused without being compared with any name. Its verdict is an empty name's, alternatives included, with the reason `the name is longer than 64 characters`. One of a million characters takes no more than a few seconds.
 - Case doesn't tell names apart, so a table that says `I` looks like `l` also makes `mail` clash with `mall`. Case is as Unicode folds it, so Turkish's `ı` only matches `I` if the table says so.
+- The long `ſ` is a style of `s`, and so never a split letter. The sample table makes it look like `f`, so beside the member `Meiſter`, `MEISTER` is refused, but `MElSTER` is accepted.
 - One accent does tell names apart (`José` and `Jose` can both join), unless the table pairs them.
 - Spaces are refused as invisible, and so are the joiners that Persian, Indic scripts and emoji use.
 - Any visible character may be used. Private-use characters are refused, as are those that are newer than Python's Unicode data.
 - A letter may carry two accents, and four marks in all, counting those that belong to a script, such as Thai's vowels. A ready-made letter may have more accents. None of those may be repeated on a letter, and no mark may begin a name. A letter may carry another script's marks, up to the four.
 - Marks that take room of their own, such as Devanagari's `ा`, don't count toward a stack, and may repeat. So may Hangul's conjoining letters.
 - A character runs left to right if its bidirectional class is L, and right to left if it's R or AL. Leaving aside those with another flaw, the first that runs either way sets the name's direction. Each that runs the other way is a flaw, `may be drawn out of order`, and in a right-to-left name so is each character before that first one. If it also passes for part of a protected name, that's pointed out too.
-- A reserved word blocks only a whole name, so `admin2` is free.
+- A reserved word blocks only a whole name, so `admin2` is free unless `admin` is guarded too.
+- A *run* is one or more adjacent characters of a request, in normal form C. It *matches* a guarded name if the two would clash as whole names, either as they stand, or once both have lost their separators and marks. A request with a match that counts is refused, but a member with one stays protected.
+- The *separators* are the ASCII punctuation and symbols that clash with no ASCII letter or digit, and any character that clashes with one of those. The *marks* are those that count toward a stack, including a ready-made letter's. A separator with a mark, such as `≠`, is lost whole.
+- A match doesn't count if it holds a shorter match of the same name, or lies inside a longer run that spells an innocent word, apart from case, style and invisible characters. An innocent word excuses nothing else.
+- A guarded name with nothing visible but separators and marks stops the run before any verdict.
+- Matches are listed by first position and then by last, after a whole-name clash and before the flaws. A run is listed once, with the earliest guarded name for which it counts. Its characters that pass for others are pointed out, but never a separator, even as part of a sequence such as `|<` for `k`.
 - Existing names and reserved words are protected at any length, and even if they're flawed or look like each other. A refusal shows their flaws by code too, including characters that may be drawn out of order.
 - Names are printed in normal form C, and positions count its characters from 1. A flawed character is shown as `<U+200B>`.
 - A refusal points to the shortest runs of letters that pass for others. If it finds none within four letters, it points to all the rest of the name.
 - A refusal gets up to three alternatives, none like another: the name without its flaws (or `user` if nothing's left), and then with a number. Just enough characters come off the end to make room for the number within the 64. An accent on a letter that's left out moves to the letter before, unless it would be a flaw there. An ASCII name that was imitated with some foreign letters is suggested in ASCII. Alternatives aren't held, so two refusals may offer the same one.
+- For a request with a match, the alternatives are built on the request without its matches and flaws, and then without separators at either end, or on `user` if that leaves no letter. For any refusal, they're built on `user` if the name that they'd be built on has a match that counts. Where that's a member's longer name, its first 64 characters are searched. If `user` has a match too, there are none.
 - Looking alike carries over: `a b` and `b c` make `a` look like `c`. A line also covers other cases and styles of its characters, unless that would join different ASCII letters through a foreign one, as Greek's `Ν` and `ν` would join `n` and `v`. If two listed characters would give an unlisted one different ASCII letters, a style wins over another case: with `u µ` (the micro sign) and `M Μ`, Greek's `μ` looks like `u`. The table's order doesn't matter.
 - A table *splits* a foreign letter if it makes its capital and small forms look like ASCII texts that don't clash, as the sample does for nu (`N`, `v`) and upsilon (`Y`, `u`). If either of two names has a split letter, in any case or style, accented or not, they also clash when they would with each such pair of texts counted as one. So `νan` clashes with both `nan` and `van`, which don't clash with each other. A refusal only names such a clash if there's no ordinary one.
 - A letter is also split if its cases only get their different looks in a style, under an accent or in a sequence, as with `u ύ` and `Y Ύ`. `B ß` splits `ß`, whose capital is `SS`, but a plain `ss` isn't that letter.

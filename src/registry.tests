@@ -71,7 +71,7 @@ test "changing a member's case and swapping in lookalikes never gets a newcomer 
   pairs = helpers.sample_pairs() + extra.lines().flat_map(line => table_file.parse_line(line))
   lookalikes = Lookalikes.of(pairs)
 
-  // The long s is left out, as a style of an ASCII letter. NOTES.md has the question.
+  // The long s is left out, as a style of an ASCII letter. NOTES.md states that limit.
   entries = pairs.flat_map(((one, other)) => [one, other]).filter(entry => entry != "ſ")
   likely = ["ν", "ύ", "\u{1d6b4}", "ẞ", "ϋ"] + extra.words().map(word => "{word}")
   var rng = random.new(1)
