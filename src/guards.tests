@@ -1,0 +1,53 @@
+import ./helpers
+
+// Each match is written as its first and last positions, and its guarded name.
+fn search(request: Str, guarded: [Text], extra: [(Text, Text)] = []) -> List<Text> {
+  lookalikes = Lookalikes.of(helpers.sample_pairs() + extra)
+  var guards = Guards(lookalikes)
+  for name in guarded { guards.guard(name, lookalikes) }
+  guards.find(request, lookalikes)
+    .map(found => "{found.span.start + 1}-{found.span.end} {guarded[found.guarded]}")
+}
+
+test "a guarded name is found anywhere, in any disguise that would fool a whole name" {
+  expect search("ADMINxaclrn1nxａd\u{200b}m\u{456}n", ["admin"])
+    == ["1-5 admin", "7-13 admin", "15-20 admin"]
+  expect search("admire_ad|min", ["admin"]) == []
+}
+
+test "separators and marks hide nothing, in either name" {
+  expect search("a.d.m.í.n", ["admin"]) == ["1-9 admin"]
+  expect search("myhelpdesk_Zoe", ["Zoë", "help-desk"]) == ["3-10 help-desk", "12-14 Zoë"]
+}
+
+test "a run also matches as it stands, where a separator or a mark is part of a lookalike" {
+  expect search("xm()dx", ["mod"], [("o", "()")]) == ["2-5 mod"]
+  expect search("xadm\u{345}nx", ["admin"]) == ["2-6 admin"]  // The iota below folds to an iota.
+}
+
+test "only a split letter in the run or the guarded name makes its looks count as one" {
+  expect search("admi\u{3bd}", ["admin"]) == ["1-5 admin"]
+  expect search("admiv_\u{3bd}", ["admin"]) == []
+  expect search("xnan", ["\u{3bd}av"]) == ["2-4 \u{3bd}av"]
+}
+
+test "a run may end inside a sequence, but not inside a character" {
+  expect search("modern", ["moder"]) == ["1-5 moder"]
+  expect search("modem", ["moder"]) == []
+}
+
+test "a match doesn't count if it holds a shorter one of the same name" {
+  expect search("_\u{200b}admin\u{308}_", ["admin"]) == ["3-7 admin"]
+  expect search("[mod]", ["[mod]"]) == ["2-4 [mod]"]
+}
+
+test "matches may overlap, and each run is listed once, in order" {
+  expect search("rootteam", ["team", "root_team", "r.00t", "root", "team"])
+    == ["1-4 r.00t", "1-8 root_team", "5-8 team"]
+  expect search("ababa", ["aba"]) == ["1-3 aba", "3-5 aba"]
+}
+
+test "a guarded name needs something visible besides separators and marks" {
+  name = each("_-_", "\u{200b}", "\u{301}", "\u{2013} \u{301}", "≠")
+  expect search("a", [name]) fails NothingToGuard {}
+}
