@@ -1,6 +1,7 @@
 // Suggests free names in place of a refused one. The search only proposes names. Each is then
 // judged just as a request is.
 import ./flaws
+import ./guards { Guards }
 import ./lookalikes { Lookalikes }
 import ./names { Name }
 import ./registry { Holder, Registry, are_alike }
@@ -13,6 +14,7 @@ pub fn suggest(
   clash: Holder?,
   registry: Registry,
   lookalikes: Lookalikes,
+  guards: Guards,
 ) -> List<Name> {
   claim every name in result { registry.judge(name) is :accepted }
 
@@ -27,7 +29,8 @@ pub fn suggest(
 
   var found = List<Name>(), number = 1
   while found.size < wanted {
-    name = if number == 1 { stem } else { Name(numbered(stem.text, number), lookalikes) }
+    spelling = if number == 1 { stem.text } else { numbered(stem.text, number) }
+    name = Name.requested(spelling, lookalikes, guards)
     is_new = found.all(other => not other.is_like(name))
     is_free = is_new and registry.judge(name) is :accepted
     if is_free { found.push(name) }

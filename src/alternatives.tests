@@ -4,7 +4,7 @@ fn suggestions(spelling: Str, members: [Text], pairs: [(Text, Text)] = []) -> Li
   for member in members { registry.hold(Name(member, lookalikes), :existing) }
   request = Name(spelling, lookalikes)
   :refused(clash) = registry.judge(request) else panic("the test needs a refusal")
-  suggest(request, clash, registry, lookalikes).map(name => name.text)
+  suggest(request, clash, registry, lookalikes, Guards(lookalikes)).map(name => name.text)
 }
 
 test "the name without its flaws comes first" {

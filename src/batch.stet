@@ -1,5 +1,6 @@
 // Works through a queue of requests.
 import ./alternatives
+import ./guards { Guards }
 import ./lookalikes { Lookalikes }
 import ./names { Name }
 import ./registry { Registry, Verdict, are_alike }
@@ -10,7 +11,12 @@ pub spec fn Outcome.is_accepted(self) -> Bool { @verdict is :accepted }
 
 // Returns an outcome for each request. Alternatives are found once all the verdicts are in, so that
 // a later request can't take one.
-pub fn process(edit registry: Registry, requests: [Name], lookalikes: Lookalikes) -> List<Outcome> {
+pub fn process(
+  edit registry: Registry,
+  requests: [Name],
+  lookalikes: Lookalikes,
+  guards: Guards,
+) -> List<Outcome> {
   claim result.size == requests.size
 
   // The verdicts are the registry's, for these same requests.
@@ -34,6 +40,7 @@ pub fn process(edit registry: Registry, requests: [Name], lookalikes: Lookalikes
       == (request.text.size > 0
         and request.text.char_count() <= 64
         and request.flaws.size == 0
+        and request.matches.size == 0
         and not (old registry).is_taken(request)
         and not any j in 0..i { result[j].is_accepted() and are_alike(requests[j], request) })
   }
@@ -71,6 +78,7 @@ pub fn process(edit registry: Registry, requests: [Name], lookalikes: Lookalikes
     every name in outcome.alternatives {
       name.text.size > 0
         and name.flaws.size == 0
+        and name.matches.size == 0
         and not (old registry).is_taken(name)
         and every i, request in requests {
           if result[i].is_accepted() { not are_alike(request, name) }
@@ -98,7 +106,7 @@ pub fn process(edit registry: Registry, requests: [Name], lookalikes: Lookalikes
   for index, verdict in verdicts {
     suggested = match verdict {
       :accepted => List<Name>()
-      :refused(clash) => alternatives.suggest(requests[index], clash, registry, lookalikes)
+      :refused(clash) => alternatives.suggest(requests[index], clash, registry, lookalikes, guards)
     }
 
     outcomes.push(Outcome { verdict, alternatives: suggested })

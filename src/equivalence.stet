@@ -1,6 +1,7 @@
 // Proves that canonically equivalent spellings get the same verdict. Nothing here is run.
 import ./flaws
 import ./folding
+import ./guards { Guards }
 import ./lookalikes { Lookalikes }
 import ./names { Name }
 import ./registry { Registry }
@@ -44,10 +45,29 @@ pub fn are_treated_alike(one: Str, other: Str, registry: Registry, lookalikes: L
   first == second and registry.judge(first) == registry.judge(second)
 }
 
-// The same goes for requests, which may be too long to keep.
-pub fn are_judged_alike(one: Str, other: Str, registry: Registry, lookalikes: Lookalikes) -> Bool {
-  claim if are_equivalent(one, other) and same_text_gets_same_answers() { result }
+spec fn same_text_gets_same_matches() -> Bool {
+  every Guards.find(first, a, first_table) returned x {
+    every Guards.find(second, b, second_table) returned y {
+      if identical(first, second) and identical(first_table, second_table) and a == b { x == y }
+    }
+  }
+}
 
-  (first, second) = (Name.requested(one, lookalikes), Name.requested(other, lookalikes))
+// The same goes for requests, which may be too long to keep, or hold a guarded name.
+pub fn are_judged_alike(
+  one: Str,
+  other: Str,
+  registry: Registry,
+  lookalikes: Lookalikes,
+  guards: Guards,
+) -> Bool {
+  claim if are_equivalent(one, other)
+      and same_text_gets_same_answers()
+      and same_text_gets_same_matches() {
+    result
+  }
+
+  first = Name.requested(one, lookalikes, guards)
+  second = Name.requested(other, lookalikes, guards)
   first == second and registry.judge(first) == registry.judge(second)
 }

@@ -1,10 +1,11 @@
-// lookalike --table FILE --existing FILE --reserved FILE [REQUESTS]
+// lookalike --table FILE --existing FILE --reserved FILE [--guarded FILE] [REQUESTS]
 //
 // Reads the files, and prints a verdict for each requested username.
 import cli
 import io
 import system
 import ./batch { Outcome }
+import ./guards { Guards }
 import ./lookalikes { Lookalikes }
 import ./names { Name }
 import ./registry { Entry, Registry, Source }
@@ -16,6 +17,7 @@ data Options {
   lookalikes: cli.File,  // sequences that look alike, as in "m rn"
   existing: cli.File,    // members' names, one on each line
   reserved: cli.File,    // words that nobody may take, one on each line
+  guarded: cli.File?,    // names that no new name may hold; a short one refuses many honest names
   requests: cli.FileOrDash?,
 }
 
@@ -54,11 +56,30 @@ fn read_table(file: cli.File) -> Lookalikes {
   Lookalikes.of(pairs)
 }
 
+fn read_guards(options: Options, lookalikes: Lookalikes) -> Guards {
+  var guards = Guards(lookalikes)
+  if options.guarded is some(file) {
+    for index, line in read_lines(file) {
+      if line.is_blank() { continue }
+      guards.guard(line, lookalikes) catch _ {
+        fail bad_line(
+          file,
+          index + 1,
+          "a guarded name needs something visible besides separators and marks",
+        )
+      }
+    }
+  }
+
+  guards
+}
+
 // Damage in a request becomes U+FFFD, so that only that request is refused.
-fn read_requests(file: cli.FileOrDash?, lookalikes: Lookalikes) -> List<Name> {
+fn read_requests(file: cli.FileOrDash?, lookalikes: Lookalikes, guards: Guards) -> List<Name> {
   var requests = List<Name>()
-  io.reader_or_stdin(file?.path())
-    .each_line(line => { requests.push(Name.requested(line.utf8_lossy(), lookalikes)) })
+  io.reader_or_stdin(file?.path()).each_line(line => {
+    requests.push(Name.requested(line.utf8_lossy(), lookalikes, guards))
+  })
 
   requests
 }
@@ -78,9 +99,9 @@ fn protect(edit registry: Registry, spellings: [Text], source: Source, lookalike
   for spelling in spellings { registry.hold(Name(spelling, lookalikes), source) }
 }
 
-fn print_outcomes(requests: [Name], outcomes: [Outcome], lookalikes: Lookalikes) {
+fn print_outcomes(requests: [Name], outcomes: [Outcome], lookalikes: Lookalikes, guards: Guards) {
   // The requests are described in order, each with its own outcome, even if two are the same.
-  claim before report.describe(request, outcome, _) {
+  claim before report.describe(request, outcome, _, _) {
     any i in 0..min(requests.size, outcomes.size) {
       i == report.describe.calls.size and requests[i] == request and outcomes[i] == outcome
     }
@@ -88,7 +109,7 @@ fn print_outcomes(requests: [Name], outcomes: [Outcome], lookalikes: Lookalikes)
 
   io.with_stdout(add => {
     for index, request in requests {
-      add("{index + 1}: {report.describe(request, outcomes[index], lookalikes)}")
+      add("{index + 1}: {report.describe(request, outcomes[index], lookalikes, guards)}")
     }
   })
 }
@@ -99,12 +120,12 @@ fn run(options: Options) {
     any read_table(file) returned table { file == options.lookalikes and identical(used, table) }
   }
 
-  claim before Name.requested(_, used) {
+  claim before Name.requested(_, used, _) {
     any read_table(file) returned table { file == options.lookalikes and identical(used, table) }
   }
 
   // The requests are decided against all of the site's names that were read, and no others.
-  claim before batch.process(registry, requests, _) {
+  claim before batch.process(registry, requests, _, _) {
     read_requests(options.requests) returned requests
       and any read_names(reserved_file) returned words {
         any read_names(existing_file) returned members {
@@ -118,8 +139,8 @@ fn run(options: Options) {
   }
 
   // What's printed is what was decided.
-  claim before print_outcomes(requests, outcomes, _) {
-    any batch.process(_, asked, _) returned decided { asked == requests and decided == outcomes }
+  claim before print_outcomes(requests, outcomes, _, _) {
+    any batch.process(_, asked, _, _) returned decided { asked == requests and decided == outcomes }
   }
 
   lookalikes = read_table(options.lookalikes)
@@ -131,9 +152,10 @@ fn run(options: Options) {
   protect(edit registry, read_names(options.reserved), :reserved, lookalikes)
   protect(edit registry, read_names(options.existing), :existing, lookalikes)
 
-  requests = read_requests(options.requests, lookalikes)
-  outcomes = batch.process(edit registry, requests, lookalikes)
-  print_outcomes(requests, outcomes, lookalikes)
+  guards = read_guards(options, lookalikes)
+  requests = read_requests(options.requests, lookalikes, guards)
+  outcomes = batch.process(edit registry, requests, lookalikes, guards)
+  print_outcomes(requests, outcomes, lookalikes, guards)
 }
 
 fn main() -> u8 {

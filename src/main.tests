@@ -14,8 +14,8 @@ fn with_tool(scene: fn()) {
   })
 }
 
-fn output_for(requests: [u8]) -> List<Text> {
-  outcome = run_command(site, input: requests)
+fn output_for(requests: [u8], options: Str = site) -> List<Text> {
+  outcome = run_command(options, input: requests)
   expect outcome.exit_code == 0 and outcome.stderr == ""
   outcome.stdout.lines().map(line => "{line}")
 }
@@ -535,5 +535,52 @@ test "an entry of one character means the same in either spelling" with scenario
     write_file("existing", "w1\nq1\n")
     expect output_for("{typed}1")[..2]
       == ["1: refused \u{3a9}1", "  looks like the existing name q1"]
+  })
+}
+
+const guarded_site = "{site} --guarded guarded"
+
+// A site with a small table, and no members or reserved words.
+fn with_guarded(guarded: Str, scene: fn()) {
+  with_tool(() => {
+    write_file("table", "l I 1 |\nO 0\nm rn\nd cl\na \u{430}\n- U+2013\n")
+    for file in ["existing", "reserved"] { write_file(file, "") }
+    write_file("guarded", guarded)
+    scene()
+  })
+}
+
+test "a name that holds a guarded one is refused, and holds nothing itself" with scenarios {
+  with_guarded("admin\n", () => {
+    lines = output_for("site_admin\nsite_admin\nadmire", guarded_site)
+    expect lines.filter(line => not line.contains("free:")) == [
+      "1: refused site_admin",
+      "  at 6 to 10, reads as the guarded name admin",
+      "2: refused site_admin",
+      "  at 6 to 10, reads as the guarded name admin",
+      "3: accepted admire",
+    ]
+  })
+}
+
+test "a guarded name is printed in normal form C, with its flaws by code" with scenarios {
+  with_guarded("Zoe\u{308} B\u{1b}\r\n", () => {
+    expect output_for("xZoëB", guarded_site)[1]
+      == "  at 2 to 5, reads as the guarded name Zoë<U+0020>B<U+001B>"
+  })
+}
+
+test "a request that's too long isn't searched" with scenarios {
+  with_guarded("admin\n", () => {
+    expect output_for("admin".repeat(13), guarded_site)
+      == ["1: refused", too_long, "  free: user user2 user3"]
+  })
+}
+
+test "a guarded name with nothing to guard stops the run before any verdict" with scenarios {
+  with_guarded("admin\n\n_-_\n", () => {
+    expect run_command(guarded_site, input: "anna\n") == stopped_by(
+      "guarded: line 3: a guarded name needs something visible besides separators and marks"
+    )
   })
 }

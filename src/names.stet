@@ -1,7 +1,9 @@
 // A name, with all that's needed to judge it.
 import ./flaws { Flaw }
 import ./folding
+import ./guards { Guards }
 import ./lookalikes { Lookalikes }
+import ./matches { Match }
 import ./unicode_data { UnicodeData }
 
 pub const max_length = 64  // For a new name, in characters of normal form C.
@@ -22,6 +24,9 @@ pub type Name {
 
   // A request that's too long isn't kept. The empty name stands in for it, with this set.
   pub readonly was_too_long: Bool = false,
+
+  // The matches of guarded names that count. Only a request is searched for them.
+  pub readonly matches: List<Match> = [],
 }
   // These hold whatever Python answers.
   claim if flaws.is_plain_ascii(@text) {
@@ -49,8 +54,10 @@ pub fn Name.new(spelling: Str, lookalikes: Lookalikes) -> Name uses UnicodeData 
   of_normal(UnicodeData.compose(spelling), lookalikes)
 }
 
-// Like `new`, but does no more work on a request that's too long.
-pub fn Name.requested(spelling: Str, lookalikes: Lookalikes) -> Name uses UnicodeData {
+// Like `new`, but searches for guarded names too, and does no more work on a request that's too
+// long.
+pub fn Name.requested(spelling: Str, lookalikes: Lookalikes, guards: Guards) -> Name
+    uses UnicodeData {
   claim any UnicodeData.compose(asked) returned text {
     asked == spelling
       and result.was_too_long == (text.char_count() > 64)
@@ -63,7 +70,8 @@ pub fn Name.requested(spelling: Str, lookalikes: Lookalikes) -> Name uses Unicod
   if text.char_count() > max_length {
     Name { ..of_normal("", lookalikes), was_too_long: true }
   } else {
-    of_normal(text, lookalikes)
+    found = guards.find(text, lookalikes)
+    Name { ..of_normal(text, lookalikes), matches: found }
   }
 }
 
@@ -81,7 +89,10 @@ fn of_normal(take normal: Text, lookalikes: Lookalikes) -> Name {
 }
 
 pub fn Name.is_clean(self) -> Bool {
-  not @text.is_empty() and @text.char_count() <= max_length and @flaws.is_empty()
+  not @text.is_empty()
+    and @text.char_count() <= max_length
+    and @flaws.is_empty()
+    and @matches.is_empty()
 }
 
 // Says whether the two are alike even without the coarse comparison.

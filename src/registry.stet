@@ -117,12 +117,13 @@ pub fn Registry.decide(edit self, requests: [Name]) -> List<Verdict> {
     }
   }
 
-  // No accepted name is empty, too long, flawed or like one from before the batch.
+  // No accepted name is empty, too long, flawed or like one from before the batch, or has a match.
   claim every i, request in requests {
     if result[i] is :accepted {
       request.text.size > 0
         and request.text.char_count() <= 64
         and request.flaws.size == 0
+        and request.matches.size == 0
         and not (old self).is_taken(request)
     }
   }
@@ -133,6 +134,7 @@ pub fn Registry.decide(edit self, requests: [Name]) -> List<Verdict> {
       or request.text.size == 0
       or request.text.char_count() > 64
       or request.flaws.size > 0
+      or request.matches.size > 0
       or (old self).is_taken(request)
       or any j in 0..i { result[j] is :accepted and are_alike(requests[j], request) }
   }

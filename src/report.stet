@@ -2,12 +2,13 @@
 import ./batch { Outcome }
 import ./disguises { Disguise }
 import ./flaws
+import ./guards { Guards }
 import ./lookalikes { Lookalikes }
 import ./names { Name }
 import ./registry { Holder }
 import ./unicode_data { Character, UnicodeData }
 
-pub fn describe(request: Name, outcome: Outcome, lookalikes: Lookalikes) -> Text {
+pub fn describe(request: Name, outcome: Outcome, lookalikes: Lookalikes, guards: Guards) -> Text {
   claim if outcome.is_accepted() {
     result == "accepted {request.text}\n"
   } else {
@@ -15,7 +16,7 @@ pub fn describe(request: Name, outcome: Outcome, lookalikes: Lookalikes) -> Text
   }
 
   :refused(clash) = outcome.verdict else return "accepted {request.text}\n"
-  var text = describe_refusal(request, clash, lookalikes)
+  var text = describe_refusal(request, clash, lookalikes, guards)
   if not outcome.alternatives.is_empty() {
     text.add("  free: {outcome.alternatives.map(name => name.text).join(" ")}\n")
   }
@@ -23,7 +24,7 @@ pub fn describe(request: Name, outcome: Outcome, lookalikes: Lookalikes) -> Text
   text
 }
 
-fn describe_refusal(request: Name, clash: Holder?, lookalikes: Lookalikes) -> Text {
+fn describe_refusal(request: Name, clash: Holder?, lookalikes: Lookalikes, guards: Guards) -> Text {
   if request.was_too_long {
     return "refused\n  the name is longer than {names.max_length} characters\n"
   }
@@ -38,6 +39,12 @@ fn describe_refusal(request: Name, clash: Holder?, lookalikes: Lookalikes) -> Te
     for disguise in disguises.find(request, target, lookalikes) {
       text.add("  {describe_disguise(disguise, characters, lookalikes)}\n")
     }
+  }
+
+  for found in request.matches {
+    place = "at {found.span.start + 1} to {found.span.end}"
+    guarded = guards.guarded[found.guarded]
+    text.add("  {place}, reads as the guarded name {printable(guarded.whole)}\n")
   }
 
   for flaw in request.flaws {
