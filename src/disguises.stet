@@ -1,7 +1,9 @@
 // Lines up a request with the name that it looks like, to find the characters that stand in for
 // others. This only explains a refusal, and has no say in it.
 import ./folding
+import ./guards { Guards }
 import ./lookalikes { Lookalikes, Reducer }
+import ./matches { Match, Span }
 import ./names { Name }
 import ./unicode_data { UnicodeData }
 
@@ -12,15 +14,48 @@ const lookahead = 4
 // The request's characters at `indexes` pass for `imitated`.
 pub data Disguise { indexes: List<Size>, imitated: Text } where indexes.size > 0
 
-// A character and the marks on it.
-type Letter { indexes: List<Size>, text: Text }
+// A character and the marks on it. `compared` is the part of its text that's lined up.
+type Letter { indexes: List<Size> = [], text: Text = "", compared: Text = "" }
 
 // A point where the two names are in step, as the number of letters before it in each.
 type Cut { ours: Size, theirs: Size }
 
 pub fn find(request: Name, target: Name, lookalikes: Lookalikes) -> List<Disguise> {
-  (ours, theirs) = (letters(request), letters(target))
-  reducer = if request.is_closely_like(target) { lookalikes.fine } else { lookalikes.coarse }
+  reducer = reducer_for(request, target, lookalikes)
+  differences(letters(request, all_of(request)), letters(target, all_of(target)), reducer)
+}
+
+// Like `find`, for the run that matches a guarded name. Separators aren't pointed out.
+pub fn find_in_match(
+  request: Name,
+  found: Match,
+  lookalikes: Lookalikes,
+  guards: Guards,
+) -> List<Disguise> {
+  chars = request.text.char_list()
+  run = guards.read(text_of(chars[found.span.start..found.span.end]), lookalikes)
+  target = guards.guarded[found.guarded]
+  (ours, theirs) = (letters(request, found.span), letters(target.whole, all_of(target.whole)))
+  disguises = if run.bare.is_like(target.bare) {
+    reducer = reducer_for(run.bare, target.bare, lookalikes)
+    differences(stripped(ours, lookalikes, guards), stripped(theirs, lookalikes, guards), reducer)
+  } else {
+    differences(ours, theirs, reducer_for(run.whole, target.whole, lookalikes))
+  }
+
+  disguises.filter_map(disguise => {
+    indexes = disguise.indexes.filter(index => not guards.separators.has(chars[index], lookalikes))
+    typed = text_of(indexes.map(index => chars[index]))
+    if typed.is_empty() or typed == disguise.imitated { return none }
+    Disguise { indexes, imitated: disguise.imitated }
+  })
+}
+
+fn reducer_for(one: Name, other: Name, lookalikes: Lookalikes) -> read Reducer {
+  if one.is_closely_like(other) { lookalikes.fine } else { lookalikes.coarse }
+}
+
+fn differences(ours: [Letter], theirs: [Letter], reducer: Reducer) -> List<Disguise> {
   cuts = line_up(ours, theirs, reducer)
   var disguises = List<Disguise>()
   for index in 1..cuts.size {
@@ -61,7 +96,7 @@ fn next_cut(ours: [Letter], theirs: [Letter], from: Cut, reached: Cut, reducer: 
       theirs.size,
     ) {
       cut = Cut { ours: our_end, theirs: their_end }
-      (one, other) = (spell(ours[from.ours..our_end]), spell(theirs[from.theirs..their_end]))
+      (one, other) = (compared(ours[from.ours..our_end]), compared(theirs[from.theirs..their_end]))
       if cut != reached and look_alike(one, other, reducer) { return cut }
     }
   }
@@ -77,19 +112,36 @@ fn look_alike(one: Str, other: Str, reducer: Reducer) -> Bool {
 
 // Flawed characters are left out, since they're reported as flaws. Unknown ones stay, since a table
 // may say what they look like, and so do those that may be drawn out of order.
-fn letters(name: Name) -> List<Letter> {
+fn letters(name: Name, span: Span) -> List<Letter> {
   left_out = name.flaws.filter(flaw => flaw.kind is not :unknown | :out_of_order)
   skipped = Set.of(left_out.map(flaw => flaw.index))
   var found = List<Letter>()
   for index, character in UnicodeData.describe(name.text) {
-    if skipped.has(index) { continue }
-    if not character.is_mark() { found.push(Letter { indexes: [], text: "" }) }
-    edit letter = found.last() else panic("a mark with no letter is a flaw")
+    if index < span.start or index >= span.end or skipped.has(index) { continue }
+    if found.is_empty() or not character.is_mark() { found.push(Letter {}) }
+    edit letter = found[found.size - 1]
     letter.indexes.push(index)
     letter.text.push_char(character.char)
+    letter.compared.push_char(character.char)
   }
 
   found
 }
+
+// Has the letters compared without their marks, and leaves out the separators.
+fn stripped(part: [Letter], lookalikes: Lookalikes, guards: Guards) -> List<Letter> {
+  part
+    .map(letter => Letter {
+      ..letter,
+      compared: guards.separators.strip(letter.text, lookalikes).join(""),
+    })
+    .filter(letter => not letter.compared.is_empty())
+}
+
+fn all_of(name: Name) -> Span { Span { start: 0, end: name.text.char_count() } }
+
+fn text_of(chars: [Char]) -> Text { chars.map(char => "{char}").join("") }
+
+fn compared(part: [Letter]) -> Text { part.map(letter => letter.compared).join("") }
 
 fn spell(part: [Letter]) -> Text { part.map(letter => letter.text).join("") }

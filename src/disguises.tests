@@ -42,3 +42,36 @@ test "a character that passes for more of itself is pointed out" {
   expect compare("a_b", "a__b", [("__", "_")]) == ["[1] __"]
   expect compare("a_", "a___", [("__", "_")]) == ["[1] ___"]
 }
+
+fn compare_match(request: Str, guarded: Str, extra: [(Text, Text)] = []) -> List<Text> {
+  lookalikes = Lookalikes.of(helpers.sample_pairs() + extra)
+  var guards = Guards(lookalikes)
+  guards.guard(guarded, lookalikes)
+  name = Name.requested(request, lookalikes, guards)
+  [found] = name.matches else panic("the test needs one match")
+  find_in_match(name, found, lookalikes, guards)
+    .map(disguise => "{disguise.indexes} {disguise.imitated}")
+}
+
+test "a match's disguises have their positions in the request" {
+  expect compare_match("x\u{200b}_Adrni\u{3bd}1", "admin") == ["[3] a", "[5, 6] m", "[8] n"]
+}
+
+test "a mark in either name is pointed out with its letter" {
+  expect compare_match("xáq\u{308}ue", "aquë") == ["[1] a", "[2, 3] q", "[5] ë"]
+}
+
+test "separators in either name aren't pointed out, and don't put the two out of step" {
+  expect compare_match("a.....d_\u{308}r.n≠in", "admin") == ["[9, 11] m"]
+  expect compare_match("he1pdesk", "-h-e-l-p-----desk-") == ["[2] l"]
+  expect compare_match("help\u{2013}desk", "help-desk") == []
+  expect compare_match("क_ा", "का") == []
+}
+
+test "a run that only matches as it stands is lined up as it stands" {
+  pairs: List<(Text, Text)> = [("o", "()"), ("k", "|<")]
+  expect compare_match("xM()D", "mod", pairs) == ["[1] m", "[4] d"]
+  expect compare_match("xmod", "m()d", pairs) == ["[2] ()"]
+  expect compare_match("x|<im", "kim", pairs) == ["[1] k"]
+  expect compare_match("x\u{345}da", "ida") == ["[1] i"]  // This run begins with a mark.
+}

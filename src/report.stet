@@ -45,6 +45,9 @@ fn describe_refusal(request: Name, clash: Holder?, lookalikes: Lookalikes, guard
     place = "at {found.span.start + 1} to {found.span.end}"
     guarded = guards.guarded[found.guarded]
     text.add("  {place}, reads as the guarded name {printable(guarded.whole)}\n")
+    for disguise in disguises.find_in_match(request, found, lookalikes, guards) {
+      text.add("  {describe_disguise(disguise, characters, lookalikes)}\n")
+    }
   }
 
   for flaw in request.flaws {
