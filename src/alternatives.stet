@@ -5,6 +5,8 @@ import ./guards { Guards }
 import ./lookalikes { Lookalikes }
 import ./names { Name }
 import ./registry { Holder, Registry, are_alike }
+import ./separators { Separators }
+import ./unicode_data { UnicodeData }
 
 const wanted = 3
 const fallback_stem = "user"
@@ -23,13 +25,21 @@ pub fn suggest(
     every j in 0..i { not are_alike(result[j], result[i]) }
   }
 
-  // Taking out a letter leaves its accents on the one before, where they may be flaws in turn.
-  var stem = Name(choose_stem(request, clash), lookalikes)
-  while not stem.flaws.is_empty() { stem = Name(stem.without_flaws(), lookalikes) }
+  var stem = if request.matches.is_empty() {
+    flawless(choose_stem(request, clash), lookalikes)
+  } else {
+    stem_around_matches(request, lookalikes, guards.separators)
+  }
+
+  // A number can't take a match away. A member's name may be too long to search all of it.
+  if guards.has_match(shortened(stem, names.max_length), lookalikes) {
+    if guards.has_match(fallback_stem, lookalikes) { return [] }
+    stem = fallback_stem
+  }
 
   var found = List<Name>(), number = 1
   while found.size < wanted {
-    spelling = if number == 1 { stem.text } else { numbered(stem.text, number) }
+    spelling = if number == 1 { stem } else { numbered(stem, number) }
     name = Name.requested(spelling, lookalikes, guards)
     is_new = found.all(other => not other.is_like(name))
     is_free = is_new and registry.judge(name) is :accepted
@@ -45,15 +55,39 @@ pub fn suggest(
 // Takes just enough characters off the end of the stem to make room for the number.
 fn numbered(stem: Str, number: Int) -> Text {
   digits = "{number}"
+  shortened(stem, names.max_length - digits.size) + digits
+}
+
+fn shortened(stem: Str, length: Size) -> Text {
   var text = ""
-  for char in stem.char_list().first_items(names.max_length - digits.size) { text.push_char(char) }
-  text + digits
+  for char in stem.char_list().first_items(length) { text.push_char(char) }
+  text
+}
+
+// Taking out a letter leaves its accents on the one before, where they may be flaws in turn.
+fn flawless(spelling: Str, lookalikes: Lookalikes) -> Text {
+  var name = Name(spelling, lookalikes)
+  while not name.flaws.is_empty() { name = Name(name.without_flaws_or_matches(), lookalikes) }
+  name.text
+}
+
+// Trimming a separator may leave its accent stray, with another separator behind that.
+fn stem_around_matches(request: Name, lookalikes: Lookalikes, separators: Separators) -> Text {
+  var stem = request.without_flaws_or_matches()
+  loop {
+    trimmed = separators.trim(flawless(stem, lookalikes), lookalikes)
+    if trimmed == stem { break }
+    stem = trimmed
+  }
+
+  has_letter = UnicodeData.categories(stem).any(category => category.starts_with("L"))
+  if has_letter { stem } else { fallback_stem }
 }
 
 // The stem is the request without its flaws. If it mixes foreign lookalikes into an ASCII name,
 // the ASCII spelling is used instead, so that the trick isn't handed back.
 fn choose_stem(request: Name, clash: Holder?) -> Text {
-  stem = request.without_flaws()
+  stem = request.without_flaws_or_matches()
   if stem.is_empty() { return fallback_stem }
   is_mixed = stem.bytes.any(byte => byte.is_letter()) and not stem.bytes.is_ascii()
   if is_mixed and clash is some(holder) and flaws.is_visible_ascii(holder.text) {

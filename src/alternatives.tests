@@ -1,10 +1,17 @@
-fn suggestions(spelling: Str, members: [Text], pairs: [(Text, Text)] = []) -> List<Text> {
+fn suggestions(
+  spelling: Str,
+  members: [Text],
+  pairs: [(Text, Text)] = [],
+  guarded: [Text] = [],
+) -> List<Text> {
   lookalikes = Lookalikes.of(pairs)
   var registry = Registry()
   for member in members { registry.hold(Name(member, lookalikes), :existing) }
-  request = Name(spelling, lookalikes)
+  var guards = Guards(lookalikes)
+  for name in guarded { guards.guard(name, lookalikes) }
+  request = Name.requested(spelling, lookalikes, guards)
   :refused(clash) = registry.judge(request) else panic("the test needs a refusal")
-  suggest(request, clash, registry, lookalikes, Guards(lookalikes)).map(name => name.text)
+  suggest(request, clash, registry, lookalikes, guards).map(name => name.text)
 }
 
 test "the name without its flaws comes first" {
@@ -60,4 +67,36 @@ test "a member's ASCII name that's too long is only suggested with a number" {
 
 test "the search ends if no number can help" {
   expect suggestions("bo", ["bo"], List.filled_by(10, digit => ("o{digit}", "o"))) == []
+}
+
+fn stem_beside_admin(request: Str) -> Text { suggestions(request, [], guarded: ["admin"])[0] }
+
+test stem_beside_admin {
+  "_admin.jo_admin_bo-"      => "jo__bo"
+  "j\u{200b}o_\u{200b}admin" => "jo"
+  "admin\u{ff3f}山田"        => "山田"
+  "joadmin\u{308}"           => "jö"
+  "admin\u{308}_\u{308}.jo"  => "jo"
+  "admin_24"                 => "user"
+  "admin_דן"                 => "user"
+  "adadminmin"               => "user"
+  "_24\u{200b}"              => "_24"
+}
+
+test "a member's ASCII name isn't built on if the request has a match, or if it has one itself" {
+  pairs: List<(Text, Text)> = [("o", "\u{43e}"), ("m", "rn")]
+  expect suggestions("j\u{43e}_team", ["jo_team"], pairs, ["team"])[0] == "j\u{43e}"
+  expect suggestions("t\u{43e}m", ["torn"], pairs, ["tor"]) == ["user", "user2", "user3"]
+
+  rest = "a".repeat(61)
+  expect suggestions("t\u{43e}m{rest}", ["torn{rest}"], pairs, ["tor"])[0] == "user"
+}
+
+test "a number that would complete a match is passed over" {
+  expect suggestions("bu", ["bu"], [("2", "z")], ["buz"]) == ["bu4", "bu5", "bu6"]
+}
+
+test "there's nothing to fall back on if the plain stem has a match" {
+  expect suggestions(each("", "user_1"), [], guarded: ["user"]) == []
+  expect suggestions("user_jo", [], guarded: ["user"]) == ["jo", "jo2", "jo3"]
 }

@@ -117,7 +117,7 @@ fn letters(name: Name, span: Span) -> List<Letter> {
   skipped = Set.of(left_out.map(flaw => flaw.index))
   var found = List<Letter>()
   for index, character in UnicodeData.describe(name.text) {
-    if index < span.start or index >= span.end or skipped.has(index) { continue }
+    if not span.has(index) or skipped.has(index) { continue }
     if found.is_empty() or not character.is_mark() { found.push(Letter {}) }
     edit letter = found[found.size - 1]
     letter.indexes.push(index)

@@ -47,3 +47,7 @@ pub fn Guards.find(self, text: Str, lookalikes: Lookalikes) -> List<Match> {
 
   matches.that_count(found)
 }
+
+pub fn Guards.has_match(self, text: Str, lookalikes: Lookalikes) -> Bool {
+  not @find(text, lookalikes).is_empty()
+}

@@ -6,6 +6,8 @@ pub data Span { start: Size, end: Size }
 // `guarded` is a position in the list of guarded names.
 pub data Match { span: Span, guarded: Size }
 
+pub fn Span.has(self, index: Int) -> Bool { @start <= index < @end }
+
 fn Span.holds_shorter(self, other: Span) -> Bool {
   @start <= other.start and other.end <= @end and self != other
 }

@@ -105,11 +105,12 @@ pub fn Name.is_like(self, other: Name) -> Bool {
     or ((@has_split_letter or other.has_split_letter) and @coarse_skeleton == other.coarse_skeleton)
 }
 
-pub fn Name.without_flaws(self) -> Text {
+pub fn Name.without_flaws_or_matches(self) -> Text {
   flawed = Set.of(@flaws.map(flaw => flaw.index))
   var kept = ""
   for index, char in @text.char_list() {
-    if not flawed.has(index) { kept.push_char(char) }
+    is_matched = @matches.any(found => found.span.has(index))
+    if not flawed.has(index) and not is_matched { kept.push_char(char) }
   }
 
   kept

@@ -1,4 +1,5 @@
 // The characters that a reader skips over in a name, as in "a.d.m.i.n".
+import unicode
 import ./lookalikes { Lookalikes }
 import ./names { Name }
 import ./unicode_data { Character, UnicodeData }
@@ -27,6 +28,10 @@ pub fn Separators.has(self, char: Char, lookalikes: Lookalikes) -> Bool {
   if char.utf8_size() == 1 { return @ascii.has(char) }
   name = Name("{char}", lookalikes)
   @ascii.any((_, separator) => separator.is_like(name))
+}
+
+pub fn Separators.trim(self, text: Str, lookalikes: Lookalikes) -> Text {
+  unicode.trim_where(text, char => @has(char, lookalikes))
 }
 
 // Returns what's left of each of the text's characters, once the separators and marks are gone.
