@@ -1,6 +1,7 @@
 # Notes
 
 ## Open questions
+- Is a whole-name clash still reported when the request has a match too? Here it always is, as the ticket's text says and its fifth case shows. But its third case refuses `badrninton` beside the member `badminton` without `looks like the existing name badminton` and the pointer after it. That's taken as a slip in the case, so the program prints those two lines more than the case has.
 - Should more characters be separators? By the ticket's definition, `·`, `•`, `…` and a free-standing `´` are neither separators nor marks, unless the table pairs them with ASCII punctuation. So with `admin` guarded and the sample table, `a.d.m.i.n` is refused, but `a·d·m·i·n` is accepted. A line such as `. · •` closes that gap.
 
 ## Rules that must always hold

@@ -1,4 +1,5 @@
 // Finds the staff's names inside longer ones.
+import ./folding
 import ./lookalikes { Lookalikes }
 import ./matches { Match, Span }
 import ./names { Name }
@@ -11,7 +12,11 @@ fn Reading.is_like(self, other: Reading) -> Bool {
   @whole.is_like(other.whole) or @bare.is_like(other.bare)
 }
 
-pub type Guards { pub readonly separators: Separators, pub readonly guarded: List<Reading> = [] }
+pub type Guards {
+  pub readonly separators: Separators,
+  pub readonly guarded: List<Reading> = [],
+  innocent: Set<Text> = Set(),  // Folded.
+}
 
 pub data NothingToGuard {}
 
@@ -30,22 +35,25 @@ pub fn Guards.guard(edit self, spelling: Str, lookalikes: Lookalikes) {
   @guarded.push(reading)
 }
 
+pub fn Guards.excuse(edit self, word: Str) { @innocent.add(folding.fold(word)) }
+
 // Returns the matches that count, in order. The text should be in normal form C.
 pub fn Guards.find(self, text: Str, lookalikes: Lookalikes) -> List<Match> {
   if @guarded.is_empty() { return [] }
 
   chars = text.char_list().map(char => "{char}")
-  var found = List<Match>()
+  var found = List<Match>(), innocent = List<Span>()
   for start in 0..chars.size {
     for end in start + 1..=chars.size {
       reading = @read(chars[start..end].join(""), lookalikes)
+      if @innocent.has(reading.whole.folded) { innocent.push(Span { start, end }) }
       for guarded, other in @guarded {
         if reading.is_like(other) { found.push(Match { span: Span { start, end }, guarded }) }
       }
     }
   }
 
-  matches.that_count(found)
+  matches.that_count(found, innocent)
 }
 
 pub fn Guards.has_match(self, text: Str, lookalikes: Lookalikes) -> Bool {

@@ -1,10 +1,16 @@
 import ./helpers
 
 // Each match is written as its first and last positions, and its guarded name.
-fn search(request: Str, guarded: [Text], extra: [(Text, Text)] = []) -> List<Text> {
+fn search(
+  request: Str,
+  guarded: [Text],
+  extra: [(Text, Text)] = [],
+  innocent: [Text] = [],
+) -> List<Text> {
   lookalikes = Lookalikes.of(helpers.sample_pairs() + extra)
   var guards = Guards(lookalikes)
   for name in guarded { guards.guard(name, lookalikes) }
+  for word in innocent { guards.excuse(word) }
   guards.find(request, lookalikes)
     .map(found => "{found.span.start + 1}-{found.span.end} {guarded[found.guarded]}")
 }
@@ -50,4 +56,25 @@ test "matches may overlap, and each run is listed once, in order" {
 test "a guarded name needs something visible besides separators and marks" {
   name = each("_-_", "\u{200b}", "\u{301}", "\u{2013} \u{301}", "≠")
   expect search("a", [name]) fails NothingToGuard {}
+}
+
+fn search_for_admin(request: Str) -> List<Text> {
+  search(request, ["admin"], innocent: ["Badminton", "admin", "minty", "cadmín"])
+}
+
+test "an innocent word excuses a match inside it, in any case or style" {
+  expect search_for_admin(each("xbadmintonx", "ＢＡＤmin\u{200b}ton", "CADMÍN")) == []
+}
+
+test "a lookalike, a separator or a mark keeps a run from spelling an innocent word" {
+  expect search_for_admin(each("badmint0n", "b\u{430}dminton", "badmin_ton", "badmintón", "cadmin"))
+    == ["2-6 admin"]
+}
+
+test "an innocent word doesn't excuse a match that it only equals, overlaps or stands beside" {
+  expect search_for_admin(each("admin", "adminty", "adminbadminton")) == ["1-5 admin"]
+}
+
+test "a match that's excused still stops a longer one from counting" {
+  expect search_for_admin("cadmín_") == []
 }

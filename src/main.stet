@@ -1,4 +1,5 @@
-// lookalike --table FILE --existing FILE --reserved FILE [--guarded FILE] [REQUESTS]
+// lookalike --table FILE --existing FILE --reserved FILE
+//   [--guarded FILE] [--innocent FILE] [REQUESTS]
 //
 // Reads the files, and prints a verdict for each requested username.
 import cli
@@ -18,6 +19,7 @@ data Options {
   existing: cli.File,    // members' names, one on each line
   reserved: cli.File,    // words that nobody may take, one on each line
   guarded: cli.File?,    // names that no new name may hold; a short one refuses many honest names
+  innocent: cli.File?,   // longer words that may hold a guarded name, such as badminton
   requests: cli.FileOrDash?,
 }
 
@@ -69,6 +71,10 @@ fn read_guards(options: Options, lookalikes: Lookalikes) -> Guards {
         )
       }
     }
+  }
+
+  if options.innocent is some(file) {
+    for word in read_names(file) { guards.excuse(word) }
   }
 
   guards

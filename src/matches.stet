@@ -13,10 +13,11 @@ fn Span.holds_shorter(self, other: Span) -> Bool {
 }
 
 // Returns the matches that count, by their first position and then their last. A run is only listed
-// with the earliest of its guarded names.
-pub fn that_count(found: [Match]) -> List<Match> {
+// with the earliest of its guarded names. `innocent` has the runs that spell an innocent word.
+pub fn that_count(found: [Match], innocent: [Span]) -> List<Match> {
   counted = found.filter(one => {
     not found.any(other => other.guarded == one.guarded and one.span.holds_shorter(other.span))
+      and not innocent.any(word => word.holds_shorter(one.span))
   })
 
   counted
