@@ -305,8 +305,10 @@ fn reports_for(drawn: Site) -> List<List<Text>> {
   write_file("table", as_file(drawn.table()))
   write_file("reserved", as_file(drawn.reserved))
   write_file("existing", as_file(drawn.existing))
+  write_file("guarded", as_file(drawn.guarded))
+  write_file("innocent", as_file(drawn.innocent))
   var reports = List<List<Text>>()
-  for line in output_for(as_file(drawn.queue)) {
+  for line in output_for(as_file(drawn.queue), full_site) {
     if not line.starts_with(" ") { reports.push([]) }
     reports[reports.size - 1].push(line)
   }
@@ -743,5 +745,44 @@ test "a fault in the guarded names or the innocent words stops the run" with sce
     write_file("innocent", "")
     write_file(file, concat(["a\n", [0xff]]))
     expect run_command(full_site, input: "b") == stopped_by("{file}: line 2: it isn't UTF-8")
+  })
+}
+
+test "a site with guarded names matches the model, in any spelling" with scenarios {
+  set_time_limit(120s)
+  drawn = Site.draw_guarded(u64(each(0..40)))
+  with_tool(() => {
+    reports = reports_for(drawn)
+    var taken = copy drawn.existing
+    for index, request in drawn.queue {
+      matches = drawn.matches_in(request)
+      expect reports[index].filter(line => line.contains("reads as")) == matches
+
+      is_free = model.is_clean(request) and not taken.any(name => drawn.are_alike(name, request))
+      expect reports[index][0].contains("accepted") == (is_free and matches.is_empty())
+      if reports[index][0].contains("accepted") { taken.push(request) }
+    }
+
+    for refusal in reports.filter(lines => lines[0].contains("refused")) {
+      offer = refusal[refusal.size - 1].strip_prefix("  free: ") else {
+        expect drawn.matches_in("user") != []
+        continue
+      }
+
+      expect offer.words().count() == 3
+      for name in offer.words() {
+        expect model.is_clean(name) and not taken.any(other => drawn.are_alike(name, other))
+        expect drawn.matches_in(name) == []
+      }
+    }
+
+    respelled = Site {
+      ..drawn,
+      guarded: drawn.guarded.map(name => unicode.nfd(name)),
+      innocent: drawn.innocent.map(word => unicode.nfd(word)),
+      queue: drawn.queue.map(request => unicode.nfd(request)),
+    }
+
+    expect reports_for(respelled) == reports
   })
 }

@@ -34,7 +34,14 @@ const families: List<List<Text>> = [
   ["2", "z", "3"],
 ]
 
-pub data Site { lines: List<Line>, reserved: List<Text>, existing: List<Text>, queue: List<Text> }
+pub data Site {
+  lines: List<Line>,
+  reserved: List<Text>,
+  existing: List<Text>,
+  queue: List<Text>,
+  guarded: List<Text> = [],
+  innocent: List<Text> = [],
+}
 
 // All the names are variations on three, so that they often clash.
 pub fn Site.draw(seed: u64) -> Site {
@@ -132,3 +139,75 @@ pub fn shown(name: Str) -> Text {
 }
 
 pub fn is_clean(name: Str) -> Bool { name != "" and spots_of(name).all(spot => spot.flaw is none) }
+
+const separators: List<Text> = ["_", ".", "\u{ff3f}"]
+
+// Each request joins variations on the guarded names, and perhaps an innocent word that holds one.
+pub fn Site.draw_guarded(seed: u64) -> Site {
+  var rng = random.new(seed)
+  lines = Line.all.filter(_ => rng.below(4) > 0)
+  stems = List.filled_by(3, _ => List.filled_by(2, _ => rng.below(families.size)))
+  words = List.filled_by(12, _ => with_separators(vary(stems[rng.below(3)], edit rng), edit rng))
+  innocent = words[1..5].map(word => word + pick(["", "e", "n", "_"], edit rng))
+  parts = words + innocent.map(word => unicode.upper(word)) + ["", "x"]
+  queue = List.filled_by(10, _ => pick(parts, edit rng) + pick(parts, edit rng))
+  Site { lines, reserved: [], existing: queue[..1], queue, guarded: words[..3], innocent }
+}
+
+fn pick(choices: [Text], edit rng: Rng) -> Text { choices[rng.below(choices.size)] }
+
+fn with_separators(word: Str, edit rng: Rng) -> Text {
+  var text = ""
+  for char in word.chars {
+    text.push_char(char)
+    if rng.below(6) == 0 { text.add(pick(separators, edit rng)) }
+  }
+
+  text
+}
+
+fn bare(name: Str) -> Text {
+  var text = unicode.nfd(name).replace("{acute}", "")
+  for separator in separators { text = text.replace(separator, "") }
+  text
+}
+
+// The positions count from 1.
+data Run { first: Int, last: Int, text: Text }
+
+fn Run.is_inside(self, other: Run) -> Bool {
+  other.first <= @first and @last <= other.last and @last - @first < other.last - other.first
+}
+
+fn runs_of(name: Str) -> List<Run> {
+  chars = unicode.nfc(name).char_list().map(char => "{char}")
+  var runs = List<Run>()
+  for first in 1..=chars.size {
+    for last in first..=chars.size {
+      runs.push(Run { first, last, text: chars[first - 1..last].join("") })
+    }
+  }
+
+  runs
+}
+
+// Returns the line that's printed for each match that counts.
+pub fn Site.matches_in(self, name: Str) -> List<Text> {
+  runs = runs_of(name)
+  words = @innocent.map(word => folded(word))
+  excuses = runs.filter(run => words.has(folded(run.text)))
+  counted = @guarded.map(guarded => {
+    all = runs.filter(
+      run => @are_alike(run.text, guarded) or @are_alike(bare(run.text), bare(guarded))
+    )
+    all.filter(
+      run => not all.any(other => other.is_inside(run))
+        and not excuses.any(word => run.is_inside(word))
+    )
+  })
+
+  runs.filter_map(run => {
+    guarded = @guarded[try counted.find_where(matches => matches.has(run))]
+    "  at {run.first} to {run.last}, reads as the guarded name {shown(guarded)}"
+  })
+}
