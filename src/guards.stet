@@ -3,6 +3,7 @@ import ./folding
 import ./lookalikes { Lookalikes }
 import ./matches { Match, Span }
 import ./names { Name }
+import ./runs { Run }
 import ./separators { Separators }
 
 // A text as it stands, and without its separators and marks.
@@ -15,7 +16,8 @@ fn Reading.is_like(self, other: Reading) -> Bool {
 pub type Guards {
   pub readonly separators: Separators,
   pub readonly guarded: List<Reading> = [],
-  innocent: Set<Text> = Set(),  // Folded.
+  by_form: Map<Text, Set<Size>> = Map(),  // The guarded names that have each comparison form.
+  innocent: Set<Text> = Set(),            // Folded.
 }
 
 pub data NothingToGuard {}
@@ -32,6 +34,12 @@ pub fn Guards.read(self, spelling: Str, lookalikes: Lookalikes) -> Reading {
 pub fn Guards.guard(edit self, spelling: Str, lookalikes: Lookalikes) {
   reading = @read(spelling, lookalikes)
   if reading.bare.folded.is_empty() { fail NothingToGuard {} }
+  for name in [reading.whole, reading.bare] {
+    for form in [name.folded, name.skeleton, name.coarse_skeleton] {
+      @by_form.get_or_insert(form, Set()).add(@guarded.size)
+    }
+  }
+
   @guarded.push(reading)
 }
 
@@ -42,18 +50,36 @@ pub fn Guards.find(self, text: Str, lookalikes: Lookalikes) -> List<Match> {
   if @guarded.is_empty() { return [] }
 
   chars = text.char_list().map(char => "{char}")
-  var found = List<Match>(), innocent = List<Span>()
-  for start in 0..chars.size {
-    for end in start + 1..=chars.size {
-      reading = @read(chars[start..end].join(""), lookalikes)
-      if @innocent.has(reading.whole.folded) { innocent.push(Span { start, end }) }
-      for guarded, other in @guarded {
-        if reading.is_like(other) { found.push(Match { span: Span { start, end }, guarded }) }
-      }
+  bare_chars = @separators.strip(text, lookalikes)
+  whole_runs = runs.of(chars, lookalikes)
+  var candidates = @candidates_among(whole_runs)
+
+  // These skip the runs that begin or end with a separator or a mark. Any match that such a run
+  // makes once it's stripped holds a shorter one.
+  if bare_chars != chars {
+    candidates.add_all(@candidates_among(runs.of(bare_chars, lookalikes)))
+  }
+
+  found = candidates.keys().filter(candidate => {
+    run = chars[candidate.span.start..candidate.span.end].join("")
+    @read(run, lookalikes).is_like(@guarded[candidate.guarded])
+  })
+
+  innocent = whole_runs.filter(run => @innocent.has(run.folded())).map(run => run.span)
+  matches.that_count(found, innocent)
+}
+
+// Names can only be alike if they share a form.
+fn Guards.candidates_among(self, searched: [Run]) -> Set<Match> {
+  var candidates = Set<Match>()
+  for run in searched {
+    for form in run.forms {
+      sharers = @by_form.get(form) else continue
+      for guarded in sharers { candidates.add(Match { span: run.span, guarded }) }
     }
   }
 
-  matches.that_count(found, innocent)
+  candidates
 }
 
 pub fn Guards.has_match(self, text: Str, lookalikes: Lookalikes) -> Bool {

@@ -32,10 +32,17 @@ pub fn Lookalikes.of(pairs: [(Text, Text)]) -> Lookalikes {
   }
 }
 
-// Returns the fine skeleton and the coarse one. They share the folding, which takes the most time.
+// Returns the fine skeleton and the coarse one.
 pub fn Lookalikes.skeletons(self, text: Str) -> (Text, Text) {
+  (fine, coarse) = @expansions(text)
+  (@fine.skeleton_of_expanded(fine), @coarse.skeleton_of_expanded(coarse))
+}
+
+// The first half of the work on each skeleton, which replaces single characters. The two share the
+// folding, which takes the most time.
+pub fn Lookalikes.expansions(self, text: Str) -> (Text, Text) {
   folded = folding.fold_except(text, @fine.kept)
-  (@fine.skeleton_of_folded(folded), @coarse.skeleton_of_folded(folded))
+  (@fine.expand_folded(folded), @coarse.expand_folded(folded))
 }
 
 // Folding finds the letter under any style or accent. The text is searched too, since "ß" folds to
@@ -87,12 +94,10 @@ fn Reducer.of(pairs: [(Text, Text)]) -> Reducer {
   reducer
 }
 
-pub fn Reducer.skeleton(self, text: Str) -> Text {
-  @skeleton_of_folded(folding.fold_except(text, @kept))
-}
+pub fn Reducer.skeleton(self, text: Str) -> Text { @skeleton_of_expanded(@expand(text)) }
 
-fn Reducer.skeleton_of_folded(self, folded: Str) -> Text {
-  @settle(@sequences.rewrite(@reduce(@expand_folded(folded))))
+pub fn Reducer.skeleton_of_expanded(self, take expanded: Text) -> Text {
+  @settle(@sequences.rewrite(@reduce(expanded)))
 }
 
 fn Reducer.is_complete(self) -> Bool { @sequences.is_complete }

@@ -750,7 +750,9 @@ test "a fault in the guarded names or the innocent words stops the run" with sce
 
 test "a site with guarded names matches the model, in any spelling" with scenarios {
   set_time_limit(120s)
-  drawn = Site.draw_guarded(u64(each(0..40)))
+
+  // The last seed guards a part of "user".
+  drawn = Site.draw_guarded(u64(each(List.filled_by(40, seed => seed) + [19491633])))
   with_tool(() => {
     reports = reports_for(drawn)
     var taken = copy drawn.existing

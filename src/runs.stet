@@ -1,0 +1,74 @@
+// Works out the comparison forms of all the runs in a name. A long name has thousands, so each is
+// built on a shorter one's, and not from scratch.
+import ./folding
+import ./lookalikes { Lookalikes }
+import ./matches { Span }
+import ./unicode_data { UnicodeData }
+
+// The forms are those of a Name: its folded spelling, its skeleton and its coarse skeleton.
+pub data Run { span: Span, forms: [Text; 3] }
+
+pub fn Run.folded(self) -> Str { @forms[0] }
+
+// Those forms before they're finished.
+type Draft { folded: Text = "", fine: Text = "", coarse: Text = "" }
+
+// `pieces` has a text for each of a name's characters. No run begins or ends with an empty one.
+pub fn of(pieces: [Text], lookalikes: Lookalikes) -> List<Run> {
+  places = List.filled_by(pieces.size, at => at).filter(at => not pieces[at].is_empty())
+
+  // A *cut* is a point that normalization moves nothing across. There's a draft for each start, of
+  // the run up to the last cut, and another of the run up to the last piece.
+  var cut = 0, to_cut = List<Draft>(), to_last = List<Draft>()
+  var runs = List<Run>()
+  for count, last in places {
+    alone = expanded(pieces[last], lookalikes)
+    if can_cut_before(pieces[last], alone) {
+      cut = last
+      swap(edit to_cut, edit to_last)
+    }
+
+    tail = if cut == last { alone } else { expanded(pieces[cut..last + 1].join(""), lookalikes) }
+    to_last = to_cut.map(draft => draft.followed_by(tail))
+    for start in places[to_cut.size..count + 1] {
+      to_last.push(
+        if start == last { alone } else { expanded(pieces[start..last + 1].join(""), lookalikes) }
+      )
+    }
+
+    for index, draft in to_last {
+      runs.push(Run {
+        span: Span { start: places[index], end: last + 1 },
+        forms: draft.finished(lookalikes),
+      })
+    }
+  }
+
+  runs
+}
+
+fn expanded(text: Str, lookalikes: Lookalikes) -> Draft {
+  (fine, coarse) = lookalikes.expansions(text)
+  Draft { folded: folding.fold(text), fine, coarse }
+}
+
+fn Draft.followed_by(self, next: Draft) -> Draft {
+  Draft { folded: @folded + next.folded, fine: @fine + next.fine, coarse: @coarse + next.coarse }
+}
+
+fn Draft.finished(self, lookalikes: Lookalikes) -> [Text; 3] {
+  [
+    @folded,
+    lookalikes.fine.skeleton_of_expanded(@fine),
+    lookalikes.coarse.skeleton_of_expanded(@coarse),
+  ]
+}
+
+// Normalization only sorts marks. So the piece mustn't begin with one in any of its spellings, or
+// fold away to nothing, which would let the marks on either side meet.
+fn can_cut_before(piece: Str, draft: Draft) -> Bool {
+  if draft.folded.is_empty() { return false }
+  if piece.bytes.is_ascii() { return true }
+  spellings = [UnicodeData.decompose(piece), draft.folded, draft.fine, draft.coarse]
+  spellings.all(spelling => UnicodeData.combining_classes(spelling).first() == 0)
+}

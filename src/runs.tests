@@ -1,0 +1,70 @@
+import random
+import ./helpers
+import ./names { Name }
+import ./table_file
+
+// Each of these, added to the sample table, makes a character's form depend on its neighbors.
+const extra_lines: List<Text> = [
+  "m nn\n_ __\né e",
+  "' ´\nU+0323 U+064E",
+  "ɓ bU+0314\nU+0313 '\nι' i",
+  "B ß\nU+0345 U+0323\nrU+0301 nU+0323",
+]
+
+// Marks of several classes, and characters that fold or expand to marks, or to nothing.
+const pieces: List<Text> = [
+  "",
+  "r",
+  "n",
+  "m",
+  "i",
+  "_",
+  "'",
+  " ",
+  "é",
+  "ệ",
+  "ɓ",
+  "ß",
+  "ſ",
+  "ᾳ",
+  "ᾅ",
+  "´",
+  "가",
+  "\u{39d}",
+  "\u{3bd}",
+  "\u{200b}",
+  "\u{301}",
+  "\u{307}",
+  "\u{323}",
+  "\u{345}",
+  "\u{37a}",
+  "\u{64e}",
+  "\u{f73}",
+  "\u{11a8}",
+  "\u{ff9e}",
+]
+
+test "every run gets the forms that it would have as a whole name" {
+  set_time_limit(120s)
+  extra = each(extra_lines)
+  lookalikes = Lookalikes.of(
+    helpers.sample_pairs() + extra.lines().flat_map(line => table_file.parse_line(line))
+  )
+  var rng = random.new(1)
+  for _ in 0..150 {
+    drawn = List.filled_by(6, _ => pieces[rng.below(pieces.size)])
+    var expected = List<Run>()
+    for end in 1..=drawn.size {
+      for start in 0..end {
+        if drawn[start] == "" or drawn[end - 1] == "" { continue }
+        name = Name(drawn[start..end].join(""), lookalikes)
+        expected.push(Run {
+          span: Span { start, end },
+          forms: [name.folded, name.skeleton, name.coarse_skeleton],
+        })
+      }
+    }
+
+    expect (drawn, of(drawn, lookalikes)) == (drawn, expected)
+  }
+}
