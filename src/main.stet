@@ -12,6 +12,8 @@ import ./names { Name }
 import ./registry { Entry, Registry, Source }
 import ./report
 import ./table_file
+import ./unicode_cache { UnicodeCache }
+import ./unicode_data { UnicodeData }
 
 // Accepts or refuses new usernames, one on each line of REQUESTS or of standard input.
 data Options {
@@ -166,7 +168,7 @@ fn run(options: Options) {
 
 fn main() -> u8 {
   options = cli.read<Options>("lookalike", reject_repeats: true) catch e { return cli.report(e) }
-  run(options) catch e {
+  with UnicodeData = UnicodeCache() { run(options) } catch e {
     return match e {
       BadLine(bad) => io.report(2, "lookalike: {bad.message}")
       io.Error(reason) => io.report(2, "lookalike: {reason}")

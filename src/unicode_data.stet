@@ -16,14 +16,14 @@ pub data Mark { char: Char, is_accent: Bool }
 
 pub port UnicodeData {
   // Returns normal form C.
-  compose(text: Str) readonly -> Text
+  compose(text: Str) -> Text
 
   // Returns normal form D.
-  decompose(text: Str) readonly -> Text
+  decompose(text: Str) -> Text
 
   // Takes each character one step toward its plainest spelling, in normal form D: "𝐀" becomes "A",
   // and "A" becomes "a". A character that's already plain is returned as it is.
-  simplify(text: Str) readonly -> List<Text>
+  simplify(text: Str) -> List<Text>
 
   // Says whether a character in normal form D is a style of another, as "𝐀" and the micro sign are.
   is_styled(char: Char) readonly -> Bool
@@ -32,13 +32,13 @@ pub port UnicodeData {
   other_cases(char: Char) readonly -> List<Text>
 
   // Returns each character's general category. It's several times quicker than `describe`.
-  categories(text: Str) readonly -> List<Text>
+  categories(text: Str) -> List<Text>
 
   // Returns each character's combining class. Normalization sorts a run of marks by it, and moves
   // nothing whose class is 0.
-  combining_classes(text: Str) readonly -> List<u8>
+  combining_classes(text: Str) -> List<u8>
 
   // Describes each character of the text, in order.
-  describe(text: Str) readonly -> List<Character>
+  describe(text: Str) -> List<Character>
     guarded claim result.map(character => character.char) == text.char_list()
 }
