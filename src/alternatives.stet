@@ -20,6 +20,13 @@ pub fn suggest(
 ) -> List<Name> {
   claim every name in result { registry.judge(name) is :accepted }
 
+  // Each was searched for guarded names, as a request is.
+  claim every name in result {
+    any Name.requested(_, _, used) returned searched {
+      identical(used, guards) and searched == name
+    }
+  }
+
   // They could all be taken, one after another.
   claim every i in 0..result.size {
     every j in 0..i { not are_alike(result[j], result[i]) }

@@ -84,6 +84,10 @@ fn read_guards(options: Options, lookalikes: Lookalikes) -> Guards {
 
 // Damage in a request becomes U+FFFD, so that only that request is refused.
 fn read_requests(file: cli.FileOrDash?, lookalikes: Lookalikes, guards: Guards) -> List<Name> {
+  claim if succeeds {
+    every request in result { Name.requested returned request }
+  }
+
   var requests = List<Name>()
   io.reader_or_stdin(file?.path()).each_line(line => {
     requests.push(Name.requested(line.utf8_lossy(), lookalikes, guards))
@@ -130,6 +134,11 @@ fn run(options: Options) {
 
   claim before Name.requested(_, used, _) {
     any read_table(file) returned table { file == options.lookalikes and identical(used, table) }
+  }
+
+  // Every request and alternative is searched with the lists that were read.
+  claim before Name.requested(_, _, used) {
+    any read_guards(_, _) returned lists { identical(used, lists) }
   }
 
   // The requests are decided against all of the site's names that were read, and no others.

@@ -65,6 +65,13 @@ pub fn Name.requested(spelling: Str, lookalikes: Lookalikes, guards: Guards) -> 
   }
 
   claim result.follows_from_text(lookalikes)
+  claim result.was_too_long
+    or any Guards.find(used, text, table) returned found {
+      identical(used, guards)
+        and identical(table, lookalikes)
+        and text == result.text
+        and found == result.matches
+    }
 
   text = UnicodeData.compose(spelling)
   if text.char_count() > max_length {
