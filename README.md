@@ -40,17 +40,38 @@ A request may have up to 64 characters, while existing names and reserved words 
 
 A request has to run one way, so `1דן`, which a page may draw like `דן1`, is refused. Existing names and reserved words needn't, but **one that breaks this rule isn't protected against the same characters in another order.** Beside the member `1דן`, `דן1` is accepted.
 
+## Guarding the staff's names
+A reserved word only blocks a whole name. A name in the optional list `--guarded` is refused inside longer ones too, even if it's broken up by separators or given accents, as in `a.d.m.i.n` or `ádmin`. The optional list `--innocent` has longer words that may hold one. Those have to be spelled as listed, apart from case and style.
+
+```sh
+printf 'site_adrnin\nBadminton_fan\n' | tmp/main --table sample/lookalikes.txt \
+  --existing sample/existing.txt --reserved sample/reserved.txt \
+  --guarded sample/guarded.txt --innocent sample/innocent.txt
+```
+```text
+1: refused site_adrnin
+  at 6 to 11, reads as the guarded name admin
+  at 8, passes for m: U+0072 LATIN SMALL LETTER R, U+006E LATIN SMALL LETTER N
+  free: site site2 site3
+2: accepted Badminton_fan
+```
+
+**A short guarded name refuses many honest names.** `mod` refuses `modern`, `Commodore` and `tom.odell`.
+
+The separators are ASCII's punctuation and symbols, unless they pass for a letter or a digit, and whatever looks like one. **Other punctuation only counts if your table says so,** so `a·d·m·i·n` needs a line such as `. ·`. A guarded name with nothing visible but separators and marks stops the run, with status 2. NOTES.md has the exact rules.
+
 ## How it works
-A name's skeleton is what's left once case, styles and invisible characters are folded away, and each lookalike is given one spelling. If the table gives a letter's cases different looks, as the sample does for Greek's nu (`N`, `v`), it *splits* that letter. Names that have one are also compared by a coarse skeleton, in which those looks count as one. Normalization, case folding, categories and character names come from Python (src/unicode_data.py), in a sandbox. The decisions are made in Stet: start at src/batch.stet.
+A name's skeleton is what's left once case, styles and invisible characters are folded away, and each lookalike is given one spelling. If the table gives a letter's cases different looks, as the sample does for Greek's nu (`N`, `v`), it *splits* that letter. Names that have one are also compared by a coarse skeleton, in which those looks count as one. Normalization, case folding, categories and character names come from Python (src/unicode_data.py), in a sandbox. The decisions are made in Stet: start at src/batch.stet, or at src/guards.stet for the guarded names.
 
 ## What's proved
-Two names are *alike* here if they have the same skeleton, or the same spelling once case and style are folded away, or the same coarse skeleton where either has a split letter. The proofs take all of those as they were found. They start from the lines that were read, and end at each verdict's first word.
+Two names are *alike* here if they have the same skeleton, or the same spelling once case and style are folded away, or the same coarse skeleton where either has a split letter. The proofs take all of those as they were found, and so too the runs that match a guarded name or spell an innocent word. They start from the lines that were read, and end at each verdict's first word.
 - Every existing name and reserved word that was read is protected, and all names are reduced by the one table.
 - No two names that are accepted in a batch are alike, and none is like an existing name or a reserved word.
-- A request is accepted just if it has 1 to 64 characters in normal form C, has no flaw, and is like no existing name, reserved word or name accepted earlier. If it's like any of those, and isn't too long, the verdict holds one that it's like.
+- A request is accepted just if it has 1 to 64 characters in normal form C, has no flaw and no listed match, and is like no existing name, reserved word or name accepted earlier. If it's like any of those, and isn't too long, the verdict holds one that it's like.
+- Every request that isn't too long, and every alternative, is searched for guarded names, with the same lists. Of the matches that were found, only those that count are listed, and if any counts, at least one is. Finding them is only tested.
 - A name has no flaw just if it's all visible ASCII, or if by Python's description it has no invisible or unknown character, no stray, repeated or stacked accent, and nothing that may be drawn out of order, by the rules in NOTES.md. Whatever Python says, an accepted name has no character outside ASCII that Unicode lists as ignorable.
 - Names in visible ASCII that differ only in case are alike.
-- Canonically equivalent spellings of a name get the same verdict, on two conditions: that Python gives them one normal form, and that the same text always gets the same flaws, skeletons and folded spelling. Working those out uses nothing but Python's answers and the table, but Python can't be proved to repeat itself.
+- Canonically equivalent spellings of a name get the same verdict, on two conditions: that Python gives them one normal form, and that the same text always gets the same flaws, skeletons, folded spelling and matches. Working those out uses nothing but Python's answers, the table and the lists, but Python can't be proved to repeat itself.
 - Every alternative keeps to the 64 characters, and would be accepted straight after its refusal, or after the batch, and one refusal's alternatives are unlike each other. The search makes sure of that by judging each one before it's offered.
 - Requests are described in order, each with its own verdict, as "accepted" or "refused".
 
@@ -59,11 +80,13 @@ Two names are *alike* here if they have the same skeleton, or the same spelling 
 
 ## What's only tested
 - That the table's lookalikes get one skeleton, and other names don't. The whole command is compared with a model (src/model.tests) on drawn tables, reserved words, existing names and queues. Overlapping sequences are compared with a plain search, and other tests count how many tables get the warning about overlaps.
+- That the guarded names and innocent words are loaded, that every match and innocent word is found, and that each match that counts is listed, in order. The command is compared with the model's search of every run, and the quick forms of runs (src/runs.stet) with those of whole names.
+- That 10,000 requests take seconds with 1,000 guarded names and 1,000 innocent words. A crafted request that's nearly all marks or invisible characters can take about a second by itself.
 - That a change of case together with lookalikes never gets a newcomer in, on drawn names. The long `ſ` is an exception (see NOTES.md). Finding the split letters is only tested too.
 - That the order of a table doesn't matter, and that only its lines make ASCII letters look alike.
-- All of the Python. Which characters are invisible, unknown or marks is compared with Stet's own Unicode data, for every character.
-- That respelling the queue, the existing names, the reserved words or the table leaves the output the same, word for word.
+- All of the Python, and the cache of its answers. Which characters are invisible, unknown or marks is compared with Stet's own Unicode data, for every character.
+- That respelling the queue, the existing names, the reserved words, the guarded names, the innocent words or the table leaves the output the same, word for word.
 - That a refusal prints the right name, and points to the right characters at the right positions.
-- That any alternatives are found, and that they're accepted when they're typed back in as printed.
+- That any alternatives are found, what they're built on, and that they're accepted when they're typed back in as printed.
 - That a request of a million characters is quickly refused, and that an alternative loses no more characters than it has to.
 - Reading the options and the files, and that every verdict is printed, in order.

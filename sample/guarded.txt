@@ -1,0 +1,3 @@
+admin
+moderator
+support

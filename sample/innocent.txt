@@ -1,0 +1,3 @@
+badminton
+supporter
+supportive
