@@ -1,8 +1,8 @@
 # Notes
 
 ## Open questions
-- Is a whole-name clash still reported when the request has a match too? Here it always is, as the ticket's text says and its fifth case shows. But its third case refuses `badrninton` beside the member `badminton` without `looks like the existing name badminton` and the pointer after it. That's taken as a slip in the case, so the program prints those two lines more than the case has.
-- Should more characters be separators? By the ticket's definition, `·`, `•`, `…` and a free-standing `´` are neither separators nor marks, unless the table pairs them with ASCII punctuation. So with `admin` guarded and the sample table, `a.d.m.i.n` is refused, but `a·d·m·i·n` is accepted. A line such as `. · •` closes that gap.
+- With `--plain`, what if a request is fine as typed, but its plain spelling isn't? The ticket gives a newcomer that spelling, but here rules 1, 8 and 9 win, and the request is refused. So 33 `ﬁ`s are too long, `דן™` runs both ways, `staﬃ` holds the guarded name `staff`, and with the sample table `ſam` looks like the member `sarn`.
+- And if only the plain spelling is fine? Here the request is still refused, as rule 2 asks. With the sample table, `ſred` looks like the member `fred`, though `sred` doesn't.
 
 ## Rules that must always hold
 1. No two accepted names share a comparison form, even in one batch, and none shares one with an existing name or a reserved word.
@@ -10,10 +10,11 @@
 3. No accepted name hides an invisible character or a stack of accents.
 4. Canonically equivalent spellings, in the queue or in any list, get the same verdict.
 5. Every suggested alternative would be accepted if it were requested next, both straight after the refusal and after the batch.
-6. Nobody is refused without a reason: a clean name that's like no other, and has no match that counts, is accepted.
+6. Nobody is refused without a reason: a clean name that's like no other, and has no match that counts, is accepted. With `--plain`, that has to be true of its plain spelling too.
 7. Changing the case of a member's letters and swapping in the table's lookalikes never gets a newcomer in, within the limits on sequences. Writing `ſ` as `S` is a change of style, and not of case.
 8. No accepted name is longer than 64 characters, or has a character that may be drawn out of order.
 9. No accepted name has a match of a guarded name that counts, wherever in the name it is.
+10. With `--plain`, every accepted name and every alternative is printed in its plain spelling. Without it, none is respelled.
 
 ## Other rules
 - Requests are decided in order. The first of two lookalikes wins, and a refused request holds nothing.
@@ -30,7 +31,7 @@
 - A character runs left to right if its bidirectional class is L, and right to left if it's R or AL. Leaving aside those with another flaw, the first that runs either way sets the name's direction. Each that runs the other way is a flaw, `may be drawn out of order`, and in a right-to-left name so is each character before that first one. If it also passes for part of a protected name, that's pointed out too.
 - A reserved word blocks only a whole name, so `admin2` is free unless `admin` is guarded too.
 - A *run* is one or more adjacent characters of a request, in normal form C. It *matches* a guarded name if the two would clash as whole names, either as they stand, or once both have lost their separators and marks. A request with a match that counts is refused, but a member with one stays protected.
-- The *separators* are the ASCII punctuation and symbols that clash with no ASCII letter or digit, and any character that clashes with one of those. The *marks* are those that count toward a stack, including a ready-made letter's. A separator with a mark, such as `≠`, is lost whole.
+- The *separators* are the ASCII punctuation and symbols that clash with no ASCII letter or digit, and any character that clashes with one of those. The *marks* are those that count toward a stack, including a ready-made letter's. A separator with a mark, such as `≠`, is lost whole. `·`, `•`, `…` and a free-standing `´` are neither, unless the table pairs them with a separator.
 - A match doesn't count if it holds a shorter match of the same name, or lies inside a longer run that spells an innocent word, apart from case, style and invisible characters. An innocent word excuses nothing else.
 - A guarded name with nothing visible but separators and marks stops the run before any verdict.
 - Matches are listed by first position and then by last, after a whole-name clash and before the flaws. A run is listed once, with the earliest guarded name for which it counts. Its characters that pass for others are pointed out, but never a separator, even as part of a sequence such as `|<` for `k`.
@@ -39,6 +40,10 @@
 - A refusal points to the shortest runs of letters that pass for others. If it finds none within four letters, it points to all the rest of the name.
 - A refusal gets up to three alternatives, none like another: the name without its flaws (or `user` if nothing's left), and then with a number. Just enough characters come off the end to make room for the number within the 64. An accent on a letter that's left out moves to the letter before, unless it would be a flaw there. An ASCII name that was imitated with some foreign letters is suggested in ASCII. Alternatives aren't held, so two refusals may offer the same one.
 - For a request with a match, the alternatives are built on the request without its matches and flaws, and then without separators at either end, or on `user` if that leaves no letter. For any refusal, they're built on `user` if the name that they'd be built on has a match that counts. Where that's a member's longer name, its first 64 characters are searched. If `user` has a match too, there are none.
+- A name's *plain spelling* starts from its normal form C, replaces each character whose normal form KC is all ASCII with that form, and is put in normal form C again. So `ẛ` stays, even if it's typed as `ſ` and a dot.
+- With `--plain`, only an accepted request's plain spelling is held. So with the sample table, `fam` can join after `ſam` has become `sam`.
+- With `--plain`, a refusal names the request's clash, or else its plain spelling's. It lists the request's flaws and matches, or if there are none, its plain spelling's, each at the typed characters that it comes from. If the only fault is that the plain spelling has more than 64 characters, the verdict is that of any request that's too long.
+- With `--plain`, the name that alternatives are built on is chosen as usual, and then respelled. It loses any flaws that this gives it, before it's searched, shortened or numbered. Styled letters count as ASCII ones in an imitation with some foreign letters, so `𝐩а𝐲𝐩𝐚𝐥`, with a Cyrillic `а`, gets `paypal2`.
 - Looking alike carries over: `a b` and `b c` make `a` look like `c`. A line also covers other cases and styles of its characters, unless that would join different ASCII letters through a foreign one, as Greek's `Ν` and `ν` would join `n` and `v`. If two listed characters would give an unlisted one different ASCII letters, a style wins over another case: with `u µ` (the micro sign) and `M Μ`, Greek's `μ` looks like `u`. The table's order doesn't matter.
 - A table *splits* a foreign letter if it makes its capital and small forms look like ASCII texts that don't clash, as the sample does for nu (`N`, `v`) and upsilon (`Y`, `u`). If either of two names has a split letter, in any case or style, accented or not, they also clash when they would with each such pair of texts counted as one. So `νan` clashes with both `nan` and `van`, which don't clash with each other. A refusal only names such a clash if there's no ordinary one.
 - A letter is also split if its cases only get their different looks in a style, under an accent or in a sequence, as with `u ύ` and `Y Ύ`. `B ß` splits `ß`, whose capital is `SS`, but a plain `ss` isn't that letter.

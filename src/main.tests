@@ -642,7 +642,6 @@ test "separators and marks don't hide a guarded name" with scenarios {
   })
 }
 
-// The ticket's case leaves out the first refusal's clash. NOTES.md has the question.
 test "innocent words excuse only what's inside them" with scenarios {
   with_guarded("admin\n", () => {
     write_file("existing", "badminton\n")
