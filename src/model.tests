@@ -66,6 +66,15 @@ fn vary(stem: [Int], edit rng: Rng) -> Text {
 
 pub fn Site.table(self) -> List<Text> { @lines.map(line => "{line.entries}") }
 
+pub fn plain_spelling(name: Str) -> Text {
+  pieces = unicode.nfc(name).char_list().map(char => {
+    form = unicode.nfkc("{char}")
+    if form.bytes.is_ascii() { form } else { "{char}" }
+  })
+
+  unicode.nfc(pieces.join(""))
+}
+
 fn folded(name: Str) -> Text {
   unicode.fold_full(unicode.nfkd(name)).replace("{hidden}", "")
 }

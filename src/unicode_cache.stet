@@ -17,7 +17,7 @@ pub type UnicodeCache {
 pub fn UnicodeCache.new() -> UnicodeCache { UnicodeCache {} }
 
 pub UnicodeCache is UnicodeData {
-  forward is_styled, other_cases
+  forward compatibility_forms, is_styled, other_cases
 
   fn compose(edit self, text: Str) -> Text {
     recall(edit @composed, text, () => UnicodeData.compose(text))

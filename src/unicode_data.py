@@ -36,6 +36,10 @@ def decompose(text: str) -> str:
     return unicodedata.normalize("NFD", presorted(text))
 
 
+def compatibility_forms(text: str) -> list[str]:
+    return [unicodedata.normalize("NFKC", char) for char in text]
+
+
 def is_styled(char: str) -> bool:
     return unicodedata.normalize("NFKD", char) != char
 

@@ -21,6 +21,9 @@ pub port UnicodeData {
   // Returns normal form D.
   decompose(text: Str) -> Text
 
+  // Returns each character's normal form KC.
+  compatibility_forms(text: Str) readonly -> List<Text>
+
   // Takes each character one step toward its plainest spelling, in normal form D: "𝐀" becomes "A",
   // and "A" becomes "a". A character that's already plain is returned as it is.
   simplify(text: Str) -> List<Text>

@@ -1,0 +1,17 @@
+// How a site spells the names that it gives out.
+import ./unicode_data { UnicodeData }
+
+pub type Naming = as_typed | plain
+
+// The text should be in normal form C, and so is the result.
+pub fn Naming.spell(self, text: Str) -> Text {
+  if self is :as_typed or text.bytes.is_ascii() { return text }
+
+  forms = UnicodeData.compatibility_forms(text)
+  var plain = ""
+  for index, char in text.char_list() {
+    if forms[index].bytes.is_ascii() { plain.add(forms[index]) } else { plain.push_char(char) }
+  }
+
+  UnicodeData.compose(plain)
+}
