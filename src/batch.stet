@@ -3,7 +3,8 @@ import ./alternatives
 import ./guards { Guards }
 import ./lookalikes { Lookalikes }
 import ./names { Name }
-import ./registry { Registry, Verdict, are_alike }
+import ./registry { Registry, Verdict, are_alike, blocks }
+import ./requests { Request }
 
 pub data Outcome { verdict: Verdict, alternatives: List<Name> }
 
@@ -13,7 +14,7 @@ pub spec fn Outcome.is_accepted(self) -> Bool { @verdict is :accepted }
 // a later request can't take one.
 pub fn process(
   edit registry: Registry,
-  requests: [Name],
+  requests: [Request],
   lookalikes: Lookalikes,
   guards: Guards,
 ) -> List<Outcome> {
@@ -29,42 +30,43 @@ pub fn process(
   claim every i in 0..requests.size {
     every j in 0..i {
       if result[i].is_accepted() and result[j].is_accepted() {
-        not are_alike(requests[j], requests[i])
+        not are_alike(requests[j].name(), requests[i].name())
       }
     }
   }
 
-  // A request is accepted just if it's clean, and like no name that came before it.
+  // A request is accepted just if both its spellings are clean, and like no name that came before.
   claim every i, request in requests {
     result[i].is_accepted()
-      == (request.text.size > 0
-        and request.text.char_count() <= 64
-        and request.flaws.size == 0
-        and request.matches.size == 0
-        and not (old registry).is_taken(request)
-        and not any j in 0..i { result[j].is_accepted() and are_alike(requests[j], request) })
+      == ((old registry).has_room_for(request.typed)
+        and (old registry).has_room_for(request.name())
+        and not any j in 0..i { result[j].is_accepted() and blocks(requests[j], request) })
   }
 
   // A refusal names a holder that the request is like, unless there's none.
   claim every i, request in requests {
     if result[i].verdict is :refused(some(holder)) {
-      (old registry).is_taken_by(request, holder) or any j in 0..i {
-        result[j].is_accepted()
-          and are_alike(requests[j], request)
-          and holder.text == requests[j].text
-          and holder.source is :batch
-      }
+      (old registry).is_taken_by(request.typed, holder)
+        or (old registry).is_taken_by(request.name(), holder)
+        or any j in 0..i {
+          result[j].is_accepted()
+            and blocks(requests[j], request)
+            and holder.text == requests[j].name().text
+            and holder.source is :batch
+        }
     } else {
-      not (old registry).is_taken(request)
-        and not any j in 0..i { result[j].is_accepted() and are_alike(requests[j], request) }
+      not (old registry).is_taken(request.typed)
+        and not (old registry).is_taken(request.name())
+        and not any j in 0..i { result[j].is_accepted() and blocks(requests[j], request) }
     }
   }
 
   // Afterward, what's taken is what was taken before and what was accepted.
   claim every name: Name {
     registry.is_taken(name)
-      == ((old registry).is_taken(name)
-        or any j in 0..requests.size { result[j].is_accepted() and are_alike(requests[j], name) })
+      == ((old registry).is_taken(name) or any j in 0..requests.size {
+        result[j].is_accepted() and are_alike(requests[j].name(), name)
+      })
   }
 
   // Every alternative would be accepted if it were requested next.
@@ -81,14 +83,14 @@ pub fn process(
         and name.matches.size == 0
         and not (old registry).is_taken(name)
         and every i, request in requests {
-          if result[i].is_accepted() { not are_alike(request, name) }
+          if result[i].is_accepted() { not are_alike(request.name(), name) }
         }
     }
   }
 
   // No name that's accepted or suggested is longer than 64 characters.
   claim every i, request in requests {
-    (if result[i].is_accepted() { request.text.char_count() <= 64 })
+    (if result[i].is_accepted() { request.name().text.char_count() <= 64 })
       and every name in result[i].alternatives { name.text.char_count() <= 64 }
   }
 
@@ -106,7 +108,8 @@ pub fn process(
   for index, verdict in verdicts {
     suggested = match verdict {
       :accepted => List<Name>()
-      :refused(clash) => alternatives.suggest(requests[index], clash, registry, lookalikes, guards)
+      :refused(clash) =>
+        alternatives.suggest(requests[index].typed, clash, registry, lookalikes, guards)
     }
 
     outcomes.push(Outcome { verdict, alternatives: suggested })

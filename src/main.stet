@@ -1,5 +1,5 @@
 // lookalike --table FILE --existing FILE --reserved FILE
-//   [--guarded FILE] [--innocent FILE] [REQUESTS]
+//   [--guarded FILE] [--innocent FILE] [--plain] [REQUESTS]
 //
 // Reads the files, and prints a verdict for each requested username.
 import cli
@@ -9,8 +9,10 @@ import ./batch { Outcome }
 import ./guards { Guards }
 import ./lookalikes { Lookalikes }
 import ./names { Name }
+import ./naming { Naming }
 import ./registry { Entry, Registry, Source }
 import ./report
+import ./requests { Request }
 import ./table_file
 import ./unicode_cache { UnicodeCache }
 import ./unicode_data { UnicodeData }
@@ -22,6 +24,7 @@ data Options {
   reserved: cli.File,    // words that nobody may take, one on each line
   guarded: cli.File?,    // names that no new name may hold; a short one refuses many honest names
   innocent: cli.File?,   // longer words that may hold a guarded name, such as badminton
+  plain: Bool,           // give out names with ASCII in place of its styles, such as full width
   requests: cli.FileOrDash?,
 }
 
@@ -83,14 +86,19 @@ fn read_guards(options: Options, lookalikes: Lookalikes) -> Guards {
 }
 
 // Damage in a request becomes U+FFFD, so that only that request is refused.
-fn read_requests(file: cli.FileOrDash?, lookalikes: Lookalikes, guards: Guards) -> List<Name> {
+fn read_requests(
+  file: cli.FileOrDash?,
+  naming: Naming,
+  lookalikes: Lookalikes,
+  guards: Guards,
+) -> List<Request> {
   claim if succeeds {
-    every request in result { Name.requested returned request }
+    every request in result { Request.new returned request }
   }
 
-  var requests = List<Name>()
+  var requests = List<Request>()
   io.reader_or_stdin(file?.path()).each_line(line => {
-    requests.push(Name.requested(line.utf8_lossy(), lookalikes, guards))
+    requests.push(Request(line.utf8_lossy(), naming, lookalikes, guards))
   })
 
   requests
@@ -111,7 +119,12 @@ fn protect(edit registry: Registry, spellings: [Text], source: Source, lookalike
   for spelling in spellings { registry.hold(Name(spelling, lookalikes), source) }
 }
 
-fn print_outcomes(requests: [Name], outcomes: [Outcome], lookalikes: Lookalikes, guards: Guards) {
+fn print_outcomes(
+  requests: [Request],
+  outcomes: [Outcome],
+  lookalikes: Lookalikes,
+  guards: Guards,
+) {
   // The requests are described in order, each with its own outcome, even if two are the same.
   claim before report.describe(request, outcome, _, _) {
     any i in 0..min(requests.size, outcomes.size) {
@@ -170,7 +183,8 @@ fn run(options: Options) {
   protect(edit registry, read_names(options.existing), :existing, lookalikes)
 
   guards = read_guards(options, lookalikes)
-  requests = read_requests(options.requests, lookalikes, guards)
+  naming: Naming = if options.plain { :plain } else { :as_typed }
+  requests = read_requests(options.requests, naming, lookalikes, guards)
   outcomes = batch.process(edit registry, requests, lookalikes, guards)
   print_outcomes(requests, outcomes, lookalikes, guards)
 }

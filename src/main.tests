@@ -787,3 +787,91 @@ test "a site with guarded names matches the model, in any spelling" with scenari
     expect reports_for(respelled) == reports
   })
 }
+
+const plain_site = "{guarded_site} --plain"
+
+fn with_members(existing: Str, scene: fn()) {
+  with_guarded("admin\nstaff\n", () => {
+    write_file("table", "m rn\nf ſ\n")
+    write_file("existing", existing)
+    scene()
+  })
+}
+
+test "with --plain, a newcomer gets the plain spelling" with scenarios {
+  with_members("", () => {
+    expect output_for("ｔａｒｏ\n𝓛𝓾𝓷𝓪\nﬁona_x²\nanna\n", plain_site) == [
+      "1: accepted taro",
+      "  typed as ｔａｒｏ",
+      "2: accepted Luna",
+      "  typed as 𝓛𝓾𝓷𝓪",
+      "3: accepted fiona_x2",
+      "  typed as ﬁona_x²",
+      "4: accepted anna",
+    ]
+
+    expect output_for("Дмитрий\nน้ำ\nﾀﾛｳ１\nＪｏｓｅ\u{301}\nZoe\u{308}\n", plain_site) == [
+      "1: accepted Дмитрий",
+      "2: accepted น้ำ",
+      "3: accepted ﾀﾛｳ1",
+      "  typed as ﾀﾛｳ１",
+      "4: accepted José",
+      "  typed as Ｊｏｓｅ\u{301}",
+      "5: accepted Zoë",
+    ]
+  })
+}
+
+test "without --plain, nothing is respelled" with scenarios {
+  with_members("", () => {
+    expect output_for("ｔａｒｏ\nｔａｒｏ\n") == [
+      "1: accepted ｔａｒｏ",
+      "2: refused ｔａｒｏ",
+      "  looks like the newly accepted name ｔａｒｏ",
+      "  free: ｔａｒｏ2 ｔａｒｏ3 ｔａｒｏ4",
+    ]
+  })
+}
+
+test "a refusal calls a newcomer by the plain spelling, and a member as listed" with scenarios {
+  with_members("ｂo\n", () => {
+    expect output_for("ｔｏｍ\ntorn\ntom\nbo\n", plain_site) == [
+      "1: accepted tom",
+      "  typed as ｔｏｍ",
+      "2: refused torn",
+      "  looks like the newly accepted name tom",
+      "  at 3, passes for m: U+0072 LATIN SMALL LETTER R, U+006E LATIN SMALL LETTER N",
+      "  free: torn2 torn3 torn4",
+      "3: refused tom",
+      "  looks like the newly accepted name tom",
+      "  free: tom2 tom3 tom4",
+      "4: refused bo",
+      "  looks like the existing name ｂo",
+      "  at 1, passes for ｂ: U+0062 LATIN SMALL LETTER B",
+      "  free: bo2 bo3 bo4",
+    ]
+  })
+}
+
+test "a request is refused if either of its spellings would be" with scenarios {
+  with_members("sarn\nfred\n", () => {
+    only_plain: List<Text> = ["ſam", "staﬃ", "דן™", "ﬁ".repeat(33)]
+    only_typed: List<Text> = ["ſred", "staſſ", "ｅ\u{301}".repeat(33)]
+    lines = output_for(as_file(only_plain + only_typed), plain_site)
+    expect lines.count(line => line.contains(": refused")) == 7
+  })
+}
+
+test "only the plain spelling is held" with scenarios {
+  with_members("", () => {
+    expect output_for("ſam\nfam", plain_site)
+      == ["1: accepted sam", "  typed as ſam", "2: accepted fam"]
+  })
+}
+
+test "canonically equivalent requests have one plain spelling" with scenarios {
+  request = each("\u{1e9b}", "ſ\u{307}")
+  with_members("", () => {
+    expect output_for(request, plain_site) == ["1: accepted \u{1e9b}"]
+  })
+}

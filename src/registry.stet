@@ -1,5 +1,6 @@
 // The names that are taken, and the rule for taking another.
 import ./names { Name }
+import ./requests { Request }
 
 pub table Source | label: Str {
   reserved       | "reserved word"
@@ -74,6 +75,19 @@ pub spec fn Registry.is_taken_by(self, name: Name, holder: Holder) -> Bool {
   any entry in @entries { are_alike(entry.name, name) and holder.stands_for(entry) }
 }
 
+pub spec fn Registry.has_room_for(self, name: Name) -> Bool {
+  name.text.size > 0
+    and name.text.char_count() <= 64
+    and name.flaws.size == 0
+    and name.matches.size == 0
+    and not @is_taken(name)
+}
+
+// Says whether the name that the earlier request gets is like either spelling of the later one.
+pub spec fn blocks(earlier: Request, later: Request) -> Bool {
+  are_alike(earlier.name(), later.typed) or are_alike(earlier.name(), later.name())
+}
+
 // Protects a name without judging it, since older names may be flawed or alike.
 pub fn Registry.hold(edit self, name: Name, source: Source) {
   claim @entries == old @entries + [Entry { name, source }]
@@ -104,75 +118,81 @@ pub fn Registry.judge(self, name: Name) -> Verdict {
   if name.is_clean() { :accepted } else { :refused(none) }
 }
 
-// Judges the requests in order, and holds each one that's accepted.
-pub fn Registry.decide(edit self, requests: [Name]) -> List<Verdict> {
+// Judges the requests in order, and holds the name of each one that's accepted. A request has to
+// pass both as it's typed and as it's respelled, since either can have a fault that the other
+// lacks.
+pub fn Registry.decide(edit self, requests: [Request]) -> List<Verdict> {
   claim result.size == requests.size
 
   // No two accepted names are alike.
   claim every i in 0..requests.size {
     every j in 0..i {
       if result[i] is :accepted and result[j] is :accepted {
-        not are_alike(requests[j], requests[i])
+        not are_alike(requests[j].name(), requests[i].name())
       }
     }
   }
 
   // No accepted name is empty, too long, flawed or like one from before the batch, or has a match.
+  // Nor is what was typed for it.
   claim every i, request in requests {
     if result[i] is :accepted {
-      request.text.size > 0
-        and request.text.char_count() <= 64
-        and request.flaws.size == 0
-        and request.matches.size == 0
-        and not (old self).is_taken(request)
+      (old self).has_room_for(request.name()) and (old self).has_room_for(request.typed)
     }
   }
 
   // Nobody is refused without a reason.
   claim every i, request in requests {
     result[i] is :accepted
-      or request.text.size == 0
-      or request.text.char_count() > 64
-      or request.flaws.size > 0
-      or request.matches.size > 0
-      or (old self).is_taken(request)
-      or any j in 0..i { result[j] is :accepted and are_alike(requests[j], request) }
+      or not (old self).has_room_for(request.name())
+      or not (old self).has_room_for(request.typed)
+      or any j in 0..i { result[j] is :accepted and blocks(requests[j], request) }
   }
 
   // A refusal names a holder that the request is like, unless there's none.
   claim every i, request in requests {
     if result[i] is :refused(some(holder)) {
-      (old self).is_taken_by(request, holder) or any j in 0..i {
-        result[j] is :accepted
-          and are_alike(requests[j], request)
-          and holder.text == requests[j].text
-          and holder.source is :batch
-      }
+      (old self).is_taken_by(request.typed, holder)
+        or (old self).is_taken_by(request.name(), holder)
+        or any j in 0..i {
+          result[j] is :accepted
+            and blocks(requests[j], request)
+            and holder.text == requests[j].name().text
+            and holder.source is :batch
+        }
     } else {
-      not (old self).is_taken(request)
-        and not any j in 0..i { result[j] is :accepted and are_alike(requests[j], request) }
+      not (old self).is_taken(request.typed)
+        and not (old self).is_taken(request.name())
+        and not any j in 0..i { result[j] is :accepted and blocks(requests[j], request) }
     }
   }
 
   // Afterward, what's taken is what was taken before and what was accepted.
   claim every name: Name {
     @is_taken(name)
-      == ((old self).is_taken(name)
-        or any j in 0..requests.size { result[j] is :accepted and are_alike(requests[j], name) })
+      == ((old self).is_taken(name) or any j in 0..requests.size {
+        result[j] is :accepted and are_alike(requests[j].name(), name)
+      })
   }
 
   var verdicts = List<Verdict>()
   for index, request in requests {
     invariant every entry in @entries {
       (old self).entries.has(entry) or any j in 0..index {
-        verdicts[j] is :accepted and entry.name == requests[j] and entry.source is :batch
+        verdicts[j] is :accepted and entry.name == requests[j].name() and entry.source is :batch
       }
     }
 
-    verdict = @judge(request)
-    if verdict is :accepted { @hold(request, :batch) }
+    var verdict = @judge(request.typed)
+    if request.respelled is some(name) { verdict = stricter(verdict, @judge(name)) }
+    if verdict is :accepted { @hold(request.name(), :batch) }
     verdicts.push(verdict)
   }
 
   verdicts
+}
+
+// Keeps a clash if there is one, and the first if there are two.
+fn stricter(take first: Verdict, take second: Verdict) -> Verdict {
+  if first is :refused(some(_)) or second is :accepted { first } else { second }
 }

@@ -1,21 +1,20 @@
 import random { Rng }
 import unicode
+import ./guards { Guards }
 import ./helpers
 import ./lookalikes { Lookalikes }
 import ./table_file
 
-fn named(spelling: Str) -> Name {
-  Name(spelling, Lookalikes.of([("m", "rn"), ("\u{39d}", "N"), ("\u{3bd}", "v")]))
-}
-
 fn verdicts_for(requests: [Str]) -> List<Verdict> {
+  lookalikes = Lookalikes.of([("m", "rn"), ("\u{39d}", "N"), ("\u{3bd}", "v")])
+  guards = Guards(lookalikes)
   var registry = Registry()
-  registry.hold(named("admin"), :reserved)
+  registry.hold(Name("admin", lookalikes), :reserved)
   for member in ["amy", "arny", "Νίκος", "old\u{200b} timer"] {
-    registry.hold(named(member), :existing)
+    registry.hold(Name(member, lookalikes), :existing)
   }
 
-  registry.decide(requests.map(named))
+  registry.decide(requests.map(line => Request(line, :as_typed, lookalikes, guards)))
 }
 
 fn like(text: Str, source: Source) -> Verdict { :refused(Holder { text, source }) }

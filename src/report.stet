@@ -6,22 +6,37 @@ import ./guards { Guards }
 import ./lookalikes { Lookalikes }
 import ./names { Name }
 import ./registry { Holder }
+import ./requests { Request }
 import ./unicode_data { Character, UnicodeData }
 
-pub fn describe(request: Name, outcome: Outcome, lookalikes: Lookalikes, guards: Guards) -> Text {
-  claim if outcome.is_accepted() {
-    result == "accepted {request.text}\n"
-  } else {
+pub fn describe(
+  request: Request,
+  outcome: Outcome,
+  lookalikes: Lookalikes,
+  guards: Guards,
+) -> Text {
+  claim if not outcome.is_accepted() {
     result.starts_with("refused")
+  } else if request.respelled is none {
+    result == "accepted {request.name().text}\n"
+  } else {
+    result == "accepted {request.name().text}\n  typed as {request.typed.text}\n"
   }
 
-  :refused(clash) = outcome.verdict else return "accepted {request.text}\n"
-  var text = describe_refusal(request, clash, lookalikes, guards)
+  :refused(clash) = outcome.verdict else return describe_acceptance(request)
+  var text = describe_refusal(request.typed, clash, lookalikes, guards)
   if not outcome.alternatives.is_empty() {
     text.add("  free: {outcome.alternatives.map(name => name.text).join(" ")}\n")
   }
 
   text
+}
+
+fn describe_acceptance(request: Request) -> Text {
+  match request.respelled {
+    some(name) => "accepted {name.text}\n  typed as {request.typed.text}\n"
+    none => "accepted {request.typed.text}\n"
+  }
 }
 
 fn describe_refusal(request: Name, clash: Holder?, lookalikes: Lookalikes, guards: Guards) -> Text {
