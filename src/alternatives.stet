@@ -4,7 +4,9 @@ import ./flaws
 import ./guards { Guards }
 import ./lookalikes { Lookalikes }
 import ./names { Name }
+import ./naming { Naming }
 import ./registry { Holder, Registry, are_alike }
+import ./requests { Request }
 import ./separators { Separators }
 import ./unicode_data { UnicodeData }
 
@@ -15,6 +17,7 @@ pub fn suggest(
   request: Name,
   clash: Holder?,
   registry: Registry,
+  naming: Naming,
   lookalikes: Lookalikes,
   guards: Guards,
 ) -> List<Name> {
@@ -33,10 +36,14 @@ pub fn suggest(
   }
 
   var stem = if request.matches.is_empty() {
-    flawless(choose_stem(request, clash), lookalikes)
+    flawless(choose_stem(request, clash, naming), lookalikes)
   } else {
     stem_around_matches(request, lookalikes, guards.separators)
   }
+
+  // Respelling can add flaws, as when "™" becomes "TM" in a right-to-left name.
+  respelled = naming.spell(stem)
+  if respelled != stem { stem = flawless(respelled, lookalikes) }
 
   // A number can't take a match away. A member's name may be too long to search all of it.
   if guards.has_match(shortened(stem, names.max_length), lookalikes) {
@@ -47,9 +54,10 @@ pub fn suggest(
   var found = List<Name>(), number = 1
   while found.size < wanted {
     spelling = if number == 1 { stem } else { numbered(stem, number) }
-    name = Name.requested(spelling, lookalikes, guards)
+    proposal = Request(spelling, naming, lookalikes, guards)
+    name = proposal.typed
     is_new = found.all(other => not other.is_like(name))
-    is_free = is_new and registry.judge(name) is :accepted
+    is_free = is_new and proposal.respelled is none and registry.judge(name) is :accepted
     if is_free { found.push(name) }
 
     // Doubling gets past a long run of taken numbers quickly, and ends a hopeless search.
@@ -93,13 +101,14 @@ fn stem_around_matches(request: Name, lookalikes: Lookalikes, separators: Separa
 
 // The stem is the request without its flaws. If it mixes foreign lookalikes into an ASCII name,
 // the ASCII spelling is used instead, so that the trick isn't handed back.
-fn choose_stem(request: Name, clash: Holder?) -> Text {
+fn choose_stem(request: Name, clash: Holder?, naming: Naming) -> Text {
   stem = request.without_flaws_or_matches()
   if stem.is_empty() { return fallback_stem }
-  is_mixed = stem.bytes.any(byte => byte.is_letter()) and not stem.bytes.is_ascii()
-  if is_mixed and clash is some(holder) and flaws.is_visible_ascii(holder.text) {
-    return holder.text
-  }
+  holder = clash else return stem
+  if not flaws.is_visible_ascii(holder.text) { return stem }
+  if is_mixed(stem) or is_mixed(naming.spell(stem)) { holder.text } else { stem }
+}
 
-  stem
+fn is_mixed(text: Str) -> Bool {
+  text.bytes.any(byte => byte.is_letter()) and not text.bytes.is_ascii()
 }

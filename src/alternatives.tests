@@ -3,6 +3,7 @@ fn suggestions(
   members: [Text],
   pairs: [(Text, Text)] = [],
   guarded: [Text] = [],
+  naming: Naming = :as_typed,
 ) -> List<Text> {
   lookalikes = Lookalikes.of(pairs)
   var registry = Registry()
@@ -11,7 +12,7 @@ fn suggestions(
   for name in guarded { guards.guard(name, lookalikes) }
   request = Name.requested(spelling, lookalikes, guards)
   :refused(clash) = registry.judge(request) else panic("the test needs a refusal")
-  suggest(request, clash, registry, lookalikes, guards).map(name => name.text)
+  suggest(request, clash, registry, naming, lookalikes, guards).map(name => name.text)
 }
 
 test "the name without its flaws comes first" {
@@ -99,4 +100,27 @@ test "a number that would complete a match is passed over" {
 test "there's nothing to fall back on if the plain stem has a match" {
   expect suggestions(each("", "user_1"), [], guarded: ["user"]) == []
   expect suggestions("user_jo", [], guarded: ["user"]) == ["jo", "jo2", "jo3"]
+}
+
+test "a stem is respelled before it's shortened" {
+  stem = "fi".repeat(31)
+  expect suggestions("ﬁ".repeat(40) + "\u{200b}", [], naming: :plain)
+    == ["{stem}f2", "{stem}f3", "{stem}f4"]
+}
+
+test "a respelled stem loses the flaws that it gains" {
+  expect suggestions("דן™\u{200b}", [], naming: :plain) == ["דן", "דן2", "דן3"]
+}
+
+test "a respelled stem isn't built on if it gains a match" {
+  expect suggestions("staﬃ\u{200b}", [], guarded: ["staff"], naming: :plain)[0] == "user"
+}
+
+test "an alternative is judged in its plain spelling" {
+  expect suggestions("ſam\u{200b}", ["sarn"], [("f", "ſ"), ("m", "rn")], naming: :plain)
+    == ["sam2", "sam3", "sam4"]
+}
+
+test "respelling doesn't hand back a foreign letter among styled ones" {
+  expect suggestions("\u{43e}𝐱", ["ox"], [("o", "\u{43e}")], naming: :plain)[0] == "ox2"
 }

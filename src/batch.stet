@@ -3,6 +3,7 @@ import ./alternatives
 import ./guards { Guards }
 import ./lookalikes { Lookalikes }
 import ./names { Name }
+import ./naming { Naming }
 import ./registry { Registry, Verdict, are_alike, blocks }
 import ./requests { Request }
 
@@ -15,6 +16,7 @@ pub spec fn Outcome.is_accepted(self) -> Bool { @verdict is :accepted }
 pub fn process(
   edit registry: Registry,
   requests: [Request],
+  naming: Naming,
   lookalikes: Lookalikes,
   guards: Guards,
 ) -> List<Outcome> {
@@ -109,7 +111,7 @@ pub fn process(
     suggested = match verdict {
       :accepted => List<Name>()
       :refused(clash) =>
-        alternatives.suggest(requests[index].typed, clash, registry, lookalikes, guards)
+        alternatives.suggest(requests[index].typed, clash, registry, naming, lookalikes, guards)
     }
 
     outcomes.push(Outcome { verdict, alternatives: suggested })

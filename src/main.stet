@@ -155,7 +155,7 @@ fn run(options: Options) {
   }
 
   // The requests are decided against all of the site's names that were read, and no others.
-  claim before batch.process(registry, requests, _, _) {
+  claim before batch.process(registry, requests, _, _, _) {
     read_requests(options.requests) returned requests
       and any read_names(reserved_file) returned words {
         any read_names(existing_file) returned members {
@@ -170,7 +170,9 @@ fn run(options: Options) {
 
   // What's printed is what was decided.
   claim before print_outcomes(requests, outcomes, _, _) {
-    any batch.process(_, asked, _, _) returned decided { asked == requests and decided == outcomes }
+    any batch.process(_, asked, _, _, _) returned decided {
+      asked == requests and decided == outcomes
+    }
   }
 
   lookalikes = read_table(options.lookalikes)
@@ -185,7 +187,7 @@ fn run(options: Options) {
   guards = read_guards(options, lookalikes)
   naming: Naming = if options.plain { :plain } else { :as_typed }
   requests = read_requests(options.requests, naming, lookalikes, guards)
-  outcomes = batch.process(edit registry, requests, lookalikes, guards)
+  outcomes = batch.process(edit registry, requests, naming, lookalikes, guards)
   print_outcomes(requests, outcomes, lookalikes, guards)
 }
 

@@ -875,3 +875,21 @@ test "canonically equivalent requests have one plain spelling" with scenarios {
     expect output_for(request, plain_site) == ["1: accepted \u{1e9b}"]
   })
 }
+
+test "a refusal shows the request as typed, and offers plain spellings" with scenarios {
+  with_members("bo\n", () => {
+    expect output_for("𝐛𝐨\nａｌ\u{200b}\nｊｏ_admin\n", plain_site) == [
+      "1: refused 𝐛𝐨",
+      "  looks like the existing name bo",
+      "  at 1, passes for b: U+1D41B MATHEMATICAL BOLD SMALL B",
+      "  at 2, passes for o: U+1D428 MATHEMATICAL BOLD SMALL O",
+      "  free: bo2 bo3 bo4",
+      "2: refused ａｌ<U+200B>",
+      "  at 3, invisible character: U+200B ZERO WIDTH SPACE",
+      "  free: al al2 al3",
+      "3: refused ｊｏ_admin",
+      "  at 4 to 8, reads as the guarded name admin",
+      "  free: jo jo2 jo3",
+    ]
+  })
+}

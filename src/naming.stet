@@ -3,7 +3,7 @@ import ./unicode_data { UnicodeData }
 
 pub type Naming = as_typed | plain
 
-// The text should be in normal form C, and so is the result.
+// Keeps a text in normal form C. Other forms of it may be spelled differently.
 pub fn Naming.spell(self, text: Str) -> Text {
   if self is :as_typed or text.bytes.is_ascii() { return text }
 
