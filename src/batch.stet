@@ -110,8 +110,10 @@ pub fn process(
   for index, verdict in verdicts {
     suggested = match verdict {
       :accepted => List<Name>()
-      :refused(clash) =>
-        alternatives.suggest(requests[index].typed, clash, registry, naming, lookalikes, guards)
+      :refused(clash) => {
+        refused = requests[index].as_refused(clash, lookalikes)
+        alternatives.suggest(refused, clash, registry, naming, lookalikes, guards)
+      }
     }
 
     outcomes.push(Outcome { verdict, alternatives: suggested })

@@ -893,3 +893,54 @@ test "a refusal shows the request as typed, and offers plain spellings" with sce
     ]
   })
 }
+
+test "a fault of the plain spelling is placed in the request" with scenarios {
+  with_members("sarn\n", () => {
+    expect output_for("ſam\nﬁ_staﬃ\nＺｏｅ\u{308}_staﬃ\nדן™ד™", plain_site) == [
+      "1: refused ſam",
+      "  looks like the existing name sarn",
+      "  at 1, passes for s: U+017F LATIN SMALL LETTER LONG S",
+      "  at 3, passes for rn: U+006D LATIN SMALL LETTER M",
+      "  free: sarn2 sarn3 sarn4",
+      "2: refused ﬁ_staﬃ",
+      "  at 3 to 6, reads as the guarded name staff",
+      "  at 6, passes for ff: U+FB03 LATIN SMALL LIGATURE FFI",
+      "  free: fi fi2 fi3",
+      "3: refused Ｚｏｅ\u{308}_staﬃ",
+      "  at 6 to 9, reads as the guarded name staff",
+      "  at 9, passes for ff: U+FB03 LATIN SMALL LIGATURE FFI",
+      "  free: Zoë Zoë2 Zoë3",
+      "4: refused דן<U+2122>ד<U+2122>",
+      "  at 3, may be drawn out of order: U+2122 TRADE MARK SIGN",
+      "  at 5, may be drawn out of order: U+2122 TRADE MARK SIGN",
+      "  free: דןד דןד2 דןד3",
+    ]
+  })
+}
+
+test "a plain spelling's clash is named even if the request has a flaw" with scenarios {
+  with_members("sarn\n", () => {
+    expect output_for("ſam\u{200b}", plain_site)[1] == "  looks like the existing name sarn"
+  })
+}
+
+test "a plain spelling may have 64 characters" with scenarios {
+  (typed, longest) = ("ﬁ".repeat(32), "fi".repeat(32))
+  with_members(each("", "\u{200b}\n"), () => {
+    expect output_for("{typed}\n{typed}x", plain_site) == [
+      "1: accepted {longest}",
+      "  typed as {typed}",
+      "2: refused",
+      too_long,
+      "  free: user user2 user3",
+    ]
+  })
+}
+
+test "a request's clash is named even if its plain spelling is too long" with scenarios {
+  (typed, member) = ("ﬁ".repeat(33), "fi".repeat(33))
+  with_members(member, () => {
+    expect output_for(typed, plain_site)[..2]
+      == ["1: refused {typed}", "  looks like the existing name {member}"]
+  })
+}

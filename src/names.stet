@@ -95,6 +95,13 @@ fn of_normal(take normal: Text, lookalikes: Lookalikes) -> Name {
   }
 }
 
+// Adds faults that only show once the name is respelled. One in ASCII never is.
+pub fn Name.with_faults(self, flawed: [Flaw], matched: [Match]) -> Name {
+  require not flaws.is_visible_ascii(@text)
+
+  Name { ..self, flaws: @flaws + flawed, matches: @matches + matched }
+}
+
 pub fn Name.is_clean(self) -> Bool {
   not @text.is_empty()
     and @text.char_count() <= max_length

@@ -1,8 +1,11 @@
 // What a newcomer typed, and the name that they'd get.
+import ./flaws { Flaw }
 import ./guards { Guards }
 import ./lookalikes { Lookalikes }
+import ./matches { Match, Span }
 import ./names { Name }
 import ./naming { Naming }
+import ./registry { Holder }
 
 pub type Request {
   pub readonly typed: Name,
@@ -19,4 +22,45 @@ pub fn Request.new(line: Str, naming: Naming, lookalikes: Lookalikes, guards: Gu
 // The name that the newcomer gets, if the request is accepted.
 pub fn Request.name(self) -> read Name {
   if @respelled is some(name) { name } else { @typed }
+}
+
+// Returns the name for a refusal to show. That's the typed one, but if it has no faults of its own,
+// it's given those of the respelled one. This only explains a refusal, and has no say in it.
+pub fn Request.as_refused(self, clash: Holder?, lookalikes: Lookalikes) -> Name {
+  respelled = @respelled else return @typed
+  if not @typed.is_clean() { return @typed }
+  if respelled.was_too_long {
+    // The empty name stands in for it, and that may clash with a member's invisible one.
+    has_own_clash = clash is some(holder) and Name(holder.text, lookalikes).is_like(@typed)
+    return if has_own_clash { @typed } else { respelled }
+  }
+
+  origins = origins_in(@typed.text)
+  var flawed = respelled.flaws.map(flaw => Flaw { ..flaw, index: origins[flaw.index].start })
+  flawed.dedup_by(flaw => flaw.index)
+
+  var matched = respelled.matches.map(found => Match {
+    ..found,
+    span: Span { start: origins[found.span.start].start, end: origins[found.span.end - 1].end },
+  })
+
+  matched.sort_by(found => (found.span.start, found.span.end, found.guarded))
+  matched.dedup_by(found => found.span)
+  @typed.with_faults(flawed, matched)
+}
+
+// Returns the part of the text that each character of its plain spelling comes from.
+fn origins_in(text: Str) -> List<Span> {
+  var origins = List<Span>(), prefix = ""
+  for index, char in text.char_list() {
+    prefix.push_char(char)
+    length = Naming.plain.spell(prefix).char_count()
+    if length > origins.size {
+      origins.grow_to(length, Span { start: index, end: index + 1 })
+    } else {
+      origins[origins.size - 1].end = index + 1  // It's an accent that has joined its letter.
+    }
+  }
+
+  origins
 }
