@@ -42,7 +42,7 @@
 - For a request with a match, the alternatives are built on the request without its matches and flaws, and then without separators at either end, or on `user` if that leaves no letter. For any refusal, they're built on `user` if the name that they'd be built on has a match that counts. Where that's a member's longer name, its first 64 characters are searched. If `user` has a match too, there are none.
 - A name's *plain spelling* starts from its normal form C, replaces each character whose normal form KC is all ASCII with that form, and is put in normal form C again. So `ẛ` stays, even if it's typed as `ſ` and a dot.
 - With `--plain`, only an accepted request's plain spelling is held. So with the sample table, `fam` can join after `ſam` has become `sam`.
-- With `--plain`, a refusal names the request's clash, or else its plain spelling's. It lists the request's flaws and matches, or if there are none, its plain spelling's, each at the typed characters that it comes from. If the only fault is that the plain spelling has more than 64 characters, the verdict is that of any request that's too long.
+- With `--plain`, a refusal names the request's clash, or else its plain spelling's. It lists the request's flaws and matches, or if there are none, its plain spelling's, each at the typed characters that it comes from. A plain spelling of more than 64 characters isn't compared or searched. If that's the only fault, the verdict is that of any request that's too long.
 - With `--plain`, the name that alternatives are built on is chosen as usual, and then respelled. It loses any flaws that this gives it, before it's searched, shortened or numbered. Styled letters count as ASCII ones in an imitation with some foreign letters, so `𝐩а𝐲𝐩𝐚𝐥`, with a Cyrillic `а`, gets `paypal2`.
 - Looking alike carries over: `a b` and `b c` make `a` look like `c`. A line also covers other cases and styles of its characters, unless that would join different ASCII letters through a foreign one, as Greek's `Ν` and `ν` would join `n` and `v`. If two listed characters would give an unlisted one different ASCII letters, a style wins over another case: with `u µ` (the micro sign) and `M Μ`, Greek's `μ` looks like `u`. The table's order doesn't matter.
 - A table *splits* a foreign letter if it makes its capital and small forms look like ASCII texts that don't clash, as the sample does for nu (`N`, `v`) and upsilon (`Y`, `u`). If either of two names has a split letter, in any case or style, accented or not, they also clash when they would with each such pair of texts counted as one. So `νan` clashes with both `nan` and `van`, which don't clash with each other. A refusal only names such a clash if there's no ordinary one.

@@ -58,7 +58,7 @@ pub fn process(
         }
     } else {
       not (old registry).is_taken(request.typed)
-        and not (old registry).is_taken(request.name())
+        and (request.name().was_too_long or not (old registry).is_taken(request.name()))
         and not any j in 0..i { result[j].is_accepted() and blocks(requests[j], request) }
     }
   }
@@ -111,7 +111,7 @@ pub fn process(
     suggested = match verdict {
       :accepted => List<Name>()
       :refused(clash) => {
-        refused = requests[index].as_refused(clash, lookalikes)
+        refused = requests[index].as_refused(clash)
         alternatives.suggest(refused, clash, registry, naming, lookalikes, guards)
       }
     }

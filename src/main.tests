@@ -926,7 +926,7 @@ test "a plain spelling's clash is named even if the request has a flaw" with sce
 
 test "a plain spelling may have 64 characters" with scenarios {
   (typed, longest) = ("ﬁ".repeat(32), "fi".repeat(32))
-  with_members(each("", "\u{200b}\n"), () => {
+  with_members(each("", "\u{ad}\n"), () => {
     expect output_for("{typed}\n{typed}x", plain_site) == [
       "1: accepted {longest}",
       "  typed as {typed}",
@@ -942,5 +942,14 @@ test "a request's clash is named even if its plain spelling is too long" with sc
   with_members(member, () => {
     expect output_for(typed, plain_site)[..2]
       == ["1: refused {typed}", "  looks like the existing name {member}"]
+  })
+}
+
+test "a plain spelling that's too long isn't compared with any name" with scenarios {
+  typed = "ﬁ".repeat(33)
+  with_members(each("\u{ad}", "fi".repeat(33) + "sarn"), () => {
+    lines = output_for("{typed}ſam\u{200b}", plain_site)
+    expect lines[..lines.size - 1]
+      == ["1: refused {typed}ſam<U+200B>", "  at 37, invisible character: U+200B ZERO WIDTH SPACE"]
   })
 }

@@ -28,6 +28,8 @@ pub type Name {
   // The matches of guarded names that count. Only a request is searched for them.
   pub readonly matches: List<Match> = [],
 }
+  claim if @was_too_long { @text.size == 0 }
+
   // These hold whatever Python answers.
   claim if flaws.is_plain_ascii(@text) {
     @flaws.size == 0 and @folded == @text.lower_ascii()

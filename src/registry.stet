@@ -85,7 +85,8 @@ pub spec fn Registry.has_room_for(self, name: Name) -> Bool {
 
 // Says whether the name that the earlier request gets is like either spelling of the later one.
 pub spec fn blocks(earlier: Request, later: Request) -> Bool {
-  are_alike(earlier.name(), later.typed) or are_alike(earlier.name(), later.name())
+  are_alike(earlier.name(), later.typed)
+    or (not later.name().was_too_long and are_alike(earlier.name(), later.name()))
 }
 
 // Protects a name without judging it, since older names may be flawed or alike.
@@ -162,7 +163,7 @@ pub fn Registry.decide(edit self, requests: [Request]) -> List<Verdict> {
         }
     } else {
       not (old self).is_taken(request.typed)
-        and not (old self).is_taken(request.name())
+        and (request.name().was_too_long or not (old self).is_taken(request.name()))
         and not any j in 0..i { result[j] is :accepted and blocks(requests[j], request) }
     }
   }
@@ -184,7 +185,11 @@ pub fn Registry.decide(edit self, requests: [Request]) -> List<Verdict> {
     }
 
     var verdict = @judge(request.typed)
-    if request.respelled is some(name) { verdict = stricter(verdict, @judge(name)) }
+    if request.respelled is some(name) {
+      // The empty name that stands in for a long one could clash with a member's invisible name.
+      verdict = stricter(verdict, if name.was_too_long { :refused(none) } else { @judge(name) })
+    }
+
     if verdict is :accepted { @hold(request.name(), :batch) }
     verdicts.push(verdict)
   }

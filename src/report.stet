@@ -24,7 +24,7 @@ pub fn describe(
   }
 
   :refused(clash) = outcome.verdict else return describe_acceptance(request)
-  var text = describe_refusal(request.as_refused(clash, lookalikes), clash, lookalikes, guards)
+  var text = describe_refusal(request.as_refused(clash), clash, lookalikes, guards)
   if not outcome.alternatives.is_empty() {
     text.add("  free: {outcome.alternatives.map(name => name.text).join(" ")}\n")
   }

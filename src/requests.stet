@@ -26,13 +26,11 @@ pub fn Request.name(self) -> read Name {
 
 // Returns the name for a refusal to show. That's the typed one, but if it has no faults of its own,
 // it's given those of the respelled one. This only explains a refusal, and has no say in it.
-pub fn Request.as_refused(self, clash: Holder?, lookalikes: Lookalikes) -> Name {
+pub fn Request.as_refused(self, clash: Holder?) -> Name {
   respelled = @respelled else return @typed
   if not @typed.is_clean() { return @typed }
   if respelled.was_too_long {
-    // The empty name stands in for it, and that may clash with a member's invisible one.
-    has_own_clash = clash is some(holder) and Name(holder.text, lookalikes).is_like(@typed)
-    return if has_own_clash { @typed } else { respelled }
+    return if clash is none { respelled } else { @typed }
   }
 
   origins = origins_in(@typed.text)

@@ -13,6 +13,6 @@ test "matches within one typed character are listed once, with the earliest guar
   lookalikes = Lookalikes.of([])
   var guards = Guards(lookalikes)
   for name in ["ii", "vi"] { guards.guard(name, lookalikes) }
-  expect Request("xⅧ", :plain, lookalikes, guards).as_refused(none, lookalikes).matches
+  expect Request("xⅧ", :plain, lookalikes, guards).as_refused(none).matches
     == [Match { span: Span { start: 1, end: 2 }, guarded: 0 }]
 }
