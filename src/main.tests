@@ -308,7 +308,8 @@ fn reports_for(drawn: Site) -> List<List<Text>> {
   write_file("guarded", as_file(drawn.guarded))
   write_file("innocent", as_file(drawn.innocent))
   var reports = List<List<Text>>()
-  for line in output_for(as_file(drawn.queue), full_site) {
+  options = if drawn.is_plain { "{full_site} --plain" } else { "{full_site}" }
+  for line in output_for(as_file(drawn.queue), options) {
     if not line.starts_with(" ") { reports.push([]) }
     reports[reports.size - 1].push(line)
   }
@@ -951,5 +952,82 @@ test "a plain spelling that's too long isn't compared with any name" with scenar
     lines = output_for("{typed}ſam\u{200b}", plain_site)
     expect lines[..lines.size - 1]
       == ["1: refused {typed}ſam<U+200B>", "  at 37, invisible character: U+200B ZERO WIDTH SPACE"]
+  })
+}
+
+fn plain_site_for(seed: u64) -> Site {
+  drawn = if seed % 2 == 0 { Site.draw(seed) } else { Site.draw_guarded(seed) }
+  drawn.styled(seed)
+}
+
+test "a site with --plain matches the model, in any spelling" with scenarios {
+  set_time_limit(120s)
+
+  // The last seed has an empty request.
+  drawn = plain_site_for(u64(each(List.filled_by(40, seed => seed) + [181])))
+  with_tool(() => {
+    reports = reports_for(drawn)
+    var taken = drawn.reserved.map(word => ("reserved word", word))
+      + drawn.existing.map(member => ("existing name", member))
+    for index, request in drawn.queue {
+      (typed, plain) = (unicode.nfc(request), model.plain_spelling(request))
+      var alike = taken.filter(((_, name)) => drawn.are_alike(name, typed))
+      if alike.is_empty() {
+        alike = taken.filter(((_, name)) => drawn.are_alike(name, plain))
+      }
+
+      if alike.is_empty() and not drawn.has_fault(typed) and not drawn.has_fault(plain) {
+        lines: List<Text> = ["{index + 1}: accepted {plain}", "  typed as {typed}"]
+        expect reports[index] == lines[..if plain == typed { 1 } else { 2 }]
+        taken.push(("newly accepted name", plain))
+      } else if typed.is_empty() {
+        expect reports[index][..2] == ["{index + 1}: refused", "  the name is empty"]
+      } else {
+        clashes = alike.map(((label, name)) => "  looks like the {label} {model.shown(name)}")
+        expect_refusal(reports[index], typed, clashes, drawn)
+      }
+    }
+
+    expect reports_for(Site { ..drawn, queue: drawn.queue.map(request => unicode.nfd(request)) })
+      == reports
+  })
+}
+
+// The refusal has to give one of the `clashes`, if there are any.
+fn expect_refusal(lines: [Text], typed: Str, clashes: [Text], drawn: Site) {
+  named = lines.filter(line => line.contains("looks like"))
+  expect named.size == min(clashes.size, 1) and named.all(line => clashes.has(line))
+
+  matches = lines.filter(line => line.contains("reads as"))
+  plain = model.plain_spelling(typed)
+  if drawn.has_fault(typed) or not drawn.has_fault(plain) {
+    expect lines[0].ends_with(": refused {model.shown(typed)}")
+    expect matches == drawn.matches_in(typed)
+  } else {
+    expect matches.is_empty() == drawn.matches_in(plain).is_empty()
+    expect lines.any(line => line.contains(model.out_of_order)) == not model.is_clean(plain)
+  }
+}
+
+test "with --plain, alternatives are plain, and are accepted just as printed" with scenarios {
+  set_time_limit(120s)
+  drawn = plain_site_for(u64(each(0..20)))
+  with_tool(() => {
+    refusals = reports_for(drawn).filter(lines => lines[0].contains("refused"))
+    offers = refusals.filter_map(lines => lines[lines.size - 1].strip_prefix("  free: "))
+    expect offers.size == refusals.size or drawn.has_fault("user")
+    for offer in offers {
+      expect offer.words().count() == 3
+      for name in offer.words() { expect name == model.plain_spelling(name) }
+    }
+
+    for offer in offers.last_items(3) {
+      offered = offer.words().map(name => "{name}")
+      reports = reports_for(Site { ..drawn, queue: drawn.queue + offered })
+      for index, name in offered {
+        at = drawn.queue.size + index
+        expect reports[at] == ["{at + 1}: accepted {name}"]
+      }
+    }
   })
 }

@@ -41,6 +41,10 @@ pub data Site {
   queue: List<Text>,
   guarded: List<Text> = [],
   innocent: List<Text> = [],
+  is_plain: Bool = false,
+
+  // With this line in the table, a request can look different from its plain spelling.
+  has_long_s: Bool = false,
 }
 
 // All the names are variations on three, so that they often clash.
@@ -64,7 +68,11 @@ fn vary(stem: [Int], edit rng: Rng) -> Text {
   name
 }
 
-pub fn Site.table(self) -> List<Text> { @lines.map(line => "{line.entries}") }
+pub fn Site.table(self) -> List<Text> {
+  var entries = @lines.map(line => "{line.entries}")
+  if @has_long_s { entries.push("f ſ") }
+  entries
+}
 
 pub fn plain_spelling(name: Str) -> Text {
   pieces = unicode.nfc(name).char_list().map(char => {
@@ -81,7 +89,7 @@ fn folded(name: Str) -> Text {
 
 fn Site.look_of(self, name: Str, n_is_v: Bool) -> Text {
   // The two cases of nu only look different if the table lists both.
-  var look = unicode.nfkd(name)
+  var look = unicode.nfkd(if @has_long_s { name.replace("ſ", "f") } else { name })
   if @lines.has(:capital_nu) { look = look.replace("\u{39d}", "n") }
   look = folded(look)
   for line in Line.all.filter(line => @lines.has(line)) {
@@ -174,6 +182,40 @@ fn with_separators(word: Str, edit rng: Rng) -> Text {
 
   text
 }
+
+// Some of these become several letters, which can make a match, or run the other way.
+const styles: List<(Text, Text)> = [
+  ("e", "ｅ"),
+  ("N", "𝐍"),
+  ("1", "①"),
+  ("2", "²"),
+  ("l", "ﬂ"),
+  ("l", "ℓ"),
+  ("M", "™"),
+]
+
+// Gives some of the names' letters a style, and turns on --plain.
+pub fn Site.styled(self, seed: u64) -> Site {
+  var rng = random.new(seed)
+  Site {
+    ..self,
+    existing: @existing.map(name => with_styles(name, edit rng)),
+    queue: @queue.map(request => with_styles(request, edit rng)),
+    is_plain: true,
+    has_long_s: rng.below(4) > 0,
+  }
+}
+
+fn with_styles(name: Str, edit rng: Rng) -> Text {
+  var text = name + pick(["", "", "ſ", "s", "f", "™"], edit rng)
+  for (letter, styled) in styles {
+    if rng.below(2) == 0 { text = text.replace(letter, styled) }
+  }
+
+  text
+}
+
+pub fn Site.has_fault(self, name: Str) -> Bool { not is_clean(name) or @matches_in(name) != [] }
 
 fn bare(name: Str) -> Text {
   var text = unicode.nfd(name).replace("{acute}", "")
