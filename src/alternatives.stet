@@ -30,6 +30,13 @@ pub fn suggest(
     }
   }
 
+  // Each is already spelled the site's way.
+  claim every name in result {
+    any Naming.spell(used, text) returned spelling {
+      used == naming and text == name.text and spelling == text
+    }
+  }
+
   // They could all be taken, one after another.
   claim every i in 0..result.size {
     every j in 0..i { not are_alike(result[j], result[i]) }

@@ -4,7 +4,9 @@ import ./folding
 import ./guards { Guards }
 import ./lookalikes { Lookalikes }
 import ./names { Name }
+import ./naming { Naming }
 import ./registry { Registry }
+import ./requests { Request }
 import ./unicode_data { UnicodeData }
 
 // Python gave the two spellings one normal form, which is what makes them equivalent.
@@ -70,4 +72,39 @@ pub fn are_judged_alike(
   first = Name.requested(one, lookalikes, guards)
   second = Name.requested(other, lookalikes, guards)
   first == second and registry.judge(first) == registry.judge(second)
+}
+
+spec fn same_text_gets_same_spelling() -> Bool {
+  every Naming.spell(first, a) returned x {
+    every Naming.spell(second, b) returned y {
+      if first == second and a == b { x == y }
+    }
+  }
+}
+
+spec fn same_text_gets_same_normal_form() -> Bool {
+  every UnicodeData.compose(a) returned x {
+    every UnicodeData.compose(b) returned y {
+      if a == b { x == y }
+    }
+  }
+}
+
+// They're respelled alike too, so a batch can't tell them apart.
+pub fn are_one_request(
+  one: Str,
+  other: Str,
+  naming: Naming,
+  lookalikes: Lookalikes,
+  guards: Guards,
+) -> Bool {
+  claim if are_equivalent(one, other)
+      and same_text_gets_same_answers()
+      and same_text_gets_same_matches()
+      and same_text_gets_same_spelling()
+      and same_text_gets_same_normal_form() {
+    result
+  }
+
+  Request(one, naming, lookalikes, guards) == Request(other, naming, lookalikes, guards)
 }

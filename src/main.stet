@@ -154,6 +154,9 @@ fn run(options: Options) {
     any read_guards(_, _) returned lists { identical(used, lists) }
   }
 
+  // Requests and alternatives get their plain spelling just if --plain was given.
+  claim before Request.new(_, used, _, _) { (used is :plain) == options.plain }
+
   // The requests are decided against all of the site's names that were read, and no others.
   claim before batch.process(registry, requests, _, _, _) {
     read_requests(options.requests) returned requests

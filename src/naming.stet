@@ -5,6 +5,8 @@ pub type Naming = as_typed | plain
 
 // Keeps a text in normal form C. Other forms of it may be spelled differently.
 pub fn Naming.spell(self, text: Str) -> Text {
+  claim if self is :as_typed { result == text }
+
   if self is :as_typed or text.bytes.is_ascii() { return text }
 
   forms = UnicodeData.compatibility_forms(text)

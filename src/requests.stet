@@ -12,7 +12,24 @@ pub type Request {
   pub readonly respelled: Name?,  // Only if the site would spell it differently.
 }
 
+spec fn is_made_from(name: Name, spelling: Str, lookalikes: Lookalikes, guards: Guards) -> Bool {
+  any Name.requested(asked, table, used) returned made {
+    asked == spelling and identical(table, lookalikes) and identical(used, guards) and made == name
+  }
+}
+
 pub fn Request.new(line: Str, naming: Naming, lookalikes: Lookalikes, guards: Guards) -> Request {
+  claim is_made_from(result.typed, line, lookalikes, guards)
+  claim if naming is :as_typed { result.respelled is none }
+
+  // It's respelled just if the site's spelling differs, and then that's searched too.
+  claim any Naming.spell(used, text) returned spelling {
+    used == naming and text == result.typed.text and match result.respelled {
+      some(name) => spelling != text and is_made_from(name, spelling, lookalikes, guards)
+      none => spelling == text
+    }
+  }
+
   typed = Name.requested(line, lookalikes, guards)
   spelling = naming.spell(typed.text)
   if spelling == typed.text { return Request { typed, respelled: none } }
