@@ -45,7 +45,7 @@ pub fn Request.name(self) -> read Name {
 // it's given those of the respelled one. This only explains a refusal, and has no say in it.
 pub fn Request.as_refused(self, clash: Holder?) -> Name {
   respelled = @respelled else return @typed
-  if not @typed.is_clean() { return @typed }
+  if not @typed.is_clean() or respelled.is_clean() { return @typed }
   if respelled.was_too_long {
     return if clash is none { respelled } else { @typed }
   }

@@ -3,7 +3,8 @@
 set -eu
 
 check() {
-  timeout "${1:-120}" "$PROGRAM" --table table --existing existing --reserved reserved queue > out
+  timeout "${1:-120}" "$PROGRAM" --table table --existing existing --reserved reserved ${2:-} \
+    queue > out
 }
 
 repeat() { yes "$(printf "$1")" | head -n "$2" | tr -d '\n'; }
@@ -35,3 +36,17 @@ for halves in 'vu w' 'a \314\201' '\314\201 \314\243' '\341\276\202 \360\235\205
   check 20
   printf '1: refused\n  the name is longer than 64 characters\n  free: user user2 user3\n' | cmp - out
 done
+
+# With --plain, a million ligatures aren't respelled.
+repeat '\357\254\203' 1000000 > queue
+check 20 --plain
+printf '1: refused\n  the name is longer than 64 characters\n  free: user user2 user3\n' | cmp - out
+
+# 10,000 requests of 64 characters, mostly in full width. The second half repeat the first.
+wide=$(repeat '\357\275\201' 60)
+seq -f "${wide}%.0f" 5000 9999 > half
+cat half half > queue
+check 120 --plain
+test "$(grep -c ': accepted a\{60\}[0-9]*$' out)" = 5000
+test "$(grep -c "^  typed as $wide" out)" = 5000
+test "$(grep -c '^  free: a\{60\}[0-9]* ' out)" = 5000
