@@ -60,18 +60,37 @@ printf 'site_adrnin\nBadminton_fan\n' | tmp/main --table sample/lookalikes.txt \
 
 The separators are ASCII's punctuation and symbols, unless they pass for a letter or a digit, and whatever looks like one. **Other punctuation only counts if your table says so,** so `a·d·m·i·n` needs a line such as `. ·`. A guarded name with nothing visible but separators and marks stops the run, with status 2. NOTES.md has the exact rules.
 
+## Names that others can type
+With `--plain`, a newcomer gets the *plain spelling* of their request, and alternatives are offered in it too. That replaces each character whose normal form KC is all ASCII, such as `ｔ`, `ﬁ` or `²`, with that form. Case is kept, and other characters stay as they are.
+
+```sh
+printf 'ｔａｒｏ\n𝐩aypal\n' | tmp/main --table sample/lookalikes.txt \
+  --existing sample/existing.txt --reserved sample/reserved.txt --plain
+```
+```text
+1: accepted taro
+  typed as ｔａｒｏ
+2: refused 𝐩aypal
+  looks like the existing name paypal
+  at 1, passes for p: U+1D429 MATHEMATICAL BOLD SMALL P
+  free: paypal2 paypal3 paypal4
+```
+
+It's the name after `accepted` that goes in your existing names. **A request has to pass both as it's typed and in its plain spelling,** so 33 `ﬁ`s are too long, and `staﬃ` holds the guarded name `staff`.
+
 ## How it works
 A name's skeleton is what's left once case, styles and invisible characters are folded away, and each lookalike is given one spelling. If the table gives a letter's cases different looks, as the sample does for Greek's nu (`N`, `v`), it *splits* that letter. Names that have one are also compared by a coarse skeleton, in which those looks count as one. Normalization, case folding, categories and character names come from Python (src/unicode_data.py), in a sandbox. The decisions are made in Stet: start at src/batch.stet, or at src/guards.stet for the guarded names.
 
 ## What's proved
-Two names are *alike* here if they have the same skeleton, or the same spelling once case and style are folded away, or the same coarse skeleton where either has a split letter. The proofs take all of those as they were found, and so too the runs that match a guarded name or spell an innocent word. They start from the lines that were read, and end at each verdict's first word.
+Two names are *alike* here if they have the same skeleton, or the same spelling once case and style are folded away, or the same coarse skeleton where either has a split letter. The proofs take all of those as they were found, and so too the plain spellings, and the runs that match a guarded name or spell an innocent word. They start from the lines that were read, and end at each verdict's first word.
 - Every existing name and reserved word that was read is protected, and all names are reduced by the one table.
 - No two names that are accepted in a batch are alike, and none is like an existing name or a reserved word.
-- A request is accepted just if it has 1 to 64 characters in normal form C, has no flaw and no listed match, and is like no existing name, reserved word or name accepted earlier. If it's like any of those, and isn't too long, the verdict holds one that it's like.
-- Every request that isn't too long, and every alternative, is searched for guarded names, with the same lists. Of the matches that were found, only those that count are listed, and if any counts, at least one is. Finding them is only tested.
+- A request is accepted just if it has 1 to 64 characters in normal form C, has no flaw and no listed match, and is like no existing name, reserved word or name accepted earlier. With `--plain`, all of that has to be true of its plain spelling too. If either spelling is like any of those, and isn't too long, the verdict holds a name that one of them is like.
+- With `--plain`, an accepted request is held and described under its plain spelling, with a `typed as` line just if that differs, and every alternative is its own plain spelling. The search makes sure of that by respelling each one before it's offered. Without `--plain`, no request is respelled. Working out a plain spelling is only tested.
+- Every request or plain spelling that isn't too long, and every alternative, is searched for guarded names, with the same lists. Of the matches that were found, only those that count are listed, and if any counts, at least one is. Finding them is only tested.
 - A name has no flaw just if it's all visible ASCII, or if by Python's description it has no invisible or unknown character, no stray, repeated or stacked accent, and nothing that may be drawn out of order, by the rules in NOTES.md. Whatever Python says, an accepted name has no character outside ASCII that Unicode lists as ignorable.
 - Names in visible ASCII that differ only in case are alike.
-- Canonically equivalent spellings of a name get the same verdict, on two conditions: that Python gives them one normal form, and that the same text always gets the same flaws, skeletons, folded spelling and matches. Working those out uses nothing but Python's answers, the table and the lists, but Python can't be proved to repeat itself.
+- Canonically equivalent spellings of a name get the same verdict, on two conditions: that Python gives them one normal form, and that the same text always gets the same normal form, flaws, skeletons, folded spelling, plain spelling and matches. Working those out uses nothing but Python's answers, the table and the lists, but Python can't be proved to repeat itself.
 - Every alternative keeps to the 64 characters, and would be accepted straight after its refusal, or after the batch, and one refusal's alternatives are unlike each other. The search makes sure of that by judging each one before it's offered.
 - Requests are described in order, each with its own verdict, as "accepted" or "refused".
 
@@ -82,10 +101,11 @@ Two names are *alike* here if they have the same skeleton, or the same spelling 
 - That the table's lookalikes get one skeleton, and other names don't. The whole command is compared with a model (src/model.tests) on drawn tables, reserved words, existing names and queues. Overlapping sequences are compared with a plain search, and other tests count how many tables get the warning about overlaps.
 - That the guarded names and innocent words are loaded, that every match and innocent word is found, and that each match that counts is listed, in order. The command is compared with the model's search of every run, and the quick forms of runs (src/runs.stet) with those of whole names.
 - That 10,000 requests take seconds with 1,000 guarded names and 1,000 innocent words. A crafted request that's nearly all marks or invisible characters can take about a second by itself.
+- That plain spellings are right, which is compared with Stet's own Unicode data for each character of the first two planes. The command is compared with the model under `--plain` too. Where a refusal places a fault that only the plain spelling has is tested on examples.
 - That a change of case together with lookalikes never gets a newcomer in, on drawn names. The long `ſ` is an exception (see NOTES.md). Finding the split letters is only tested too.
 - That the order of a table doesn't matter, and that only its lines make ASCII letters look alike.
 - All of the Python, and the cache of its answers. Which characters are invisible, unknown or marks is compared with Stet's own Unicode data, for every character.
-- That respelling the queue, the existing names, the reserved words, the guarded names, the innocent words or the table leaves the output the same, word for word.
+- That a canonically equivalent spelling of the queue, the existing names, the reserved words, the guarded names, the innocent words or the table leaves the output the same, word for word.
 - That a refusal prints the right name, and points to the right characters at the right positions.
 - That any alternatives are found, what they're built on, and that they're accepted when they're typed back in as printed.
 - That a request of a million characters is quickly refused, and that an alternative loses no more characters than it has to.
