@@ -96,6 +96,15 @@ pub fn process(
       and every name in result[i].alternatives { name.text.char_count() <= 64 }
   }
 
+  // Every alternative is spelled the site's way.
+  claim every outcome in result {
+    every name in outcome.alternatives {
+      any Naming.spell(used, text) returned spelling {
+        used == naming and text == name.text and spelling == text
+      }
+    }
+  }
+
   // One refusal's alternatives are unlike each other.
   claim every outcome in result {
     every i in 0..outcome.alternatives.size {
