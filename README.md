@@ -82,17 +82,36 @@ It's the name after `accepted` that goes in your existing names. **A request has
 A name's skeleton is what's left once case, styles and invisible characters are folded away, and each lookalike is given one spelling. If the table gives a letter's cases different looks, as the sample does for Greek's nu (`N`, `v`), it *splits* that letter. Names that have one are also compared by a coarse skeleton, in which those looks count as one. Normalization, case folding, categories and character names come from Python (src/unicode_data.py), in a sandbox. The decisions are made in Stet: start at src/batch.stet, or at src/guards.stet for the guarded names.
 
 ## What's proved
-Two names are *alike* here if they have the same skeleton, or the same spelling once case and style are folded away, or the same coarse skeleton where either has a split letter. The proofs take all of those as they were found, and so too the plain spellings, and the runs that match a guarded name or spell an innocent word. They start from the lines that were read, and end at each verdict's first word.
+The proofs cover the decisions: from the lines that were read, to whether each verdict begins with "accepted" or "refused", and the name that an accepted request is given. **What those decisions rest on is only tested:** working out skeletons, folded spellings, split letters and plain spellings, and the search for guarded names and innocent words. So is the rest of a refusal's text.
+
+Two names are *alike* here if they have the same skeleton, or the same spelling once case and style are folded away, or the same coarse skeleton where either has a split letter. A name is *taken* if it's like an existing name, a reserved word or a name accepted earlier in the batch.
+
+Verdicts:
 - Every existing name and reserved word that was read is protected, and all names are reduced by the one table.
 - No two names that are accepted in a batch are alike, and none is like an existing name or a reserved word.
-- A request is accepted just if it has 1 to 64 characters in normal form C, has no flaw and no listed match, and is like no existing name, reserved word or name accepted earlier. With `--plain`, all of that has to be true of its plain spelling too. If either spelling is like any of those, and isn't too long, the verdict holds a name that one of them is like.
-- With `--plain`, an accepted request is held and described under its plain spelling, with a `typed as` line just if that differs, and every alternative is its own plain spelling. The search makes sure of that by respelling each one before it's offered. Without `--plain`, no request is respelled. Working out a plain spelling is only tested.
-- Every request or plain spelling that isn't too long, and every alternative, is searched for guarded names, with the same lists. Of the matches that were found, only those that count are listed, and if any counts, at least one is. Finding them is only tested.
-- A name has no flaw just if it's all visible ASCII, or if by Python's description it has no invisible or unknown character, no stray, repeated or stacked accent, and nothing that may be drawn out of order, by the rules in NOTES.md. Whatever Python says, an accepted name has no character outside ASCII that Unicode lists as ignorable.
+- A request is accepted just if it has 1 to 64 characters in normal form C, has no flaw, isn't taken, and the search reported no guarded name in it. With `--plain`, its plain spelling has to pass too.
+- If a request or its plain spelling is taken, and isn't too long, the refusal is given a name that one of them is like.
 - Names in visible ASCII that differ only in case are alike.
-- Canonically equivalent spellings of a name get the same verdict, on two conditions: that Python gives them one normal form, and that the same text always gets the same normal form, flaws, skeletons, folded spelling, plain spelling and matches. Working those out uses nothing but Python's answers, the table and the lists, but Python can't be proved to repeat itself.
-- Every alternative keeps to the 64 characters, and would be accepted straight after its refusal, or after the batch, and one refusal's alternatives are unlike each other. The search makes sure of that by judging each one before it's offered.
-- Requests are described in order, each with its own verdict, as "accepted" or "refused".
+- Canonically equivalent spellings get the same verdict. This assumes that Python gives them one normal form, and that all that's worked out from a text comes out the same each time.
+- Requests are described in order, each with its own verdict.
+
+Flaws:
+- A name in visible ASCII has no flaw. Any other has one just if, by Python's description and the rules in NOTES.md, it has an invisible or unknown character, has a stray, repeated or stacked accent, or doesn't run one way.
+- **Running one way doesn't fix the order of digits and punctuation.** In a right-to-left name, two orders of those can be drawn alike, and both are accepted (see REVIEWS.md).
+- Whatever Python says, an accepted name has no character outside ASCII that Unicode lists as ignorable.
+
+Guarded names:
+- Every request, plain spelling and alternative that isn't too long is searched, with the lists that were read.
+- The rule that sifts the search's matches keeps only those that count, and keeps at least one if any counts. That a refusal prints them is only tested.
+
+Plain spellings:
+- With `--plain`, an accepted request is held and described under its plain spelling, with a `typed as` line just if that differs.
+- Without `--plain`, no request is respelled.
+
+Alternatives, each of which is checked against these rules before it's offered:
+- Every alternative would be accepted straight after its refusal, or after the batch. So it keeps to the 64 characters.
+- One refusal's alternatives are unlike each other.
+- With `--plain`, every alternative is its own plain spelling.
 
 ## What's checked as it runs
 - Python's description of a text has to be of that text's characters, in order, or the program stops.
