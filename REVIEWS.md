@@ -42,3 +42,41 @@ Each of these was seen with the sample table, and follows the rules as they're w
 4. **With `--plain`, a request with a flaw isn't told of a match in its plain spelling.** With `staff` guarded, `staﬃ` followed by U+200B is only told of the invisible character. It's refused again once that's gone.
 
 The limits that the owner has already settled behave as stated: `דן1` gets in beside `1דן`, `MElSTER` beside `Meiſter`, and `Hặn` beside `Hận` under `â ă`. So do `a·d·m·i·n` and `ad—min` with `admin` guarded, and a letter with 40 spacing marks. NOTES.md's two open questions behave as it says, and are still open.
+
+## 2027-01-07, a second review, at e9ad28a
+This looked where the first didn't. One bug lets an imitation in, though only of a member with an unusual name. Two more are slight. I found no panic or lost output. The code is as it was at the first review, so what that found is still open.
+
+### What I tried
+- A real table: 5,231 pairs from Unicode's confusables, as ICU 72 has them. It loads in 0.2 s, with no warning. Each pair was swapped both ways, alone and beside a mark, and 30,000 names had their case changed too. All that got in was within the stated limits on sequences and on `ſ`. ASCII words of up to three letters only clashed where they should.
+- The swaps that the first review didn't pursue, on 4,500 small drawn tables and 11 likely additions to the sample. Most that get in are within the limit on sequences. Bug 1 has the rest.
+- 80,000 requests drawn from all the scripts, with that real table and guarded names, with and without `--plain`. Accepted names and alternatives were fed back in, and behaved.
+- Which characters a refusal points to, on 24,000 imitations whose swaps were known.
+- Links, pipes for files, closed streams, a list emptied during the run, a 75 s pause in the queue, and Python killed between two requests. None changed a verdict.
+- A million members (4 s), 10,000 requests for one name with 20,000 of its numbers taken (0.2 s), and five more kinds of request of a million characters (1.4 s at most).
+
+### Bugs, worst first
+**1. A free-standing accent after a letter hides the table's line about that letter.**
+
+```sh
+printf 'Ali\302\270\nAli_\n' > existing    # Ali¸ and Ali_
+: > reserved
+printf 'Ali\314\207\302\270\nAli\314\207_\n' |    # the same, with U+0307 on the i
+  tmp/main --table sample/lookalikes.txt --existing existing --reserved reserved
+```
+- Right: both are refused. The sample table has `i iU+0307`, so this is the swap that rule 2 in NOTES.md forbids. Its limit doesn't apply, since the `i` and the dot are adjacent in normal form D.
+- Seen: the first is accepted, and the second refused, with or without `--plain`. It's the same if both spellings come in one batch, for the member `Mimi‗K`, and for `Quốc_Tuă¸` beside `Quốc_Tuâ¸` under `â ă`.
+- Less likely lines fail with the sequence adjacent too. Under `e ᾳ`, `ᾳ˙` gets in beside `e˙`. With neither a free-standing accent nor an iota below, only 6 of 2,000 drawn tables let such a swap in, and each paired a bare mark with a letter.
+
+**2. Two canonically equivalent spellings of a table can be read differently.** It takes a code with an accented `a` to `f` straight after it.
+- Right: the same output, as README.md and rule 4 say.
+- Seen: the line `U+2019é x` is read, but in normal form D it stops the run with status 2. With the line `x U+1D41É` and the member `x`, `ᵁÉ` is refused. In normal form D, it's accepted, with no warning.
+
+**3. `--plain --plain` exits with 0.** README.md says 2 for a repeated option. The verdicts are right.
+
+### For the owner to decide
+Each of these follows the rules as they're written.
+
+1. **Half-width katakana and one separator get past a guarded name.** With `アドミン` (admin) guarded, `ア_ドミン` and `ｱﾄﾞﾐﾝ` are refused, but `ｱ_ﾄﾞﾐﾝ` is accepted, even with `--plain`. So is `ｻ_ﾎﾟｰﾄ` with `サポート` (support) guarded. The guarded name loses its voicing mark, while the half-width `ﾞ` isn't a mark, and stays. In the same way `R.ene´e` gets past `Renée`, though `Rene´e` doesn't. README.md leads one to expect that separators hide nothing. Should marks be taken off after styles are folded?
+2. **A name that's all right-to-left is compared backward with a Latin one.** With `l U+05D5` and `o U+05E1`, Hebrew's vav and samekh, and `oil` both a member and guarded, the request U+05D5 U+05D5 U+05E1 is accepted. FriBidi lays it out as samekh, vav, vav, which reads as `oil`. The opposite order, which doesn't, is refused.
+3. **Arabic-Indic digits change places in a left-to-right name too.** With `l U+0661` and `o U+0665`, and the member `paul_oliver`, the request `pau` U+0665 `_` U+0661 `liver` is accepted. On a left-to-right page FriBidi swaps the two digits, so it reads as the member's name. README.md only warns of this for right-to-left names. The four lines here and in 2 are among Unicode's confusables, but not in the sample.
+4. **A file in the wrong format can protect nothing, with no warning.** A table in the layout of Unicode's confusables.txt (`0430 ; 0061 ; MA`) takes 37 s to load, and then `pаypal`, with a Cyrillic `а`, is accepted beside `paypal`. So it is with the table `a, а`, or with the guarded line `paypal # staff`. Existing names in UTF-16 with no byte order mark are read too, and the member `Дмитрий` can join again. Should a NUL in a list, or an entry such as `;` on every line of a table, stop the run?
