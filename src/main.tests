@@ -130,6 +130,45 @@ test "however a site's file ends its lines, every line counts or the run stops" 
   })
 }
 
+test "Unicode's list of confusables isn't taken for a table" with scenarios {
+  with_tool(() => {
+    write_file("table", "# confusables.txt\n\n0430 ;\t0061 ;\tMA\t# ( \u{430} → a )\n")
+    expect run_command(site, input: "p\u{430}ypal\n") == stopped_by(
+      "table: line 3: a code needs U+ in front, and the digits 1111 are written 111U+0031"
+    )
+  })
+}
+
+const has_nul = "it has a NUL byte, so it may be UTF-16 and not UTF-8"
+
+test "names in UTF-16 aren't taken for other names" with scenarios {
+  with_tool(() => {
+    write_file("existing", "\u{14}\u{4}<\u{4}8\u{4}B\u{4}@\u{4}8\u{4}9\u{4}\n\u{0}")
+    expect run_command(site, input: "Дмитрий\n") == stopped_by("existing: line 2: {has_nul}")
+  })
+}
+
+test "a table may pair digits and semicolons, and a request may have a NUL" with scenarios {
+  with_tool(() => {
+    write_file("table", "# 0430 ; 0061\n; :\n111U+0031 x\nabba y\n")
+    write_file("existing", "a:b\nx\n")
+    ones = List.filled(4, "U+0031 DIGIT ONE").join(", ")
+    expect output_for("a;b\n1111\nan\u{0}na\n") == [
+      "1: refused a;b",
+      "  looks like the existing name a:b",
+      "  at 2, passes for :: U+003B SEMICOLON",
+      "  free: a;b2 a;b3 a;b4",
+      "2: refused 1111",
+      "  looks like the existing name x",
+      "  at 1, passes for x: {ones}",
+      "  free: 11112 11113 11114",
+      "3: refused an<U+0000>na",
+      "  at 3, invisible character: U+0000",
+      "  free: anna anna2 anna3",
+    ]
+  })
+}
+
 test "a second file for one option isn't allowed to replace the first" with scenarios {
   option = each("--table", "--existing", "--reserved")
   with_tool(() => {
