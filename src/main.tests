@@ -148,6 +148,38 @@ test "names in UTF-16 aren't taken for other names" with scenarios {
   })
 }
 
+const site_files: List<Text> = ["table", "existing", "reserved", "guarded", "innocent"]
+
+// Writes each character in `width` bytes, as UTF-16 and UTF-32 do for those of the first plane.
+fn widened(text: Str, width: Size, is_big_endian: Bool) -> List<u8> {
+  text.char_list().flat_map(char => {
+    unit = u32(Int(char)).le_bytes()
+    if is_big_endian { unit[..width].reversed() } else { copy unit[..width] }
+  })
+}
+
+test "a site's file in UTF-16 or UTF-32 stops the run, whatever its script" with scenarios {
+  (file, text) = (each(site_files), each("m rn\n", "Дмитрий\n", "山田\r\n", "دانا\n"))
+  with_tool(() => {
+    for other in ["guarded", "innocent"] { write_file(other, "") }
+    for (width, is_big_endian) in [(2, false), (2, true), (4, false), (4, true)] {
+      write_file(file, widened(text, width, is_big_endian))
+      outcome = run_command(full_site, input: "anna\n")
+      expect outcome.exit_code == 2 and outcome.stdout == ""
+      expect outcome.stderr.starts_with("lookalike: {file}: line ")
+    }
+  })
+}
+
+test "a NUL stops the run wherever it is in a site's file" with scenarios {
+  (file, line) = (each(site_files), each("\u{0}", "a\u{0}b c", "a b # \u{0}", "a b\r\u{0}"))
+  with_tool(() => {
+    for other in ["guarded", "innocent"] { write_file(other, "") }
+    write_file(file, "m rn\n\n{line}\nw vv\n")
+    expect run_command(full_site, input: "anna\n") == stopped_by("{file}: line 3: {has_nul}")
+  })
+}
+
 test "a table may pair digits and semicolons, and a request may have a NUL" with scenarios {
   with_tool(() => {
     write_file("table", "# 0430 ; 0061\n; :\n111U+0031 x\nabba y\n")

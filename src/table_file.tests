@@ -31,3 +31,23 @@ test "a letter or a digit after a code is never taken into it" {
     expect parse_line(line) fails Problem.bad_code_point
   }
 }
+
+fn is_refused(line: Str) -> Bool {
+  _ = parse_line(line) catch _ { return true }
+  false
+}
+
+test "a character's code is never read as a sequence of digits" (char: Char) {
+  digits = Int(char).hex(each(4, 6))
+
+  // Nothing could tell a code such as FACE from the word.
+  if digits.bytes.all(byte => byte.is_letter()) { return }
+
+  code = each(digits, digits.upper_ascii())
+  expect is_refused(each("{code} ; x ; MA", "x {code}", "x, y\t{code}# Why"))
+}
+
+test "any other entry is read as it's written" {
+  entry = each("1", "123", "1234567", "abba", "FACADE", "123g", "0x61", "１２３４", "0430,", ";")
+  expect parse_line("x {entry}  # 0430") == [("x", entry)]
+}
