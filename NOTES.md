@@ -18,7 +18,7 @@
 
 ## Other rules
 - Requests are decided in order. The first of two lookalikes wins, and a refused request holds nothing.
-- Every line of the queue is a request, and isn't trimmed. An empty line is refused, and so is one that isn't UTF-8. Blank lines in the other files are skipped, and the run stops at one that isn't UTF-8 or has a carriage return in the middle.
+- Every line of the queue is a request, and isn't trimmed. An empty line is refused, and so is one that isn't UTF-8. Blank lines in the other files are skipped, and the run stops at one that isn't UTF-8 or has a carriage return in the middle. A NUL in a request is an invisible character, but one in another file stops the run, even in a comment.
 - In the table, a code of five or six digits has to be in capitals, with no zero in front. So `U+0430e` stops the run, and is written `U+0430U+0065`.
 - A request of more than 64 characters, counted in normal form C, is refused without being compared with any name. Its verdict is an empty name's, alternatives included, with the reason `the name is longer than 64 characters`. One of a million characters takes no more than a few seconds.
 - Case doesn't tell names apart, so a table that says `I` looks like `l` also makes `mail` clash with `mall`. Case is as Unicode folds it, so Turkish's `ı` only matches `I` if the table says so.

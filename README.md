@@ -34,7 +34,9 @@ tmp/main --table sample/lookalikes.txt --existing sample/existing.txt \
 
 Files are UTF-8, with one name on each line, ending in LF or CR LF. With no file of requests, or `-`, it reads standard input. It changes no file, so add the accepted names to your existing ones before the next batch. It exits with 0 once every request has a verdict, and with 2 for a wrong or repeated option, a bad file or output that was lost.
 
-Each line of the table lists two or more sequences that look alike, in any order, as in `m rn`. `U+0430` stands for a character, and `#` begins a comment. A hex digit straight after a code needs a code of its own, as in `U+2019U+0041`. The sample table is only a start: apart from case and styles such as full width, **a lookalike that isn't in your table isn't caught.**
+Each line of the table lists two or more sequences that look alike, in any order, as in `m rn`. `U+0430` stands for a character, and `#` begins a comment. A hex digit straight after a code needs a code of its own, as in `U+2019U+0041`. An entry that's just four to six hex digits, with at least one from 0 to 9, is taken for a code that lacks its `U+`, and stops the run. So Unicode's confusables.txt has to be converted first, and the digits `1111` are written `111U+0031`. The sample table is only a start: apart from case and styles such as full width, **a lookalike that isn't in your table isn't caught.**
+
+A NUL byte in the table or a list, as UTF-16 has, stops the run too. Other wrong formats can't be told from right ones: **commas in a table, and `#` in a list of names, are ordinary characters.** So `a, а` doesn't pair `a` with anything, and `paypal # staff` doesn't protect `paypal`.
 
 A request may have up to 64 characters, while existing names and reserved words are protected at any length.
 

@@ -41,6 +41,10 @@ fn read_lines(file: cli.File) -> List<Text> {
   var lines = List<Text>()
   io.reader(file.path()).each_line(line => {
     text = line.utf8() else fail bad_line(file, lines.size + 1, "it isn't UTF-8")
+    if text.has('\0') {
+      fail bad_line(file, lines.size + 1, "it has a NUL byte, so it may be UTF-16 and not UTF-8")
+    }
+
     if text.trim().has('\r') {
       fail bad_line(file, lines.size + 1, "lines have to end with LF or CR LF, and not CR alone")
     }

@@ -5,6 +5,7 @@ import ./folding
 pub table Problem | message: Str {
   one_entry       | "a line needs at least two entries that look alike"
   bad_code_point  | "U+ needs a code like 04cf or 1D41A, and a hex digit after it needs its own U+"
+  bare_code       | "a code needs U+ in front, and the digits 1111 are written 111U+0031"
   invisible_entry | "an entry has nothing visible in it"
 }
 
@@ -18,6 +19,8 @@ pub fn parse_line(line: Str) -> List<(Text, Text)> {
 }
 
 fn parse_entry(word: Str) -> Text {
+  if is_bare_code(word) { fail Problem.bare_code }
+
   parts = word.replace("u+", "U+").split_text("U+")
   var entry: Text = parts[0]
   for part in parts[1..] {
@@ -28,6 +31,13 @@ fn parse_entry(word: Str) -> Text {
 
   if folding.fold(entry).is_empty() { fail Problem.invisible_entry }
   entry
+}
+
+// Unicode's list of confusables writes codes without "U+". A word such as "abba" isn't one.
+fn is_bare_code(word: Str) -> Bool {
+  word.size is 4..=6
+    and word.bytes.all(byte => byte.to_digit(16) is not none)
+    and word.bytes.any(byte => byte.is_digit())
 }
 
 // A long code has to be written as Unicode writes it. "0430e" is more likely a code and a letter.
