@@ -714,6 +714,52 @@ test "separators and marks don't hide a guarded name" with scenarios {
   })
 }
 
+test "a half-width voicing mark doesn't hide a guarded name" with scenarios {
+  with_guarded("アドミン\nサポート\n", () => {
+    expect output_for("ｱ_ﾄﾞﾐﾝ\njo_ｻ_ﾎﾟｰﾄ\nﾄﾞﾗｺﾞﾝ\nﾄﾗｺﾝ\n", guarded_site) == [
+      "1: refused ｱ_ﾄﾞﾐﾝ",
+      "  at 1 to 6, reads as the guarded name アドミン",
+      "  at 1, passes for ア: U+FF71 HALFWIDTH KATAKANA LETTER A",
+      "  at 3, passes for ド: U+FF84 HALFWIDTH KATAKANA LETTER TO, "
+        + "U+FF9E HALFWIDTH KATAKANA VOICED SOUND MARK",
+      "  at 5, passes for ミ: U+FF90 HALFWIDTH KATAKANA LETTER MI",
+      "  at 6, passes for ン: U+FF9D HALFWIDTH KATAKANA LETTER N",
+      "  free: user user2 user3",
+      "2: refused jo_ｻ_ﾎﾟｰﾄ",
+      "  at 4 to 9, reads as the guarded name サポート",
+      "  at 4, passes for サ: U+FF7B HALFWIDTH KATAKANA LETTER SA",
+      "  at 6, passes for ポ: U+FF8E HALFWIDTH KATAKANA LETTER HO, "
+        + "U+FF9F HALFWIDTH KATAKANA SEMI-VOICED SOUND MARK",
+      "  at 8, passes for ー: U+FF70 HALFWIDTH KATAKANA-HIRAGANA PROLONGED SOUND MARK",
+      "  at 9, passes for ト: U+FF84 HALFWIDTH KATAKANA LETTER TO",
+      "  free: jo jo2 jo3",
+      "3: accepted ﾄﾞﾗｺﾞﾝ",
+      "4: accepted ﾄﾗｺﾝ",
+    ]
+  })
+}
+
+test "a free-standing accent doesn't hide a guarded name" with scenarios {
+  with_guarded("Renée\nadmin\n", () => {
+    write_file("table", "i U+02DB\n")
+    expect output_for("R.ene´e\njo_a´dmin\na.dm˛n\nO´Neil\n", guarded_site) == [
+      "1: refused R.ene´e",
+      "  at 1 to 7, reads as the guarded name Renée",
+      "  at 5, passes for é: U+0065 LATIN SMALL LETTER E, U+00B4 ACUTE ACCENT",
+      "  free: user user2 user3",
+      "2: refused jo_a´dmin",
+      "  at 4 to 9, reads as the guarded name admin",
+      "  at 4, passes for a: U+0061 LATIN SMALL LETTER A, U+00B4 ACUTE ACCENT",
+      "  free: jo jo2 jo3",
+      "3: refused a.dm˛n",
+      "  at 1 to 6, reads as the guarded name admin",
+      "  at 5, passes for i: U+02DB OGONEK",
+      "  free: user user2 user3",
+      "4: accepted O´Neil",
+    ]
+  })
+}
+
 test "innocent words excuse only what's inside them" with scenarios {
   with_guarded("admin\n", () => {
     write_file("existing", "badminton\n")
