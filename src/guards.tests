@@ -1,4 +1,6 @@
+import unicode
 import ./helpers
+import ./unicode_data { UnicodeData }
 
 // Each match is written as its first and last positions, and its guarded name.
 fn search(
@@ -24,6 +26,55 @@ test "a guarded name is found anywhere, in any disguise that would fool a whole 
 test "separators and marks hide nothing, in either name" {
   expect search("a.d.m.í.n", ["admin"]) == ["1-9 admin"]
   expect search("myhelpdesk_Zoe", ["Zoë", "help-desk"]) == ["3-10 help-desk", "12-14 Zoë"]
+}
+
+fn is_mark(char: Char) -> Bool { unicode.category(char).label is "Mn" | "Me" }
+
+// No later plane has a style with a mark. Python may not know the newest characters.
+fn styles_with_marks() -> List<Text> {
+  List
+    .filled_by(0x20000, code => u32(code))
+    .filter_map(code => "{try Char.of(code)}")
+    .filter(char => unicode.nfkd(char) != unicode.nfd(char) and unicode.nfc(char) == char)
+    .filter(char => unicode.nfkd(char).char_list().any(is_mark))
+    .filter(char => UnicodeData.categories(char) != ["Cn"])
+}
+
+test "no style of a mark hides anything, in either name" {
+  set_time_limit(120s)
+  lookalikes = Lookalikes.of([])
+  unguarded = Guards(lookalikes)
+  styles = styles_with_marks()
+  expect styles.size > 150
+
+  var missed = List<(Text, Text)>()
+  for styled in styles {
+    letters = unicode.nfkd(styled).char_list().filter(char => not is_mark(char) and char != ' ')
+    spellings = [styled, unicode.nfkc(styled), letters.map(char => "{char}").join("")]
+    for (one, other) in spellings.flat_map(one => spellings.map(other => (one, other))) {
+      var guards = copy unguarded
+      guards.guard("q{one}z", lookalikes)
+      if not guards.has_match("q_{other}z", lookalikes) { missed.push((one, other)) }
+    }
+  }
+
+  expect missed == []
+}
+
+test "a style of a mark still stands for whatever the table says, among separators and marks" {
+  set_time_limit(120s)
+  entry = each("x", "ж", "xy")
+
+  // A ready-made character such as "΅" loses a mark of its own, as "é" does.
+  styles = styles_with_marks().filter(styled => not unicode.nfd(styled).char_list().any(is_mark))
+  missed = styles.filter(styled => {
+    lookalikes = Lookalikes.of([(entry, styled)])
+    var guards = Guards(lookalikes)
+    guards.guard("q{entry}z", lookalikes)
+    not guards.has_match("q\u{308}_{styled}z", lookalikes)
+  })
+
+  expect missed == []
 }
 
 test "a run also matches as it stands, where a separator or a mark is part of a lookalike" {

@@ -869,7 +869,16 @@ test "a site with guarded names matches the model, in any spelling" with scenari
   set_time_limit(120s)
 
   // The last seed guards a part of "user".
-  drawn = Site.draw_guarded(u64(each(List.filled_by(40, seed => seed) + [19491633])))
+  expect_guarded_model(Site.draw_guarded(u64(each(List.filled_by(40, seed => seed) + [19491633]))))
+}
+
+test "a site with guarded names and free-standing accents matches the model" with scenarios {
+  set_time_limit(120s)
+  seed = u64(each(0..20))
+  expect_guarded_model(Site.draw_guarded(seed).accented(seed))
+}
+
+fn expect_guarded_model(drawn: Site) {
   with_tool(() => {
     reports = reports_for(drawn)
     var taken = copy drawn.existing

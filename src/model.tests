@@ -5,6 +5,7 @@ import unicode
 
 const hidden = '\u{200b}'
 const acute = '\u{301}'
+const free_acute = '´'
 const vav = '\u{5d5}'  // The only character here that runs from right to left.
 
 // The lines that a table may have. To find what a name looks like, each `from` is replaced by its
@@ -84,7 +85,7 @@ pub fn plain_spelling(name: Str) -> Text {
 }
 
 fn folded(name: Str) -> Text {
-  unicode.fold_full(unicode.nfkd(name)).replace("{hidden}", "")
+  unicode.fold_full(unicode.nfkd(name)).replace("{hidden}", "").replace(" ", "")
 }
 
 fn Site.look_of(self, name: Str, n_is_v: Bool) -> Text {
@@ -183,6 +184,22 @@ fn with_separators(word: Str, edit rng: Rng) -> Text {
   text
 }
 
+// Adds free-standing accents to the guarded names and the requests.
+pub fn Site.accented(self, seed: u64) -> Site {
+  var rng = random.new(seed)
+  Site {
+    ..self,
+    guarded: @guarded.map(name => with_free_accents(name, edit rng)),
+    queue: @queue.map(request => with_free_accents(request, edit rng)),
+  }
+}
+
+fn with_free_accents(name: Str, edit rng: Rng) -> Text {
+  name.char_list()
+    .map(char => if rng.below(5) == 0 { "{char}{free_acute}" } else { "{char}" })
+    .join("")
+}
+
 // Some of these become several letters, which can make a match, or run the other way.
 const styles: List<(Text, Text)> = [
   ("e", "ｅ"),
@@ -218,7 +235,7 @@ fn with_styles(name: Str, edit rng: Rng) -> Text {
 pub fn Site.has_fault(self, name: Str) -> Bool { not is_clean(name) or @matches_in(name) != [] }
 
 fn bare(name: Str) -> Text {
-  var text = unicode.nfd(name).replace("{acute}", "")
+  var text = unicode.nfd(name).replace("{acute}", "").replace("{free_acute}", "")
   for separator in separators { text = text.replace(separator, "") }
   text
 }
