@@ -13,7 +13,7 @@
 6. Nobody is refused without a reason: a clean name that's like no other, and has no match that counts, is accepted. With `--plain`, that has to be true of its plain spelling too.
 7. Changing the case of a member's letters and swapping in the table's lookalikes never gets a newcomer in, within the limits on sequences. Writing `ſ` as `S` is a change of style, and not of case.
 8. No accepted name is longer than 64 characters, or has a character that may be drawn out of order.
-9. No accepted name has a match of a guarded name that counts, wherever in the name it is.
+9. No accepted name has a match of a guarded name that counts, wherever in the name it is. Separators and marks never hide one, whatever style the marks are written in.
 10. With `--plain`, every accepted name and every alternative is printed in its plain spelling. Without it, none is respelled.
 
 ## Other rules
@@ -31,9 +31,10 @@
 - A character runs left to right if its bidirectional class is L, and right to left if it's R or AL. Leaving aside those with another flaw, the first that runs either way sets the name's direction. Each that runs the other way is a flaw, `may be drawn out of order`, and in a right-to-left name so is each character before that first one. If it also passes for part of a protected name, that's pointed out too.
 - A reserved word blocks only a whole name, so `admin2` is free unless `admin` is guarded too.
 - A *run* is one or more adjacent characters of a request, in normal form C. It *matches* a guarded name if the two would clash as whole names, either as they stand, or once both have lost their separators and marks. A request with a match that counts is refused, but a member with one stays protected.
-- The *separators* are the ASCII punctuation and symbols that clash with no ASCII letter or digit, and any character that clashes with one of those. The *marks* are those that count toward a stack, including a ready-made letter's. A separator with a mark, such as `≠`, is lost whole. `·`, `•`, `…` and a free-standing `´` are neither, unless the table pairs them with a separator.
+- The *separators* are the ASCII punctuation and symbols that clash with no ASCII letter or digit, and any character that clashes with one of those. The *marks* are those that count toward a stack, including a ready-made letter's. A separator with a mark, such as `≠`, is lost whole. `·`, `•` and `…` are neither, unless the table pairs them with a separator.
+- A run and a guarded name also match if they clash once they've lost the marks in each character's normal form KD too. So `ﾞ` and a free-standing `´` are lost whole, and `ǆ` leaves `dz`. A character that clashes with an ASCII letter or digit keeps those marks.
 - A match doesn't count if it holds a shorter match of the same name, or lies inside a longer run that spells an innocent word, apart from case, style and invisible characters. An innocent word excuses nothing else.
-- A guarded name with nothing visible but separators and marks stops the run before any verdict.
+- A guarded name with nothing visible but separators and marks, in any style, stops the run before any verdict.
 - Matches are listed by first position and then by last, after a whole-name clash and before the flaws. A run is listed once, with the earliest guarded name for which it counts. Its characters that pass for others are pointed out, but never a separator, even as part of a sequence such as `|<` for `k`.
 - Existing names and reserved words are protected at any length, and even if they're flawed or look like each other. A refusal shows their flaws by code too, including characters that may be drawn out of order.
 - Names are printed in normal form C, and positions count its characters from 1. A flawed character is shown as `<U+200B>`.

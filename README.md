@@ -43,7 +43,7 @@ A request may have up to 64 characters, while existing names and reserved words 
 A request has to run one way, so `1דן`, which a page may draw like `דן1`, is refused. Existing names and reserved words needn't, but **one that breaks this rule isn't protected against the same characters in another order.** Beside the member `1דן`, `דן1` is accepted.
 
 ## Guarding the staff's names
-A reserved word only blocks a whole name. A name in the optional list `--guarded` is refused inside longer ones too, even if it's broken up by separators or given accents, as in `a.d.m.i.n` or `ádmin`. The optional list `--innocent` has longer words that may hold one. Those have to be spelled as listed, apart from case and style.
+A reserved word only blocks a whole name. A name in the optional list `--guarded` is refused inside longer ones too, even if it's broken up by separators or given accents, as in `a.d.m.i.n`, `ádmin` or `a´dmin`. The optional list `--innocent` has longer words that may hold one. Those have to be spelled as listed, apart from case and style.
 
 ```sh
 printf 'site_adrnin\nBadminton_fan\n' | tmp/main --table sample/lookalikes.txt \

@@ -38,7 +38,10 @@ pub fn find_in_match(
   (ours, theirs) = (letters(request, found.span), letters(target.whole, all_of(target.whole)))
   disguises = if run.bare.is_like(target.bare) {
     reducer = reducer_for(run.bare, target.bare, lookalikes)
-    differences(stripped(ours, lookalikes, guards), stripped(theirs, lookalikes, guards), reducer)
+    differences(bare(ours, lookalikes, guards), bare(theirs, lookalikes, guards), reducer)
+  } else if run.barest.is_like(target.barest) and not run.whole.is_like(target.whole) {
+    reducer = reducer_for(run.barest, target.barest, lookalikes)
+    differences(barest(ours, lookalikes, guards), barest(theirs, lookalikes, guards), reducer)
   } else {
     differences(ours, theirs, reducer_for(run.whole, target.whole, lookalikes))
   }
@@ -129,13 +132,29 @@ fn letters(name: Name, span: Span) -> List<Letter> {
 }
 
 // Has the letters compared without their marks, and leaves out the separators.
-fn stripped(part: [Letter], lookalikes: Lookalikes, guards: Guards) -> List<Letter> {
+fn bare(part: [Letter], lookalikes: Lookalikes, guards: Guards) -> List<Letter> {
   part
     .map(letter => Letter {
       ..letter,
-      compared: guards.separators.strip(letter.text, lookalikes).join(""),
+      compared: guards.separators.strip(letter.text, lookalikes).bare.join(""),
     })
     .filter(letter => not letter.compared.is_empty())
+}
+
+// Like `bare`, but a mark in another style, such as "´", goes with the letter before it.
+fn barest(part: [Letter], lookalikes: Lookalikes, guards: Guards) -> List<Letter> {
+  var found = List<Letter>()
+  for letter in part {
+    stripped = guards.separators.strip(letter.text, lookalikes)
+    is_mark = stripped.barest[0].is_empty() and not stripped.bare[0].is_empty()
+    if found.is_empty() or not is_mark { found.push(Letter {}) }
+    edit last = found[found.size - 1]
+    last.indexes.extend(letter.indexes)
+    last.text.add(letter.text)
+    last.compared.add(stripped.barest.join(""))
+  }
+
+  found.filter(letter => not letter.compared.is_empty())
 }
 
 fn all_of(name: Name) -> Span { Span { start: 0, end: name.text.char_count() } }

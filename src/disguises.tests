@@ -61,6 +61,10 @@ test "a mark in either name is pointed out with its letter" {
   expect compare_match("xáq\u{308}ue", "aquë") == ["[1] a", "[2, 3] q", "[5] ë"]
 }
 
+test "so is a mark in another style, unless it's on a separator" {
+  expect compare_match("xa´´q.´ue", "aqu¨e") == ["[1, 2, 3] a", "[7] u¨"]
+}
+
 test "separators in either name aren't pointed out, and don't put the two out of step" {
   expect compare_match("a.....d_\u{308}r.n≠in", "admin") == ["[9, 11] m"]
   expect compare_match("he1pdesk", "-h-e-l-p-----desk-") == ["[2] l"]

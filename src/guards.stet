@@ -6,11 +6,11 @@ import ./names { Name }
 import ./runs { Run }
 import ./separators { Separators }
 
-// A text as it stands, and without its separators and marks.
-pub data Reading { whole: Name, bare: Name }
+// A text as it stands, and without its separators and marks, in the two ways of `Stripped`.
+pub data Reading { whole: Name, bare: Name, barest: Name }
 
 fn Reading.is_like(self, other: Reading) -> Bool {
-  @whole.is_like(other.whole) or @bare.is_like(other.bare)
+  @whole.is_like(other.whole) or @bare.is_like(other.bare) or @barest.is_like(other.barest)
 }
 
 pub type Guards {
@@ -28,13 +28,16 @@ pub fn Guards.new(lookalikes: Lookalikes) -> Guards {
 
 pub fn Guards.read(self, spelling: Str, lookalikes: Lookalikes) -> Reading {
   whole = Name(spelling, lookalikes)
-  Reading { bare: Name(@separators.strip(whole.text, lookalikes).join(""), lookalikes), whole }
+  stripped = @separators.strip(whole.text, lookalikes)
+  bare = Name(stripped.bare.join(""), lookalikes)
+  if stripped.barest == stripped.bare { return Reading { whole, bare, barest: bare } }
+  Reading { whole, bare, barest: Name(stripped.barest.join(""), lookalikes) }
 }
 
 pub fn Guards.guard(edit self, spelling: Str, lookalikes: Lookalikes) {
   reading = @read(spelling, lookalikes)
-  if reading.bare.folded.is_empty() { fail NothingToGuard {} }
-  for name in [reading.whole, reading.bare] {
+  if reading.barest.folded.is_empty() { fail NothingToGuard {} }
+  for name in [reading.whole, reading.bare, reading.barest] {
     for form in [name.folded, name.skeleton, name.coarse_skeleton] {
       @by_form.get_or_insert(form, Set()).add(@guarded.size)
     }
@@ -50,14 +53,18 @@ pub fn Guards.find(self, text: Str, lookalikes: Lookalikes) -> List<Match> {
   if @guarded.is_empty() { return [] }
 
   chars = text.char_list().map(char => "{char}")
-  bare_chars = @separators.strip(text, lookalikes)
+  stripped = @separators.strip(text, lookalikes)
   whole_runs = runs.of(chars, lookalikes)
   var candidates = @candidates_among(whole_runs)
 
   // These skip the runs that begin or end with a separator or a mark. Any match that such a run
   // makes once it's stripped holds a shorter one.
-  if bare_chars != chars {
-    candidates.add_all(@candidates_among(runs.of(bare_chars, lookalikes)))
+  if stripped.bare != chars {
+    candidates.add_all(@candidates_among(runs.of(stripped.bare, lookalikes)))
+  }
+
+  if stripped.barest != stripped.bare {
+    candidates.add_all(@candidates_among(runs.of(stripped.barest, lookalikes)))
   }
 
   found = candidates.keys().filter(candidate => {

@@ -105,7 +105,7 @@ test "matches may overlap, and each run is listed once, in order" {
 }
 
 test "a guarded name needs something visible besides separators and marks" {
-  name = each("_-_", "\u{200b}", "\u{301}", "\u{2013} \u{301}", "≠")
+  name = each("_-_", "\u{200b}", "\u{301}", "\u{2013} \u{301}", "≠", "´", "_ﾞ")
   expect search("a", [name]) fails NothingToGuard {}
 }
 

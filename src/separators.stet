@@ -4,8 +4,13 @@ import ./lookalikes { Lookalikes }
 import ./names { Name }
 import ./unicode_data { Character, UnicodeData }
 
-// The ASCII punctuation and symbols that clash with no ASCII letter or digit.
-pub type Separators { ascii: Map<Char, Name> }
+// `ascii` has the ASCII punctuation and symbols that clash with no ASCII letter or digit.
+pub type Separators { ascii: Map<Char, Name>, alphanumerics: List<Name> }
+
+// What's left of each of a text's characters, once the separators and marks are gone. `barest` has
+// also lost the marks that only show in normal form KD, such as "´". `bare` keeps those, since they
+// may stand for a letter, or be part of a lookalike.
+pub data Stripped { bare: List<Text>, barest: List<Text> }
 
 pub fn Separators.of(lookalikes: Lookalikes) -> Separators {
   var ascii = Map<Char, Name>(), alphanumerics = List<Name>()
@@ -20,7 +25,7 @@ pub fn Separators.of(lookalikes: Lookalikes) -> Separators {
   }
 
   ascii.retain((_, symbol) => not alphanumerics.any(other => symbol.is_like(other)))
-  Separators { ascii }
+  Separators { ascii, alphanumerics }
 }
 
 // Any other character is a separator if it clashes with one of the ASCII ones.
@@ -34,13 +39,20 @@ pub fn Separators.trim(self, text: Str, lookalikes: Lookalikes) -> Text {
   unicode.trim_where(text, char => @has(char, lookalikes))
 }
 
-// Returns what's left of each of the text's characters, once the separators and marks are gone.
-pub fn Separators.strip(self, text: Str, lookalikes: Lookalikes) -> List<Text> {
+pub fn Separators.strip(self, text: Str, lookalikes: Lookalikes) -> Stripped {
   if text.bytes.is_ascii() {
-    return text.char_list().map(char => if @ascii.has(char) { "" } else { "{char}" })
+    bare = text.char_list().map(char => if @ascii.has(char) { "" } else { "{char}" })
+    return Stripped { bare, barest: bare }
   }
 
-  UnicodeData.describe(text).map(character => @strip_one(character, lookalikes))
+  var stripped = Stripped { bare: [], barest: [] }
+  for character in UnicodeData.describe(text) {
+    bare = @strip_one(character, lookalikes)
+    stripped.barest.push(@strip_style(character.char, bare, lookalikes))
+    stripped.bare.push(bare)
+  }
+
+  stripped
 }
 
 fn Separators.strip_one(self, character: Character, lookalikes: Lookalikes) -> Text {
@@ -52,4 +64,19 @@ fn Separators.strip_one(self, character: Character, lookalikes: Lookalikes) -> T
 
   // The mark may have been on a separator, as it is in "≠".
   if base.char_list() is [char] and @has(char, lookalikes) { "" } else { base }
+}
+
+// Takes the marks out of the normal form KD of `bare`, which is what's left of `char`.
+fn Separators.strip_style(self, char: Char, bare: Str, lookalikes: Lookalikes) -> Text {
+  if bare.bytes.is_ascii() { return bare }
+
+  // A style's first step leads to that form. A change of case adds no mark.
+  parts = UnicodeData.describe(UnicodeData.simplify(bare).join(""))
+  if parts.all(part => part.marks.is_empty()) { return bare }
+
+  name = Name("{char}", lookalikes)
+  if @alphanumerics.any(other => other.is_like(name)) { return bare }
+
+  // A free-standing accent is a mark on a space.
+  parts.map(part => @strip_one(part, lookalikes)).join("").trim()
 }

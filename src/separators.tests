@@ -2,7 +2,12 @@ import ./helpers
 
 fn stripped(text: Str, pairs: [(Text, Text)]) -> Text {
   lookalikes = Lookalikes.of(pairs)
-  Separators.of(lookalikes).strip(text, lookalikes).join("")
+  Separators.of(lookalikes).strip(text, lookalikes).bare.join("")
+}
+
+fn barest(text: Str, pairs: [(Text, Text)]) -> Text {
+  lookalikes = Lookalikes.of(pairs)
+  Separators.of(lookalikes).strip(text, lookalikes).barest.join("")
 }
 
 test "ASCII punctuation and symbols are separators, unless they pass for a letter or a digit" {
@@ -24,4 +29,13 @@ test "the marks that count toward a stack go, even from a ready-made character" 
 
 test "a syllable doesn't lose a part that would be a separator by itself" {
   expect stripped("그\u{1173}", [("-", "\u{1173}")]) == "그"
+}
+
+test "the marks in normal form KD go too, and other styles stay" {
+  expect barest("e´ﾄﾞǆ㌦ำ΅", []) == "eﾄdzトルา"
+  expect barest("Ａẛ가…·É", []) == "Ａſ가…·E"
+}
+
+test "a character that clashes with an ASCII letter or digit keeps those" {
+  expect barest("˛ͺǆ´", [("i", "˛"), ("1", "ι"), ("dz", "ǆ"), ("ж", "´")]) == "˛ͺdz"
 }
