@@ -253,6 +253,37 @@ test "an upsilon clashes with both of its looks, which don't clash with each oth
   })
 }
 
+test "a free-standing accent doesn't hide a lookalike of the letter before it" with scenarios {
+  dotted_i = "passes for i: U+0069 LATIN SMALL LETTER I, U+0307 COMBINING DOT ABOVE"
+  with_tool(() => {
+    write_file("table", "i iU+0307\nâ ă\n")
+    write_file("existing", "Ali¸\nMimi‗K\nTuâ¸\nJosé\n")
+    expect output_for("Ali\u{307}¸\nMimi\u{307}‗K\nTuă¸\nTuâ\u{327}\nJose´\nAli\n") == [
+      "1: refused Ali\u{307}¸",
+      "  looks like the existing name Ali¸",
+      "  at 3, {dotted_i}",
+      "  free: Ali\u{307}¸2 Ali\u{307}¸3 Ali\u{307}¸4",
+      "2: refused Mimi\u{307}‗K",
+      "  looks like the existing name Mimi‗K",
+      "  at 4, {dotted_i}",
+      "  free: Mimi\u{307}‗K2 Mimi\u{307}‗K3 Mimi\u{307}‗K4",
+      "3: refused Tuă¸",
+      "  looks like the existing name Tuâ¸",
+      "  at 3, passes for â: U+0103 LATIN SMALL LETTER A WITH BREVE",
+      "  free: Tuă¸2 Tuă¸3 Tuă¸4",
+      "4: refused Tuâ\u{327}",
+      "  looks like the existing name Tuâ¸",
+      "  at 3, passes for â¸: U+00E2 LATIN SMALL LETTER A WITH CIRCUMFLEX, U+0327 COMBINING CEDILLA",
+      "  free: Tuâ\u{327}2 Tuâ\u{327}3 Tuâ\u{327}4",
+      "5: refused Jose´",
+      "  looks like the existing name José",
+      "  at 4, passes for é: U+0065 LATIN SMALL LETTER E, U+00B4 ACUTE ACCENT",
+      "  free: Jose´2 Jose´3 Jose´4",
+      "6: accepted Ali",
+    ]
+  })
+}
+
 test "a digit in front can't imitate a digit behind" with scenarios {
   with_tool(() => {
     write_file("existing", "דן1\nمحمد123\n")
