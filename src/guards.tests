@@ -1,6 +1,5 @@
 import unicode
-import ./helpers
-import ./unicode_data { UnicodeData }
+import ./helpers { is_mark, styles_with_marks }
 
 // Each match is written as its first and last positions, and its guarded name.
 fn search(
@@ -26,18 +25,6 @@ test "a guarded name is found anywhere, in any disguise that would fool a whole 
 test "separators and marks hide nothing, in either name" {
   expect search("a.d.m.í.n", ["admin"]) == ["1-9 admin"]
   expect search("myhelpdesk_Zoe", ["Zoë", "help-desk"]) == ["3-10 help-desk", "12-14 Zoë"]
-}
-
-fn is_mark(char: Char) -> Bool { unicode.category(char).label is "Mn" | "Me" }
-
-// No later plane has a style with a mark. Python may not know the newest characters.
-fn styles_with_marks() -> List<Text> {
-  List
-    .filled_by(0x20000, code => u32(code))
-    .filter_map(code => "{try Char.of(code)}")
-    .filter(char => unicode.nfkd(char) != unicode.nfd(char) and unicode.nfc(char) == char)
-    .filter(char => unicode.nfkd(char).char_list().any(is_mark))
-    .filter(char => UnicodeData.categories(char) != ["Cn"])
 }
 
 test "no style of a mark hides anything, in either name" {

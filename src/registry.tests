@@ -115,3 +115,64 @@ test "neither the long s nor a character without cases is a split letter" {
   expect not clash("f\u{3c5}n", "s\u{3c5}n") and not clash("neſt", "veſt")
   expect not clash("\u{3c5}-", "\u{3c5}_", "_ U+2011")  // That's a style of the hyphen.
 }
+
+// Each is added to the sample table.
+const accented_lines: List<Text> = [
+  "â ă\né e\nɓ bU+0314 ƀ\nö ő ø",
+  "â ă\nN Й\nu й",                                // A split letter.
+  "â ă\n¸ ,\n´ '\n˙ ॱ\n˛ ៸\n‗ ⹀\nﾞ ゛ \u{3003}",  // Lookalikes of the accents themselves.
+  "â ă\nă‗ ж\nx a‗ ‗z\nöﾞ ю\nľ l´",               // Sequences that hold one.
+]
+
+fn free_standing_accents() -> List<Text> {
+  helpers.styles_with_marks()
+    .filter(styled => unicode.nfkd(styled).trim().char_list().all(helpers.is_mark))
+}
+
+test "swapping in lookalikes never gets a newcomer in, whatever free-standing accents follow" {
+  set_time_limit(120s)
+  added = each(accented_lines).lines().flat_map(line => table_file.parse_line(line))
+  pairs = helpers.sample_pairs() + added
+  lookalikes = Lookalikes.of(pairs)
+  expect lookalikes.is_complete()
+
+  // The iota below is there since it's folded late, and the nu since it's a split letter.
+  entries = added.flat_map(((one, other)) => [one, other]) + ["i", "j", "ị", "į", "ᾳx", "\u{3bd}"]
+  accents = free_standing_accents()
+  var rng = random.new(1), missed = List<(Text, Text)>()
+  for accent in accents.flat_map(accent => List.filled(8, accent)) {
+    var member = "", request = ""
+    for _ in 0..1 + rng.below(3) {
+      piece = pick(entries, edit rng)
+      member.add(piece)
+      request.add(pick(lookalikes_of(in_any_case(piece, edit rng), pairs), edit rng))
+      for following in [accent, pick(accents, edit rng)].filter(_ => rng.below(3) > 0) {
+        member.add(following)
+        request.add(pick(lookalikes_of(following, pairs), edit rng))
+      }
+    }
+
+    var registry = Registry()
+    registry.hold(Name(member, lookalikes), :existing)
+    if registry.judge(Name(request, lookalikes)) != like(unicode.nfc(member), :existing) {
+      missed.push((member, request))
+    }
+  }
+
+  expect missed == []
+}
+
+test "a free-standing accent still counts as being on the letter before it" {
+  lookalikes = Lookalikes.of(helpers.sample_pairs() + [("â", "ă")])
+  letter = each("i\u{307}", "ă", "ệ")
+  missed = free_standing_accents().filter(accent => {
+    marks = unicode.nfkd(accent).trim()
+    not Name("o{letter}{accent}", lookalikes).is_like(Name("0{letter}{marks}", lookalikes))
+  })
+
+  expect missed == []
+}
+
+test "an accent that's on the letter still hides a sequence, as NOTES.md says" {
+  expect not clash("Hận", "Hặn", "â ă") and not clash("Tuâ\u{327}", "Tuă\u{327}", "â ă")
+}
