@@ -6,7 +6,7 @@
 
 ## Rules that must always hold
 1. No two accepted names share a comparison form, even in one batch, and none shares one with an existing name or a reserved word.
-2. Swapping part of a member's name for something that the table says looks the same never gets a newcomer in, within the two limits on sequences below.
+2. Swapping part of a member's name for something that the table says looks the same never gets a newcomer in, whatever free-standing accent follows it, within the three limits on sequences below.
 3. No accepted name hides an invisible character or a stack of accents.
 4. Canonically equivalent spellings, in the queue or in any list, get the same verdict.
 5. Every suggested alternative would be accepted if it were requested next, both straight after the refusal and after the batch.
@@ -48,7 +48,8 @@
 - Looking alike carries over: `a b` and `b c` make `a` look like `c`. A line also covers other cases and styles of its characters, unless that would join different ASCII letters through a foreign one, as Greek's `Ν` and `ν` would join `n` and `v`. If two listed characters would give an unlisted one different ASCII letters, a style wins over another case: with `u µ` (the micro sign) and `M Μ`, Greek's `μ` looks like `u`. The table's order doesn't matter.
 - A table *splits* a foreign letter if it makes its capital and small forms look like ASCII texts that don't clash, as the sample does for nu (`N`, `v`) and upsilon (`Y`, `u`). If either of two names has a split letter, in any case or style, accented or not, they also clash when they would with each such pair of texts counted as one. So `νan` clashes with both `nan` and `van`, which don't clash with each other. A refusal only names such a clash if there's no ordinary one.
 - A letter is also split if its cases only get their different looks in a style, under an accent or in a sequence, as with `u ύ` and `Y Ύ`. `B ß` splits `ß`, whose capital is `SS`, but a plain `ss` isn't that letter.
-- A free-standing accent counts as being on the letter before it, so `Jose´` clashes with `José`. If the table pairs `´` with the apostrophe, so does `Jose'`.
+- A free-standing accent counts as being on the letter before it, so `Jose´` clashes with `José`. If the table pairs `´` with the apostrophe, so does `Jose'`. Names are also compared with such accents left where they're written, so one doesn't come between a letter and its own marks: under `â ă`, `Tuă¸` clashes with `Tuâ¸`.
 - If the table pairs an accent with a character that normalization sorts to another place, such as an Arabic vowel or an apostrophe, then its order among a letter's marks doesn't tell names apart.
 - A sequence of several characters is only matched where they're adjacent in normal form D, so another accent between them hides it. So a line about an accented letter needn't cover that letter with a second accent sorted in between: `â ă` catches `Tuắn` for `Tuấn`, but not `Hặn` for `Hận`. List `ậ ặ` too, or pair the accents themselves.
+- A line that pairs a letter with a bare mark, or with a letter that has an iota below, may be missed next to other marks, which normalization sorts it among. Under `x U+0323` and `â ă`, `ặ` can join beside `âx`.
 - If a table's sequences overlap in too many ways to work out, as in `aba bab`, it gets a warning that lookalikes may be missed where they overlap, and the run goes on. That includes overlaps that only come of counting a split letter's looks as one.

@@ -109,7 +109,7 @@ fn next_cut(ours: [Letter], theirs: [Letter], from: Cut, reached: Cut, reducer: 
 
 fn look_alike(one: Str, other: Str, reducer: Reducer) -> Bool {
   one == other
-    or reducer.skeleton(one) == reducer.skeleton(other)
+    or reducer.look(one).is_like(reducer.look(other))
     or folding.fold(one) == folding.fold(other)
 }
 

@@ -38,9 +38,7 @@ pub fn Guards.guard(edit self, spelling: Str, lookalikes: Lookalikes) {
   reading = @read(spelling, lookalikes)
   if reading.barest.folded.is_empty() { fail NothingToGuard {} }
   for name in [reading.whole, reading.bare, reading.barest] {
-    for form in [name.folded, name.skeleton, name.coarse_skeleton] {
-      @by_form.get_or_insert(form, Set()).add(@guarded.size)
-    }
+    for form in name.forms() { @by_form.get_or_insert(form, Set()).add(@guarded.size) }
   }
 
   @guarded.push(reading)

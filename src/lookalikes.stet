@@ -8,6 +8,19 @@ import ./unicode_data { UnicodeData }
 const iota_below = '\u{345}'
 const spacing_iota_below = '\u{37a}'
 
+// A text's skeleton, or the expansion that it's made from, in two orders. `sorted` has its marks in
+// normal order, so that "â¸" is the same as "â" with a cedilla on it. But sorting can put such an
+// accent inside one of the table's sequences, so `in_place` moves nothing from letter to letter.
+// For most texts the two are the same.
+pub data Look { sorted: Text = "", in_place: Text = "" }
+
+pub fn Look.is_like(self, other: Look) -> Bool {
+  @sorted == other.sorted
+    or @sorted == other.in_place
+    or @in_place == other.sorted
+    or @in_place == other.in_place
+}
+
 // A table may *split* a letter, by giving its cases different skeletons. Greek's nu looks like "N"
 // or "v" by its case, but "n" isn't "v". So names that have such a letter get a coarser comparison
 // too, in which each letter's cases count as one, and so does all that they look like.
@@ -18,12 +31,14 @@ pub type Lookalikes {
 }
 
 pub fn Lookalikes.of(pairs: [(Text, Text)]) -> Lookalikes {
-  fine = Reducer.of(pairs)
+  var fine = Reducer.of(pairs)
   split = listed_chars(sides(pairs))
     .flat_map(case_pairs)
     .filter(((one, other)) => fine.skeleton(one) != fine.skeleton(other))
   var coarse = copy fine
   coarse.join(split)
+  fine.join_orders(sides(pairs))
+  coarse.join_orders(sides(pairs))
   forms = sides(split).flat_map(form => [form, folding.fold(form)])
   Lookalikes {
     fine,
@@ -33,16 +48,35 @@ pub fn Lookalikes.of(pairs: [(Text, Text)]) -> Lookalikes {
 }
 
 // Returns the fine skeleton and the coarse one.
-pub fn Lookalikes.skeletons(self, text: Str) -> (Text, Text) {
+pub fn Lookalikes.skeletons(self, text: Str) -> (Look, Look) {
   (fine, coarse) = @expansions(text)
-  (@fine.skeleton_of_expanded(fine), @coarse.skeleton_of_expanded(coarse))
+  (@fine.finish(fine), @coarse.finish(coarse))
 }
 
 // The first half of the work on each skeleton, which replaces single characters. The two share the
 // folding, which takes the most time.
-pub fn Lookalikes.expansions(self, text: Str) -> (Text, Text) {
-  folded = folding.fold_except(text, @fine.kept)
-  (@fine.expand_folded(folded), @coarse.expand_folded(folded))
+pub fn Lookalikes.expansions(self, text: Str) -> (Look, Look) {
+  folded = Folded(text, @fine.kept)
+  (@fine.expand_in_both_orders(folded), @coarse.expand_in_both_orders(folded))
+}
+
+// A text that's folded as a whole, and a letter at a time. A letter is a character of normal form D
+// with the marks that follow it, and none are listed if their order can't matter.
+type Folded { whole: Text, letters: List<Text> = [] }
+
+fn Folded.new(text: Str, kept: Set<Char>) -> Folded {
+  whole = folding.fold_except(text, kept)
+  if text.bytes.is_ascii() { return Folded { whole } }
+
+  decomposed = UnicodeData.decompose(text)
+  classes = UnicodeData.combining_classes(decomposed)
+  var letters = List<Text>()
+  for index, char in decomposed.char_list() {
+    if letters.is_empty() or classes[index] == 0 { letters.push("") }
+    letters[letters.size - 1].push_char(char)
+  }
+
+  Folded { whole, letters: letters.map(letter => folding.fold_except(letter, kept)) }
 }
 
 // Folding finds the letter under any style or accent. The text is searched too, since "ß" folds to
@@ -94,9 +128,20 @@ fn Reducer.of(pairs: [(Text, Text)]) -> Reducer {
   reducer
 }
 
-pub fn Reducer.skeleton(self, text: Str) -> Text { @skeleton_of_expanded(@expand(text)) }
+pub fn Reducer.look(self, text: Str) -> Look {
+  @finish(@expand_in_both_orders(Folded(text, @kept)))
+}
 
-pub fn Reducer.skeleton_of_expanded(self, take expanded: Text) -> Text {
+// Turns an expansion into a skeleton.
+pub fn Reducer.finish(self, expanded: Look) -> Look {
+  sorted = @skeleton_of_expanded(expanded.sorted)
+  if expanded.in_place == expanded.sorted { return Look { sorted, in_place: sorted } }
+  Look { sorted, in_place: @skeleton_of_expanded(expanded.in_place) }
+}
+
+fn Reducer.skeleton(self, text: Str) -> Text { @skeleton_of_expanded(@expand(text)) }
+
+fn Reducer.skeleton_of_expanded(self, take expanded: Text) -> Text {
   @settle(@sequences.rewrite(@reduce(expanded)))
 }
 
@@ -160,8 +205,21 @@ fn Reducer.join(edit self, pairs: [(Text, Text)]) {
   }
 
   @floating = @floating_chars()
-  reduced = @sequence_pairs.map(((one, other)) => (@reduce(@expand(one)), @reduce(@expand(other))))
-  @sequences = Rewriter.of(reduced)
+  @sequences = Rewriter.of(@reduced_pairs())
+}
+
+fn Reducer.reduced_pairs(self) -> List<(Text, Text)> {
+  @sequence_pairs.map(((one, other)) => (@reduce(@expand(one)), @reduce(@expand(other))))
+}
+
+// An entry such as "ă‗" has two orders itself, and has to be found in either. This comes after the
+// last `join`, which would undo it.
+fn Reducer.join_orders(edit self, entries: [Text]) {
+  reordered = entries
+    .map(entry => @expand_in_both_orders(Folded(entry, @kept)))
+    .map(look => (@reduce(look.sorted), look.in_place))
+    .filter(((sorted, in_place)) => sorted != in_place)
+  if not reordered.is_empty() { @sequences = Rewriter.of(@reduced_pairs() + reordered) }
 }
 
 // If one side is a single character, has it stand for the other. Replacing "w" by "vv" gives "vw"
@@ -189,6 +247,14 @@ fn replaceable_char(text: Str, replacement: Str) -> Char? {
 }
 
 fn Reducer.expand(self, text: Str) -> Text { @expand_folded(folding.fold_except(text, @kept)) }
+
+fn Reducer.expand_in_both_orders(self, folded: Folded) -> Look {
+  sorted = @expand_folded(folded.whole)
+  if folded.letters.is_empty() { return Look { sorted, in_place: sorted } }
+
+  // Each letter's iota below is folded here, since doing that later would sort the whole text.
+  Look { sorted, in_place: folded.letters.map(letter => @reduce(@expand_folded(letter))).join("") }
+}
 
 fn Reducer.expand_folded(self, folded: Str) -> Text {
   var done = "", pending = folded.char_list().reversed()

@@ -2,9 +2,14 @@ import random
 import ./helpers
 import ./table_file
 
-fn Lookalikes.skeleton(self, text: Str) -> Text { @skeletons(text).0 }
+fn Lookalikes.skeleton(self, text: Str) -> Text { @skeletons(text).0.sorted }
 
-fn Lookalikes.confuses(self, one: Str, other: Str) -> Bool { @skeleton(one) == @skeleton(other) }
+// None of the answers here depends on the order that the marks are left in.
+fn Lookalikes.confuses(self, one: Str, other: Str) -> Bool {
+  (first, second) = (@skeletons(one).0, @skeletons(other).0)
+  expect first.is_like(second) == (first.sorted == second.sorted)
+  first.is_like(second)
+}
 
 test "with no table, only folding applies" {
   lookalikes = Lookalikes.of([])

@@ -2,7 +2,7 @@
 import ./flaws { Flaw }
 import ./folding
 import ./guards { Guards }
-import ./lookalikes { Lookalikes }
+import ./lookalikes { Look, Lookalikes }
 import ./matches { Match }
 import ./unicode_data { UnicodeData }
 
@@ -13,13 +13,13 @@ pub type Name {
   pub readonly flaws: List<Flaw>,
 
   // The comparison form.
-  pub readonly skeleton: Text,
+  pub readonly skeleton: Look,
 
   // Compared too, since a change of case can change a skeleton, as from "Νίκος" to "νίκος".
   pub readonly folded: Text,
 
   // Compared if either name has a letter whose cases the table splits, as it may Greek's nu.
-  pub readonly coarse_skeleton: Text,
+  pub readonly coarse_skeleton: Look,
   pub readonly has_split_letter: Bool,
 
   // A request that's too long isn't kept. The empty name stands in for it, with this set.
@@ -113,12 +113,24 @@ pub fn Name.is_clean(self) -> Bool {
 
 // Says whether the two are alike even without the coarse comparison.
 pub fn Name.is_closely_like(self, other: Name) -> Bool {
-  @skeleton == other.skeleton or @folded == other.folded
+  @skeleton.is_like(other.skeleton) or @folded == other.folded
 }
 
 pub fn Name.is_like(self, other: Name) -> Bool {
   @is_closely_like(other)
-    or ((@has_split_letter or other.has_split_letter) and @coarse_skeleton == other.coarse_skeleton)
+    or ((@has_split_letter or other.has_split_letter)
+      and @coarse_skeleton.is_like(other.coarse_skeleton))
+}
+
+// Names can only be alike if they share one of these.
+pub fn Name.forms(self) -> [Text; 5] {
+  [
+    @folded,
+    @skeleton.sorted,
+    @skeleton.in_place,
+    @coarse_skeleton.sorted,
+    @coarse_skeleton.in_place,
+  ]
 }
 
 pub fn Name.without_flaws_or_matches(self) -> Text {

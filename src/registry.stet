@@ -1,4 +1,5 @@
 // The names that are taken, and the rule for taking another.
+import ./lookalikes { Look }
 import ./names { Name }
 import ./requests { Request }
 
@@ -29,29 +30,41 @@ pub type Registry {
 }
   // Every entry can be looked up each way, and a lookup finds nothing else.
   claim every entry in @entries {
-    @by_skeleton.has(entry.name.skeleton)
+    has_both(@by_skeleton, entry.name.skeleton)
       and @by_folded.has(entry.name.folded)
-      and @by_coarse.has(entry.name.coarse_skeleton)
-      and if entry.name.has_split_letter { @split_by_coarse.has(entry.name.coarse_skeleton) }
+      and has_both(@by_coarse, entry.name.coarse_skeleton)
+      and if entry.name.has_split_letter { has_both(@split_by_coarse, entry.name.coarse_skeleton) }
   }
   claim every skeleton, holder in @by_skeleton {
-    any entry in @entries { entry.name.skeleton == skeleton and holder.stands_for(entry) }
+    any entry in @entries {
+      is_order_of(skeleton, entry.name.skeleton) and holder.stands_for(entry)
+    }
   }
   claim every folded, holder in @by_folded {
     any entry in @entries { entry.name.folded == folded and holder.stands_for(entry) }
   }
   claim every coarse, holder in @by_coarse {
     any entry in @entries {
-      entry.name.coarse_skeleton == coarse and holder.stands_for(entry)
+      is_order_of(coarse, entry.name.coarse_skeleton) and holder.stands_for(entry)
     }
   }
   claim every coarse, holder in @split_by_coarse {
     any entry in @entries {
       entry.name.has_split_letter
-        and entry.name.coarse_skeleton == coarse
+        and is_order_of(coarse, entry.name.coarse_skeleton)
         and holder.stands_for(entry)
     }
   }
+
+spec fn has_both(holders: Map<Text, Holder>, look: Look) -> Bool {
+  holders.has(look.sorted) and holders.has(look.in_place)
+}
+
+spec fn is_order_of(form: Str, look: Look) -> Bool { form == look.sorted or form == look.in_place }
+
+spec fn share_an_order(one: Look, other: Look) -> Bool {
+  is_order_of(one.sorted, other) or is_order_of(one.in_place, other)
+}
 
 pub fn Registry.new() -> Registry {
   claim result.entries.size == 0
@@ -60,10 +73,10 @@ pub fn Registry.new() -> Registry {
 }
 
 pub spec fn are_alike(one: Name, other: Name) -> Bool {
-  one.skeleton == other.skeleton
+  share_an_order(one.skeleton, other.skeleton)
     or one.folded == other.folded
     or ((one.has_split_letter or other.has_split_letter)
-      and one.coarse_skeleton == other.coarse_skeleton)
+      and share_an_order(one.coarse_skeleton, other.coarse_skeleton))
 }
 
 pub spec fn Registry.is_taken(self, name: Name) -> Bool {
@@ -98,12 +111,22 @@ pub fn Registry.hold(edit self, name: Name, source: Source) {
 
   @entries = proof_only(@entries + [Entry { name, source }])
   holder = Holder { text: name.text, source }
-  if not @by_skeleton.has(name.skeleton) { @by_skeleton[name.skeleton] = holder }
   if not @by_folded.has(name.folded) { @by_folded[name.folded] = holder }
-  if not @by_coarse.has(name.coarse_skeleton) { @by_coarse[name.coarse_skeleton] = holder }
-  if name.has_split_letter and not @split_by_coarse.has(name.coarse_skeleton) {
-    @split_by_coarse[name.coarse_skeleton] = holder
+  add_holder(edit @by_skeleton, name.skeleton, holder)
+  add_holder(edit @by_coarse, name.coarse_skeleton, holder)
+  if name.has_split_letter {
+    add_holder(edit @split_by_coarse, name.coarse_skeleton, holder)
   }
+}
+
+// A form stays with its first holder.
+fn add_holder(edit holders: Map<Text, Holder>, look: Look, holder: Holder) {
+  if not holders.has(look.sorted) { holders[look.sorted] = holder }
+  if not holders.has(look.in_place) { holders[look.in_place] = holder }
+}
+
+fn holder_of(holders: Map<Text, Holder>, look: Look) -> Holder? {
+  holders.get(look.sorted) else holders.get(look.in_place)
 }
 
 // Returns the verdict that the name would get if it were requested next.
@@ -113,9 +136,9 @@ pub fn Registry.judge(self, name: Name) -> Verdict {
   claim if result is :refused(some(holder)) { @is_taken_by(name, holder) }
 
   if @by_folded.get(name.folded) is some(holder) { return :refused(holder) }
-  if @by_skeleton.get(name.skeleton) is some(holder) { return :refused(holder) }
+  if holder_of(@by_skeleton, name.skeleton) is some(holder) { return :refused(holder) }
   rivals = if name.has_split_letter { @by_coarse } else { @split_by_coarse }
-  if rivals.get(name.coarse_skeleton) is some(holder) { return :refused(holder) }
+  if holder_of(rivals, name.coarse_skeleton) is some(holder) { return :refused(holder) }
   if name.is_clean() { :accepted } else { :refused(none) }
 }
 

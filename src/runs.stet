@@ -1,17 +1,17 @@
 // Works out the comparison forms of all the runs in a name. A long name has thousands, so each is
 // built on a shorter one's, and not from scratch.
 import ./folding
-import ./lookalikes { Lookalikes }
+import ./lookalikes { Look, Lookalikes }
 import ./matches { Span }
 import ./unicode_data { UnicodeData }
 
-// The forms are those of a Name: its folded spelling, its skeleton and its coarse skeleton.
-pub data Run { span: Span, forms: [Text; 3] }
+// The forms are those of `Name.forms`.
+pub data Run { span: Span, forms: [Text; 5] }
 
 pub fn Run.folded(self) -> Str { @forms[0] }
 
 // Those forms before they're finished.
-type Draft { folded: Text = "", fine: Text = "", coarse: Text = "" }
+type Draft { folded: Text = "", fine: Look = Look {}, coarse: Look = Look {} }
 
 // `pieces` has a text for each of a name's characters. No run begins or ends with an empty one.
 pub fn of(pieces: [Text], lookalikes: Lookalikes) -> List<Run> {
@@ -53,15 +53,20 @@ fn expanded(text: Str, lookalikes: Lookalikes) -> Draft {
 }
 
 fn Draft.followed_by(self, next: Draft) -> Draft {
-  Draft { folded: @folded + next.folded, fine: @fine + next.fine, coarse: @coarse + next.coarse }
+  Draft {
+    folded: @folded + next.folded,
+    fine: joined(@fine, next.fine),
+    coarse: joined(@coarse, next.coarse),
+  }
 }
 
-fn Draft.finished(self, lookalikes: Lookalikes) -> [Text; 3] {
-  [
-    @folded,
-    lookalikes.fine.skeleton_of_expanded(@fine),
-    lookalikes.coarse.skeleton_of_expanded(@coarse),
-  ]
+fn joined(first: Look, second: Look) -> Look {
+  Look { sorted: first.sorted + second.sorted, in_place: first.in_place + second.in_place }
+}
+
+fn Draft.finished(self, lookalikes: Lookalikes) -> [Text; 5] {
+  (fine, coarse) = (lookalikes.fine.finish(@fine), lookalikes.coarse.finish(@coarse))
+  [@folded, fine.sorted, fine.in_place, coarse.sorted, coarse.in_place]
 }
 
 // Normalization only sorts marks. So the piece mustn't begin with one in any of its spellings, or
@@ -69,6 +74,6 @@ fn Draft.finished(self, lookalikes: Lookalikes) -> [Text; 3] {
 fn can_cut_before(piece: Str, draft: Draft) -> Bool {
   if draft.folded.is_empty() { return false }
   if piece.bytes.is_ascii() { return true }
-  spellings = [UnicodeData.decompose(piece), draft.folded, draft.fine, draft.coarse]
+  spellings = [UnicodeData.decompose(piece), draft.folded, draft.fine.sorted, draft.coarse.sorted]
   spellings.all(spelling => UnicodeData.combining_classes(spelling).first() == 0)
 }

@@ -29,6 +29,7 @@ const pieces: List<Text> = [
   "ᾳ",
   "ᾅ",
   "´",
+  "¸",
   "가",
   "\u{39d}",
   "\u{3bd}",
@@ -58,10 +59,7 @@ test "every run gets the forms that it would have as a whole name" {
       for start in 0..end {
         if drawn[start] == "" or drawn[end - 1] == "" { continue }
         name = Name(drawn[start..end].join(""), lookalikes)
-        expected.push(Run {
-          span: Span { start, end },
-          forms: [name.folded, name.skeleton, name.coarse_skeleton],
-        })
+        expected.push(Run { span: Span { start, end }, forms: name.forms() })
       }
     }
 
