@@ -81,7 +81,7 @@ printf 'ｔａｒｏ\n𝐩aypal\n' | tmp/main --table sample/lookalikes.txt \
 It's the name after `accepted` that goes in your existing names. **A request has to pass both as it's typed and in its plain spelling,** so 33 `ﬁ`s are too long, and `staﬃ` holds the guarded name `staff`.
 
 ## How it works
-A name's skeleton is what's left once case, styles and invisible characters are folded away, and each lookalike is given one spelling. If the table gives a letter's cases different looks, as the sample does for Greek's nu (`N`, `v`), it *splits* that letter. Names that have one are also compared by a coarse skeleton, in which those looks count as one. Each skeleton is worked out in two orders, with a free-standing accent such as `¸` sorted among the marks of the letter before it, and left in its place. Two names share a skeleton if they have an order in common. Normalization, case folding, categories and character names come from Python (src/unicode_data.py), in a sandbox. The decisions are made in Stet: start at src/batch.stet, or at src/guards.stet for the guarded names.
+A name's skeleton is what's left once case, styles and invisible characters are folded away, and each lookalike is given one spelling. If the table gives a letter's cases different looks, as the sample does for Greek's nu (`N`, `v`), it *splits* that letter. Names that have one are also compared by a coarse skeleton, in which those looks count as one. Each skeleton is worked out in two orders, with a free-standing accent such as `¸` sorted among the marks of the letter before it, and left in its place. Two names share a skeleton if they have an order in common. The search for guarded names only reduces the stretches of a request that have a guarded name's outline (src/outlines.stet). Normalization, case folding, categories and character names come from Python (src/unicode_data.py), in a sandbox. The decisions are made in Stet: start at src/batch.stet, or at src/guards.stet for the guarded names.
 
 ## What's proved
 The proofs cover the decisions: from the lines that were read, to whether each verdict begins with "accepted" or "refused", and the name that an accepted request is given. **What those decisions rest on is only tested:** working out skeletons, folded spellings, split letters and plain spellings, and the search for guarded names and innocent words. So is the rest of a refusal's text.

@@ -37,3 +37,16 @@ fn add_simplest(edit output: Text, text: Str, kept: Set<Char>) {
     }
   }
 }
+
+// Leaves only the characters that normalization never moves.
+pub fn without_sorted_marks(decomposed: Str) -> Text {
+  if decomposed.bytes.is_ascii() { return decomposed }
+
+  classes = UnicodeData.combining_classes(decomposed)
+  var unmoved = ""
+  for index, char in decomposed.char_list() {
+    if classes[index] == 0 { unmoved.push_char(char) }
+  }
+
+  unmoved
+}

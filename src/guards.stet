@@ -3,7 +3,8 @@ import ./folding
 import ./lookalikes { Lookalikes }
 import ./matches { Match, Span }
 import ./names { Name }
-import ./runs { Run }
+import ./outlines { Trie }
+import ./runs
 import ./separators { Separators }
 
 // A text as it stands, and without its separators and marks, in the two ways of `Stripped`.
@@ -18,6 +19,8 @@ pub type Guards {
   pub readonly guarded: List<Reading> = [],
   by_form: Map<Text, Set<Size>> = Map(),  // The guarded names that have each comparison form.
   innocent: Set<Text> = Set(),            // Folded.
+  guarded_outlines: Trie = Trie(),
+  innocent_outlines: Trie = Trie(),
 }
 
 pub data NothingToGuard {}
@@ -39,12 +42,17 @@ pub fn Guards.guard(edit self, spelling: Str, lookalikes: Lookalikes) {
   if reading.barest.folded.is_empty() { fail NothingToGuard {} }
   for name in [reading.whole, reading.bare, reading.barest] {
     for form in name.forms() { @by_form.get_or_insert(form, Set()).add(@guarded.size) }
+    for outline in outlines.of(name.text, lookalikes) { @guarded_outlines.add(outline) }
   }
 
   @guarded.push(reading)
 }
 
-pub fn Guards.excuse(edit self, word: Str) { @innocent.add(folding.fold(word)) }
+pub fn Guards.excuse(edit self, word: Str) {
+  folded = folding.fold(word)
+  @innocent_outlines.add(outlines.of_folded(folded))
+  @innocent.add(folded)
+}
 
 // Returns the matches that count, in order. The text should be in normal form C.
 pub fn Guards.find(self, text: Str, lookalikes: Lookalikes) -> List<Match> {
@@ -52,17 +60,16 @@ pub fn Guards.find(self, text: Str, lookalikes: Lookalikes) -> List<Match> {
 
   chars = text.char_list().map(char => "{char}")
   stripped = @separators.strip(text, lookalikes)
-  whole_runs = runs.of(chars, lookalikes)
-  var candidates = @candidates_among(whole_runs)
+  var candidates = @candidates_in(chars, lookalikes)
 
   // These skip the runs that begin or end with a separator or a mark. Any match that such a run
   // makes once it's stripped holds a shorter one.
   if stripped.bare != chars {
-    candidates.add_all(@candidates_among(runs.of(stripped.bare, lookalikes)))
+    candidates.add_all(@candidates_in(stripped.bare, lookalikes))
   }
 
   if stripped.barest != stripped.bare {
-    candidates.add_all(@candidates_among(runs.of(stripped.barest, lookalikes)))
+    candidates.add_all(@candidates_in(stripped.barest, lookalikes))
   }
 
   found = candidates.keys().filter(candidate => {
@@ -70,14 +77,16 @@ pub fn Guards.find(self, text: Str, lookalikes: Lookalikes) -> List<Match> {
     @read(run, lookalikes).is_like(@guarded[candidate.guarded])
   })
 
-  innocent = whole_runs.filter(run => @innocent.has(run.folded())).map(run => run.span)
-  matches.that_count(found, innocent)
+  if found.is_empty() { return [] }
+
+  words = runs.resembling(@innocent_outlines, chars, lookalikes)
+  matches.that_count(found, words.filter(run => @innocent.has(run.folded())).map(run => run.span))
 }
 
 // Names can only be alike if they share a form.
-fn Guards.candidates_among(self, searched: [Run]) -> Set<Match> {
+fn Guards.candidates_in(self, pieces: [Text], lookalikes: Lookalikes) -> Set<Match> {
   var candidates = Set<Match>()
-  for run in searched {
+  for run in runs.resembling(@guarded_outlines, pieces, lookalikes) {
     for form in run.forms {
       sharers = @by_form.get(form) else continue
       for guarded in sharers { candidates.add(Match { span: run.span, guarded }) }

@@ -1,5 +1,9 @@
 import unicode
 import ./helpers { is_mark, styles_with_marks }
+import ./unicode_cache { UnicodeCache }
+import ./unicode_data { UnicodeData }
+
+with UnicodeData = UnicodeCache()
 
 // Each match is written as its first and last positions, and its guarded name.
 fn search(

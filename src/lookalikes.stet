@@ -60,6 +60,12 @@ pub fn Lookalikes.expansions(self, text: Str) -> (Look, Look) {
   (@fine.expand_in_both_orders(folded), @coarse.expand_in_both_orders(folded))
 }
 
+// Returns the outline of each skeleton, which is the same in both orders (see outlines.stet).
+pub fn Lookalikes.outlines(self, text: Str) -> (Text, Text) {
+  folded = folding.fold_except(text, @fine.kept)
+  (@fine.outline(folded), @coarse.outline(folded))
+}
+
 // A text that's folded as a whole, and a letter at a time. A letter is a character of normal form D
 // with the marks that follow it, and none are listed if their order can't matter.
 type Folded { whole: Text, letters: List<Text> = [] }
@@ -136,13 +142,22 @@ pub fn Reducer.look(self, text: Str) -> Look {
 pub fn Reducer.finish(self, expanded: Look) -> Look {
   sorted = @skeleton_of_expanded(expanded.sorted)
   if expanded.in_place == expanded.sorted { return Look { sorted, in_place: sorted } }
-  Look { sorted, in_place: @skeleton_of_expanded(expanded.in_place) }
+  Look { sorted, in_place: @settle(@sequences.rewrite(expanded.in_place)) }
 }
 
 fn Reducer.skeleton(self, text: Str) -> Text { @skeleton_of_expanded(@expand(text)) }
 
 fn Reducer.skeleton_of_expanded(self, take expanded: Text) -> Text {
   @settle(@sequences.rewrite(@reduce(expanded)))
+}
+
+fn Reducer.outline(self, folded: Str) -> Text {
+  var outline = ""
+  for char in folding.without_sorted_marks(@reduce(@expand_folded(folded))).chars {
+    if not @floating.has(char) and not @sequences.alphabet.has(char) { outline.push_char(char) }
+  }
+
+  outline
 }
 
 fn Reducer.is_complete(self) -> Bool { @sequences.is_complete }

@@ -1,8 +1,9 @@
-// Works out the comparison forms of all the runs in a name. A long name has thousands, so each is
-// built on a shorter one's, and not from scratch.
+// Works out the comparison forms of the runs in a name. A long name has thousands, so each is built
+// on a shorter one's, and not from scratch.
 import ./folding
 import ./lookalikes { Look, Lookalikes }
 import ./matches { Span }
+import ./outlines { Trie }
 import ./unicode_data { UnicodeData }
 
 // The forms are those of `Name.forms`.
@@ -13,13 +14,20 @@ pub fn Run.folded(self) -> Str { @forms[0] }
 // Those forms before they're finished.
 type Draft { folded: Text = "", fine: Look = Look {}, coarse: Look = Look {} }
 
+// Returns all the runs that have a form with one of the `wanted` outlines, and some others.
 // `pieces` has a text for each of a name's characters. No run begins or ends with an empty one.
-pub fn of(pieces: [Text], lookalikes: Lookalikes) -> List<Run> {
-  places = List.filled_by(pieces.size, at => at).filter(at => not pieces[at].is_empty())
+pub fn resembling(wanted: Trie, pieces: [Text], lookalikes: Lookalikes) -> List<Run> {
+  wanted.stretches(pieces.map(piece => outlines.of(piece, lookalikes)))
+    .flat_map(stretch => within(stretch, pieces, lookalikes))
+}
+
+fn within(stretch: Span, pieces: [Text], lookalikes: Lookalikes) -> List<Run> {
+  indexes = List.filled_by(pieces.size, at => at)
+  places = indexes.filter(at => stretch.has(at) and not pieces[at].is_empty())
 
   // A *cut* is a point that normalization moves nothing across. There's a draft for each start, of
   // the run up to the last cut, and another of the run up to the last piece.
-  var cut = 0, to_cut = List<Draft>(), to_last = List<Draft>()
+  var cut = stretch.start, to_cut = List<Draft>(), to_last = List<Draft>()
   var runs = List<Run>()
   for count, last in places {
     alone = expanded(pieces[last], lookalikes)

@@ -2,6 +2,9 @@ import random
 import ./helpers
 import ./names { Name }
 import ./table_file
+import ./unicode_cache { UnicodeCache }
+
+with UnicodeData = UnicodeCache()
 
 // Each of these, added to the sample table, makes a character's form depend on its neighbors.
 const extra_lines: List<Text> = [
@@ -45,12 +48,15 @@ const pieces: List<Text> = [
   "\u{ff9e}",
 ]
 
+fn sample_with(lines: Str) -> Lookalikes {
+  Lookalikes.of(
+    helpers.sample_pairs() + lines.lines().flat_map(line => table_file.parse_line(line))
+  )
+}
+
 test "every run gets the forms that it would have as a whole name" {
   set_time_limit(120s)
-  extra = each(extra_lines)
-  lookalikes = Lookalikes.of(
-    helpers.sample_pairs() + extra.lines().flat_map(line => table_file.parse_line(line))
-  )
+  lookalikes = sample_with(each(extra_lines))
   var rng = random.new(1)
   for _ in 0..150 {
     drawn = List.filled_by(6, _ => pieces[rng.below(pieces.size)])
@@ -63,6 +69,35 @@ test "every run gets the forms that it would have as a whole name" {
       }
     }
 
-    expect (drawn, of(drawn, lookalikes)) == (drawn, expected)
+    expect (drawn, within(Span { start: 0, end: drawn.size }, drawn, lookalikes))
+      == (drawn, expected)
   }
+}
+
+fn Run.shares_a_form_with(self, name: Name) -> Bool {
+  @folded() == name.folded
+    or name.skeleton.is_like(Look { sorted: @forms[1], in_place: @forms[2] })
+    or name.coarse_skeleton.is_like(Look { sorted: @forms[3], in_place: @forms[4] })
+}
+
+test "no run that shares a form with a word is passed over" {
+  set_time_limit(120s)
+  lookalikes = sample_with(each(extra_lines + ["rn nn\nii i\nι ᾳ\né¸ ß"]))
+  var rng = random.new(2), shared = 0
+  for _ in 0..100 {
+    drawn = List.filled_by(6, _ => pieces[rng.below(pieces.size)])
+    all = within(Span { start: 0, end: drawn.size }, drawn, lookalikes)
+
+    // A run's form is usually another spelling of it.
+    word = Name(all[rng.below(all.size)].forms[rng.below(5)], lookalikes)
+    var wanted = Trie()
+    for outline in outlines.of(word.text, lookalikes) { wanted.add(outline) }
+
+    expected = all.filter(run => run.shares_a_form_with(word))
+    found = resembling(wanted, drawn, lookalikes).filter(run => run.shares_a_form_with(word))
+    expect (drawn, found) == (drawn, expected)
+    shared += expected.size
+  }
+
+  expect shared >= 100
 }

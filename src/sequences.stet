@@ -10,6 +10,9 @@ type Rule { from: Text, to: Text } where (to.size, to[..]) < (from.size, from[..
 pub type Rewriter {
   by_last_char: Map<Char, List<Rule>> = Map(),
 
+  // The characters on either side of any rule. Rewriting neither adds nor removes any other.
+  pub readonly alphabet: Set<Char> = Set(),
+
   // If this is false, two texts that differ by a pair may be rewritten differently where that
   // pair overlaps another.
   pub readonly is_complete: Bool = true,
@@ -68,6 +71,7 @@ fn Rewriter.rule_to_join(self, one: Str, other: Str) -> Rule? {
 
 fn Rewriter.add(edit self, take rule: Rule) {
   last = rule.from.char_list().last() else panic("nothing sorts before the empty text")
+  @alphabet.extend(rule.from.char_list() + rule.to.char_list())
   @by_last_char.get_or_insert(last, []).push(rule)
 }
 
