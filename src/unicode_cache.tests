@@ -10,3 +10,13 @@ test "the cache gives Python's answers, the first time and the next" {
   expected = texts.map(text => all_answers(text))
   with UnicodeData = UnicodeCache() { expect texts.map(text => all_answers(text)) == expected }
 }
+
+test "so it does for texts that share characters, and once it has had to forget some" {
+  many = List
+    .filled_by(max_answers, at => Char.of(u32(0x4e00 + at)))
+    .filter_map(char => "{try char}")
+    .join("")
+  texts: List<Text> = ["ệaệ", "aＡệ\u{301}a", "é{many}", "ệéａ"]
+  expected = texts.map(text => all_answers(text))
+  with UnicodeData = UnicodeCache() { expect texts.map(text => all_answers(text)) == expected }
+}
