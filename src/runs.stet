@@ -17,8 +17,11 @@ type Draft { folded: Text = "", fine: Look = Look {}, coarse: Look = Look {} }
 // Returns all the runs that have a form with one of the `wanted` outlines, and some others.
 // `pieces` has a text for each of a name's characters. No run begins or ends with an empty one.
 pub fn resembling(wanted: Trie, pieces: [Text], lookalikes: Lookalikes) -> List<Run> {
-  wanted.stretches(pieces.map(piece => outlines.of(piece, lookalikes)))
-    .flat_map(stretch => within(stretch, pieces, lookalikes))
+  // A long name has the same letters many times.
+  var known = Map<Text, [Text; 3]>()
+  outlined =
+    pieces.map(piece => known.get_or_insert_by(piece, () => outlines.of(piece, lookalikes)))
+  wanted.stretches(outlined).flat_map(stretch => within(stretch, pieces, lookalikes))
 }
 
 fn within(stretch: Span, pieces: [Text], lookalikes: Lookalikes) -> List<Run> {

@@ -45,14 +45,14 @@ pub fn Separators.strip(self, text: Str, lookalikes: Lookalikes) -> Stripped {
     return Stripped { bare, barest: bare }
   }
 
-  var stripped = Stripped { bare: [], barest: [] }
-  for character in UnicodeData.describe(text) {
+  // A long name has the same letters many times.
+  var known = Map<Char, (Text, Text)>()
+  left = UnicodeData.describe(text).map(character => known.get_or_insert_by(character.char, () => {
     bare = @strip_one(character, lookalikes)
-    stripped.barest.push(@strip_style(character.char, bare, lookalikes))
-    stripped.bare.push(bare)
-  }
+    (bare, @strip_style(character.char, bare, lookalikes))
+  }))
 
-  stripped
+  Stripped { bare: left.map(((bare, _)) => bare), barest: left.map(((_, barest)) => barest) }
 }
 
 fn Separators.strip_one(self, character: Character, lookalikes: Lookalikes) -> Text {
