@@ -2,8 +2,10 @@
 // letters over and over, and each is also normalized by itself.
 import ./unicode_data { Character, UnicodeData }
 
-const max_bytes = 9         // Enough for a letter with two marks.
-const max_answers = 10_000  // Short names get in too, and would pile up.
+const max_bytes = 9  // Enough for a letter with two marks.
+
+// Short names get in too, and would pile up. This leaves room for the Chinese characters in use.
+const max_answers = 50_000
 
 pub type UnicodeCache {
   composed: Map<Text, Text> = Map(),

@@ -13,7 +13,7 @@ test "the cache gives Python's answers, the first time and the next" {
 
 test "so it does for texts that share characters, and once it has had to forget some" {
   many = List
-    .filled_by(max_answers, at => Char.of(u32(0x4e00 + at)))
+    .filled_by(max_answers, at => Char.of(u32(0x20000 + at)))
     .filter_map(char => "{try char}")
     .join("")
   texts: List<Text> = ["ệaệ", "aＡệ\u{301}a", "é{many}", "ệéａ"]
