@@ -211,6 +211,14 @@ test "a second file for one option isn't allowed to replace the first" with scen
   })
 }
 
+test "--plain can't be given twice" with scenarios {
+  with_tool(() => {
+    outcome = run_command("{site} --plain --plain", input: "anna\n")
+    expect outcome.exit_code == 2 and outcome.stdout == ""
+    expect outcome.stderr.contains("--plain was given twice")
+  })
+}
+
 test "a table that may miss lookalikes gets a warning" with scenarios {
   with_tool(() => {
     write_file("table", each("aba bab\n", "aba Ж\nbab ж\n"))  // The second only joins them by case.
