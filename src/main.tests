@@ -219,6 +219,20 @@ test "--plain can't be given twice" with scenarios {
   })
 }
 
+test "no option that the help lists can be given twice" with scenarios {
+  with_tool(() => {
+    listed = run_command("--help").stdout.lines().filter(line => line.starts_with("  --"))
+    expect listed.size >= 6
+    for line in listed {
+      [option, next, ..] = line.words().list() else panic("an option has no help")
+      use = if next is "FILE" | "PATH" { "{option} table" } else { "{option}" }
+      others = if site.contains(option) { site } else { "{site} {use}" }
+      outcome = run_command("{use} {others}", input: "anna\n")
+      expect outcome == stopped_by("{option} was given twice (see --help)")
+    }
+  })
+}
+
 test "a table that may miss lookalikes gets a warning" with scenarios {
   with_tool(() => {
     write_file("table", each("aba bab\n", "aba Ж\nbab ж\n"))  // The second only joins them by case.
