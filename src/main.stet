@@ -198,8 +198,20 @@ fn run(options: Options) {
   print_outcomes(requests, outcomes, lookalikes, guards)
 }
 
+// `reject_repeats` lets a flag be repeated, and a List of flags would have the help say that it can
+// be. Before "--", a word that looks like an option can't be a file.
+fn read_options() -> Options {
+  options = cli.read<Options>("lookalike", reject_repeats: true)
+  words = Env.args().map(word => "{word}")
+  if words[..words.find("--") else words.size].count(word => word == "--plain") > 1 {
+    fail cli.invalid("lookalike", "--plain was given twice")
+  }
+
+  options
+}
+
 fn main() -> u8 {
-  options = cli.read<Options>("lookalike", reject_repeats: true) catch e { return cli.report(e) }
+  options = read_options() catch e { return cli.report(e) }
   with UnicodeData = UnicodeCache() { run(options) } catch e {
     return match e {
       BadLine(bad) => io.report(2, "lookalike: {bad.message}")

@@ -216,6 +216,9 @@ test "--plain can't be given twice" with scenarios {
     outcome = run_command("{site} --plain --plain", input: "anna\n")
     expect outcome.exit_code == 2 and outcome.stdout == ""
     expect outcome.stderr.contains("--plain was given twice")
+
+    write_file("--plain", "anna\n")
+    expect output_for("", "{site} --plain -- --plain") == ["1: accepted anna"]
   })
 }
 
