@@ -73,6 +73,7 @@ pub fn Registry.new() -> Registry {
 }
 
 pub spec fn are_alike(one: Name, other: Name) -> Bool {
+  opaque  // Most proofs only need to know that it's the same rule throughout.
   share_an_order(one.skeleton, other.skeleton)
     or one.folded == other.folded
     or ((one.has_split_letter or other.has_split_letter)
