@@ -40,7 +40,7 @@
 - Names are printed in normal form C, and positions count its characters from 1. A flawed character is shown as `<U+200B>`.
 - A refusal points to the shortest runs of letters that pass for others. If it finds none within four letters, it points to all the rest of the name.
 - A refusal gets up to three alternatives, none like another: the name without its flaws (or `user` if nothing's left), and then with a number. Just enough characters come off the end to make room for the number within the 64. An accent on a letter that's left out moves to the letter before, unless it would be a flaw there. An ASCII name that was imitated with some foreign letters is suggested in ASCII. Alternatives aren't held, so two refusals may offer the same one.
-- For a request with a match, the alternatives are built on the request without its matches and flaws, and then without separators at either end, or on `user` if that leaves no letter. For any refusal, they're built on `user` if the name that they'd be built on has a match that counts. Where that's a member's longer name, its first 64 characters are searched. If `user` has a match too, there are none.
+- For a request with a match, the alternatives are built on the request without its matches and flaws, and then without separators at either end, or on `user` if that leaves no letter. A mark in another style, such as `ﾞ`, isn't a letter. For any refusal, they're built on `user` if the name that they'd be built on has a match that counts. Where that's a member's longer name, its first 64 characters are searched. If `user` has a match too, there are none.
 - A name's *plain spelling* starts from its normal form C, replaces each character whose normal form KC is all ASCII with that form, and is put in normal form C again. So `ẛ` stays, even if it's typed as `ſ` and a dot.
 - With `--plain`, only an accepted request's plain spelling is held. So with the sample table, `fam` can join after `ſam` has become `sam`.
 - With `--plain`, a refusal names the request's clash, or else its plain spelling's. It lists the request's flaws and matches, or if there are none, its plain spelling's, each at the typed characters that it comes from. A plain spelling of more than 64 characters isn't compared or searched. If that's the only fault, the verdict is that of any request that's too long.

@@ -102,8 +102,13 @@ fn stem_around_matches(request: Name, lookalikes: Lookalikes, separators: Separa
     stem = trimmed
   }
 
-  has_letter = UnicodeData.categories(stem).any(category => category.starts_with("L"))
-  if has_letter { stem } else { fallback_stem }
+  // Unicode files the half-width voicing marks as letters.
+  stripped = separators.strip(stem, lookalikes)
+  for index, category in UnicodeData.categories(stem) {
+    if category.starts_with("L") and not stripped.is_styled_mark(index) { return stem }
+  }
+
+  fallback_stem
 }
 
 // The stem is the request without its flaws. If it mixes foreign lookalikes into an ASCII name,

@@ -84,6 +84,10 @@ test stem_beside_admin {
   "_24\u{200b}"              => "_24"
 }
 
+test "a half-width mark that's left over from a match isn't a name to build on" {
+  expect suggestions("ｶﾞｰﾄﾞ", [], guarded: ["ガード"]) == ["user", "user2", "user3"]
+}
+
 test "a member's ASCII name isn't built on if the request has a match, or if it has one itself" {
   pairs: List<(Text, Text)> = [("o", "\u{43e}"), ("m", "rn")]
   expect suggestions("j\u{43e}_team", ["jo_team"], pairs, ["team"])[0] == "j\u{43e}"

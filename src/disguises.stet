@@ -146,8 +146,7 @@ fn barest(part: [Letter], lookalikes: Lookalikes, guards: Guards) -> List<Letter
   var found = List<Letter>()
   for letter in part {
     stripped = guards.separators.strip(letter.text, lookalikes)
-    is_mark = stripped.barest[0].is_empty() and not stripped.bare[0].is_empty()
-    if found.is_empty() or not is_mark { found.push(Letter {}) }
+    if found.is_empty() or not stripped.is_styled_mark(0) { found.push(Letter {}) }
     edit last = found[found.size - 1]
     last.indexes.extend(letter.indexes)
     last.text.add(letter.text)

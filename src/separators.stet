@@ -12,6 +12,11 @@ pub type Separators { ascii: Map<Char, Name>, alphanumerics: List<Name> }
 // may stand for a letter, or be part of a lookalike.
 pub data Stripped { bare: List<Text>, barest: List<Text> }
 
+// Says whether that character is only a mark in another style.
+pub fn Stripped.is_styled_mark(self, index: Size) -> Bool {
+  @barest[index].is_empty() and not @bare[index].is_empty()
+}
+
 pub fn Separators.of(lookalikes: Lookalikes) -> Separators {
   var ascii = Map<Char, Name>(), alphanumerics = List<Name>()
   for code in 0x21..=0x7e {
