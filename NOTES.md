@@ -1,8 +1,7 @@
 # Notes
 
 ## Open questions
-- With `--plain`, what if a request is fine as typed, but its plain spelling isn't? The ticket gives a newcomer that spelling, but here rules 1, 8 and 9 win, and the request is refused. So 33 `ﬁ`s are too long, `דן™` runs both ways, `staﬃ` holds the guarded name `staff`, and with the sample table `ſam` looks like the member `sarn`.
-- And if only the plain spelling is fine? Here the request is still refused, as rule 2 asks. With the sample table, `ſred` looks like the member `fred`, though `sred` doesn't.
+- Should a guarded name that's only free-standing accents, such as `´`, stop the run? Here it does, like any other that's nothing but marks. The ticket also asks that what matched a guarded name still does, and `x´` used to be refused for it.
 
 ## Rules that must always hold
 1. No two accepted names share a comparison form, even in one batch, and none shares one with an existing name or a reserved word.
@@ -42,6 +41,7 @@
 - A refusal gets up to three alternatives, none like another: the name without its flaws (or `user` if nothing's left), and then with a number. Just enough characters come off the end to make room for the number within the 64. An accent on a letter that's left out moves to the letter before, unless it would be a flaw there. An ASCII name that was imitated with some foreign letters is suggested in ASCII. Alternatives aren't held, so two refusals may offer the same one.
 - For a request with a match, the alternatives are built on the request without its matches and flaws, and then without separators at either end, or on `user` if that leaves no letter. A mark in another style, such as `ﾞ`, isn't a letter. For any refusal, they're built on `user` if the name that they'd be built on has a match that counts. Where that's a member's longer name, its first 64 characters are searched. If `user` has a match too, there are none.
 - A name's *plain spelling* starts from its normal form C, replaces each character whose normal form KC is all ASCII with that form, and is put in normal form C again. So `ẛ` stays, even if it's typed as `ſ` and a dot.
+- With `--plain`, a request has to pass both as typed and in its plain spelling. So `דן™` runs both ways, and with the sample table, `ſam` looks like the member `sarn`, and `ſred` like the member `fred`.
 - With `--plain`, only an accepted request's plain spelling is held. So with the sample table, `fam` can join after `ſam` has become `sam`.
 - With `--plain`, a refusal names the request's clash, or else its plain spelling's. It lists the request's flaws and matches, or if there are none, its plain spelling's, each at the typed characters that it comes from. A plain spelling of more than 64 characters isn't compared or searched. If that's the only fault, the verdict is that of any request that's too long.
 - With `--plain`, the name that alternatives are built on is chosen as usual, and then respelled. It loses any flaws that this gives it, before it's searched, shortened or numbered. Styled letters count as ASCII ones in an imitation with some foreign letters, so `𝐩а𝐲𝐩𝐚𝐥`, with a Cyrillic `а`, gets `paypal2`.

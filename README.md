@@ -80,6 +80,15 @@ printf 'ｔａｒｏ\n𝐩aypal\n' | tmp/main --table sample/lookalikes.txt \
 
 It's the name after `accepted` that goes in your existing names. **A request has to pass both as it's typed and in its plain spelling,** so 33 `ﬁ`s are too long, and `staﬃ` holds the guarded name `staff`.
 
+## Other imitations that get in
+- **Digits and punctuation in another order.** A right-to-left name can be drawn alike in two orders, so `א1.$2` is accepted beside `א$2.1`. Arabic-Indic digits on either side of a separator change places in a left-to-right name too, which matters if your table pairs them with letters.
+- **A right-to-left name that's typed backward.** If your table pairs Hebrew letters with Latin ones, an all-Hebrew name can be drawn like a Latin member or guarded name, and isn't matched with it.
+- **One character that stands for several.** Without `--plain`, `admi№` and `⒜dmin` get past the guarded name `admin`.
+- **A separator or a mark that's part of a lookalike,** if another is added. Under `o ()`, `m()d` holds the guarded name `mod`, but `m.()d` doesn't.
+- **A second accent on a letter.** The line `â ă` doesn't catch `Hặn` for `Hận`. Nor need a line that pairs a letter with a bare mark, or with a letter that has an iota below, hold next to other marks.
+- **The long `ſ` with a change of case and a lookalike.** With the sample table, `MElSTER` is accepted beside `Meiſter`.
+- **An accented `a` to `f` straight after a code in the table.** In normal form D its letter is read as a hex digit, so `U+1D41É` stands for other characters. Give the letter a code of its own.
+
 ## How it works
 A name's skeleton is what's left once case, styles and invisible characters are folded away, and each lookalike is given one spelling. If the table gives a letter's cases different looks, as the sample does for Greek's nu (`N`, `v`), it *splits* that letter. Names that have one are also compared by a coarse skeleton, in which those looks count as one. Each skeleton is worked out in two orders, with a free-standing accent such as `¸` sorted among the marks of the letter before it, and left in its place. Two names share a skeleton if they have an order in common. The search for guarded names only reduces the stretches of a request that have a guarded name's outline (src/outlines.stet). Normalization, case folding, categories and character names come from Python (src/unicode_data.py), in a sandbox. The decisions are made in Stet: start at src/batch.stet, or at src/guards.stet for the guarded names.
 
@@ -99,7 +108,7 @@ Verdicts:
 
 Flaws:
 - A name in visible ASCII has no flaw. Any other has one just if, by Python's description and the rules in NOTES.md, it has an invisible or unknown character, has a stray, repeated or stacked accent, or doesn't run one way.
-- **Running one way doesn't fix the order of digits and punctuation.** In a right-to-left name, two orders of those can be drawn alike, and both are accepted (see REVIEWS.md).
+- **Running one way doesn't fix the order of digits and punctuation** (see the limits above).
 - Whatever Python says, an accepted name has no character outside ASCII that Unicode lists as ignorable.
 
 Guarded names:
@@ -120,13 +129,15 @@ Alternatives, each of which is checked against these rules before it's offered:
 
 ## What's only tested
 - That the table's lookalikes get one skeleton, and other names don't. The whole command is compared with a model (src/model.tests) on drawn tables, reserved words, existing names and queues. Overlapping sequences are compared with a plain search, and other tests count how many tables get the warning about overlaps.
-- That the guarded names and innocent words are loaded, that every match and innocent word is found, and that each match that counts is listed, in order. The command is compared with the model's search of every run, and the quick forms of runs (src/runs.stet) with those of whole names.
-- That 10,000 requests take seconds with 1,000 guarded names and 1,000 innocent words. A crafted request that's nearly all marks or invisible characters can take about a second by itself.
+- That no free-standing accent hides a swap of lookalikes, on drawn names with each such accent.
+- That no style of a mark hides a guarded name, for every character that has a mark in normal form KD.
+- That the guarded names and innocent words are loaded, that every match and innocent word is found, and that each match that counts is listed, in order. The command is compared with the model's search of every run, and the quick forms of runs (src/runs.stet) with those of whole names. On drawn names, the outlines pass over no run that could match.
+- That 10,000 requests of 64 ASCII characters take under 20 seconds with 1,000 guarded names and 1,000 innocent words. Names with accents or in other scripts take a few times as long as ASCII ones. A table that has nearly every letter in a sequence is much slower, and a crafted request that's nearly all marks or invisible characters can take a few tenths of a second by itself.
 - That plain spellings are right, which is compared with Stet's own Unicode data for each character of the first two planes. The command is compared with the model under `--plain` too. Where a refusal places a fault that only the plain spelling has is tested on examples.
 - That a change of case together with lookalikes never gets a newcomer in, on drawn names. The long `ſ` is an exception (see NOTES.md). Finding the split letters is only tested too.
 - That the order of a table doesn't matter, and that only its lines make ASCII letters look alike.
 - All of the Python, and the cache of its answers. Which characters are invisible, unknown or marks is compared with Stet's own Unicode data, for every character.
-- That a canonically equivalent spelling of the queue, the existing names, the reserved words, the guarded names, the innocent words or the table leaves the output the same, word for word.
+- That a canonically equivalent spelling of the queue, the existing names, the reserved words, the guarded names, the innocent words or the table leaves the output the same, word for word. The limit above on a letter after a code is an exception.
 - That a refusal prints the right name, and points to the right characters at the right positions.
 - That any alternatives are found, what they're built on, and that they're accepted when they're typed back in as printed.
 - That a request of a million characters is quickly refused, and that an alternative loses no more characters than it has to.
