@@ -1,12 +1,21 @@
 import unicode
+import ./lookalikes { Lookalikes }
 import ./table_file
 import ./unicode_data { UnicodeData }
 
 pub const sample_table: Str = embed "../sample/lookalikes.txt"
 
-pub fn sample_pairs() -> List<(Text, Text)> {
-  sample_table.lines().flat_map(line => table_file.parse_line(line))
+// Reads `lines` as the command reads its table.
+pub fn pairs_in(lines: Str) -> List<(Text, Text)> {
+  lines.lines().flat_map(line => table_file.parse_line(line))
 }
+
+pub fn table_of(lines: Str) -> Lookalikes { Lookalikes.of(pairs_in(lines)) }
+
+// These two have the sample table, and then the `extra` lines.
+pub fn sample_pairs(extra: Str = "") -> List<(Text, Text)> { pairs_in("{sample_table}\n{extra}") }
+
+pub fn sample_with(extra: Str) -> Lookalikes { Lookalikes.of(sample_pairs(extra)) }
 
 pub fn is_mark(char: Char) -> Bool { unicode.category(char).label is "Mn" | "Me" }
 

@@ -1,6 +1,5 @@
 import random
 import ./helpers
-import ./table_file
 
 fn Lookalikes.skeleton(self, text: Str) -> Text { @skeletons(text).0.sorted }
 
@@ -51,7 +50,7 @@ test "a Greek letter doesn't join two ASCII ones through its accented form" {
     "u ύ υ\nY Υ",  // The accented letter comes before the bare one.
     "u ύ\nY Ύ",    // The bare ones aren't listed.
   )
-  lookalikes = Lookalikes.of(lines.lines().flat_map(line => table_file.parse_line(line)))
+  lookalikes = helpers.table_of(lines)
   expect lookalikes.confuses("Ruan", "Rύan")
   expect not lookalikes.confuses("Ruan", "Ryan")
 }
@@ -63,7 +62,7 @@ test "a long s in a sequence doesn't make s look like f" {
 
 test "a line about the micro sign covers mu, wherever the line about the capital is" {
   (micro, capital) = ("u \u{b5}", "M \u{39c}")
-  lookalikes = lookalikes_for(each([micro, capital], [capital, micro]).map(line => [line]))
+  lookalikes = helpers.table_of(each("{micro}\n{capital}", "{capital}\n{micro}"))
   expect lookalikes.confuses("user", "\u{3bc}ser") and lookalikes.confuses("Max", "\u{39c}ax")
 }
 
@@ -142,9 +141,7 @@ test "the sample table stays complete with the usual lines added" {
     "æ ae",
   ]
   extra = usual[..each(1..=usual.size)]
-  lookalikes =
-    Lookalikes.of(helpers.sample_pairs() + extra.flat_map(line => table_file.parse_line(line)))
-  expect lookalikes.is_complete()
+  expect helpers.sample_with(extra.join("\n")).is_complete()
 }
 
 test "four in five tables of the drawn kind are complete, though their few letters overlap so much" {
@@ -248,7 +245,7 @@ fn draw_foreign(edit rng: random.Rng) -> Text {
 }
 
 fn lookalikes_for(lines: [List<Text>]) -> Lookalikes {
-  Lookalikes.of(lines.flat_map(line => table_file.parse_line(line.join(" "))))
+  helpers.table_of(lines.map(line => line.join(" ")).join("\n"))
 }
 
 fn with_stand_ins(entry: Str) -> Text {

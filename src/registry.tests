@@ -3,7 +3,6 @@ import unicode
 import ./guards { Guards }
 import ./helpers
 import ./lookalikes { Lookalikes }
-import ./table_file
 
 fn verdicts_for(requests: [Str]) -> List<Verdict> {
   lookalikes = Lookalikes.of([("m", "rn"), ("\u{39d}", "N"), ("\u{3bd}", "v")])
@@ -67,7 +66,7 @@ fn lookalikes_of(text: Str, pairs: [(Text, Text)]) -> List<Text> {
 test "changing a member's case and swapping in lookalikes never gets a newcomer in" {
   set_time_limit(120s)
   extra = each(splitting_lines + ["", splitting_lines.join("\n")])
-  pairs = helpers.sample_pairs() + extra.lines().flat_map(line => table_file.parse_line(line))
+  pairs = helpers.sample_pairs(extra)
   lookalikes = Lookalikes.of(pairs)
 
   // The long s is left out, as a style of an ASCII letter. NOTES.md states that limit.
@@ -90,8 +89,7 @@ test "changing a member's case and swapping in lookalikes never gets a newcomer 
 }
 
 fn clash(member: Str, request: Str, extra: Str = "") -> Bool {
-  pairs = helpers.sample_pairs() + extra.lines().flat_map(line => table_file.parse_line(line))
-  lookalikes = Lookalikes.of(pairs)
+  lookalikes = helpers.sample_with(extra)
   var registry = Registry()
   registry.hold(Name(member, lookalikes), :existing)
   registry.judge(Name(request, lookalikes)) is :refused(some(_))
@@ -131,7 +129,7 @@ fn free_standing_accents() -> List<Text> {
 
 test "swapping in lookalikes never gets a newcomer in, whatever free-standing accents follow" {
   set_time_limit(120s)
-  added = each(accented_lines).lines().flat_map(line => table_file.parse_line(line))
+  added = helpers.pairs_in(each(accented_lines))
   pairs = helpers.sample_pairs() + added
   lookalikes = Lookalikes.of(pairs)
   expect lookalikes.is_complete()
@@ -163,7 +161,7 @@ test "swapping in lookalikes never gets a newcomer in, whatever free-standing ac
 }
 
 test "a free-standing accent still counts as being on the letter before it" {
-  lookalikes = Lookalikes.of(helpers.sample_pairs() + [("â", "ă")])
+  lookalikes = helpers.sample_with("â ă")
   letter = each("i\u{307}", "ă", "ệ")
   missed = free_standing_accents().filter(accent => {
     marks = unicode.nfkd(accent).trim()

@@ -1,7 +1,6 @@
 import random
 import ./helpers
 import ./names { Name }
-import ./table_file
 import ./unicode_cache { UnicodeCache }
 
 with UnicodeData = UnicodeCache()
@@ -48,15 +47,9 @@ const pieces: List<Text> = [
   "\u{ff9e}",
 ]
 
-fn sample_with(lines: Str) -> Lookalikes {
-  Lookalikes.of(
-    helpers.sample_pairs() + lines.lines().flat_map(line => table_file.parse_line(line))
-  )
-}
-
 test "every run gets the forms that it would have as a whole name" {
   set_time_limit(120s)
-  lookalikes = sample_with(each(extra_lines))
+  lookalikes = helpers.sample_with(each(extra_lines))
   var rng = random.new(1)
   for _ in 0..150 {
     drawn = List.filled_by(6, _ => pieces[rng.below(pieces.size)])
@@ -82,7 +75,7 @@ fn Run.shares_a_form_with(self, name: Name) -> Bool {
 
 test "no run that shares a form with a word is passed over" {
   set_time_limit(120s)
-  lookalikes = sample_with(each(extra_lines + ["rn nn\nii i\nι ᾳ\né¸ ß"]))
+  lookalikes = helpers.sample_with(each(extra_lines + ["rn nn\nii i\nι ᾳ\né¸ ß"]))
   var rng = random.new(2), shared = 0
   for _ in 0..100 {
     drawn = List.filled_by(6, _ => pieces[rng.below(pieces.size)])
