@@ -4,14 +4,32 @@ import server/scenarios { CommandResult, run_command, write_file }
 import ./helpers
 import ./model { Site, Spot }
 
+// The command lines, each of which adds to the one before.
 const site = "--table table --existing existing --reserved reserved"
+const guarded_site = "{site} --guarded guarded"
+const full_site = "{guarded_site} --innocent innocent"
 
-fn with_tool(scene: fn()) {
-  scenarios.run(main, autostart: false, files: [("table", helpers.sample_table)], () => {
-    write_file("existing", "paypal\n\nBill\nJosé\n")
-    write_file("reserved", "admin\n")
+// The files that aren't given are empty.
+fn with_files(
+  table: Str = "",
+  existing: Str = "",
+  reserved: Str = "",
+  guarded: Str = "",
+  innocent: Str = "",
+  scene: fn(),
+) {
+  scenarios.run(main, autostart: false, () => {
+    write_file("table", table)
+    write_file("existing", existing)
+    write_file("reserved", reserved)
+    write_file("guarded", guarded)
+    write_file("innocent", innocent)
     scene()
   })
+}
+
+fn with_sample_site(scene: fn()) {
+  with_files(helpers.sample_table, existing: "paypal\n\nBill\nJosé\n", reserved: "admin\n", scene)
 }
 
 fn output_for(requests: [u8], options: Str = site) -> List<Text> {
@@ -25,7 +43,7 @@ fn headlines_for(requests: [u8]) -> List<Text> {
 }
 
 test "each line gets a verdict" with scenarios {
-  with_tool(() => {
+  with_sample_site(() => {
     expect output_for("") == []
     expect headlines_for("\u{feff}ann\r\n\r\nANN\nadrnin")
       == ["1: accepted ann", "2: refused", "3: refused ANN", "4: refused adrnin"]
@@ -36,7 +54,7 @@ test "each line gets a verdict" with scenarios {
 }
 
 test "a refusal gives every reason" with scenarios {
-  with_tool(() => {
+  with_sample_site(() => {
     expect output_for("p\u{430}y\u{200b}pal\u{1b}") == [
       "1: refused p\u{430}y<U+200B>pal<U+001B>",
       "  looks like the existing name paypal",
@@ -49,7 +67,7 @@ test "a refusal gives every reason" with scenarios {
 }
 
 test "an unknown character that's in the table is the one that's pointed out" with scenarios {
-  with_tool(() => {
+  with_sample_site(() => {
     write_file("table", "a U+E000\n")
     write_file("existing", "ab\n\u{e000}c\n")
     expect output_for("\u{e000}b\nac").filter(line => line.contains("passes for")) == [
@@ -60,7 +78,7 @@ test "an unknown character that's in the table is the one that's pointed out" wi
 }
 
 test "an alternative isn't one that a later request takes" with scenarios {
-  with_tool(() => {
+  with_sample_site(() => {
     expect output_for("Bill\nbi112") == [
       "1: refused Bill",
       "  looks like the existing name Bill",
@@ -71,7 +89,7 @@ test "an alternative isn't one that a later request takes" with scenarios {
 }
 
 test "a blank line among the existing names isn't a member" with scenarios {
-  with_tool(() => {
+  with_sample_site(() => {
     expect output_for(" ") == [
       "1: refused <U+0020>",
       "  at 1, invisible character: U+0020 SPACE",
@@ -81,7 +99,7 @@ test "a blank line among the existing names isn't a member" with scenarios {
 }
 
 test "a damaged request doesn't hold up the queue" with scenarios {
-  with_tool(() => {
+  with_sample_site(() => {
     expect headlines_for(concat(["a", [0xff], "\nb"])) == ["1: refused a<U+FFFD>", "2: accepted b"]
   })
 }
@@ -91,7 +109,7 @@ fn stopped_by(message: Str) -> CommandResult {
 }
 
 test "a fault in the site's files stops the run before any verdict" with scenarios {
-  with_tool(() => {
+  with_sample_site(() => {
     expect run_command("{site} x") == stopped_by("\"x\": no such file or folder")
 
     write_file("existing", concat(["a\n", [0xff]]))
@@ -104,7 +122,7 @@ test "a fault in the site's files stops the run before any verdict" with scenari
 }
 
 test "names that are only parted by carriage returns aren't taken for one name" with scenarios {
-  with_tool(() => {
+  with_sample_site(() => {
     write_file("existing", "paypal\rBill\r")
     expect run_command(site, input: "paypal")
       == stopped_by("existing: line 1: lines have to end with LF or CR LF, and not CR alone")
@@ -118,7 +136,7 @@ test "however a site's file ends its lines, every line counts or the run stops" 
     ("reserved", "root", "admin"),
   )
   (between, last) = (each("\n", "\r\n", "\r\r\n", "\n\r", "\r"), each("", "\n", "\r\n", "\r"))
-  with_tool(() => {
+  with_sample_site(() => {
     write_file(file, "{first}{between}{second}{last}")
     queue = "p\u{430}ypal\n\u{430}dmin"
     if between.contains("\n") {
@@ -131,7 +149,7 @@ test "however a site's file ends its lines, every line counts or the run stops" 
 }
 
 test "Unicode's list of confusables isn't taken for a table" with scenarios {
-  with_tool(() => {
+  with_sample_site(() => {
     write_file("table", "# confusables.txt\n\n0430 ;\t0061 ;\tMA\t# ( \u{430} → a )\n")
     expect run_command(site, input: "p\u{430}ypal\n") == stopped_by(
       "table: line 3: a code needs U+ in front, and the digits 1111 are written 111U+0031"
@@ -142,7 +160,7 @@ test "Unicode's list of confusables isn't taken for a table" with scenarios {
 const has_nul = "it has a NUL byte, so it may be UTF-16 and not UTF-8"
 
 test "names in UTF-16 aren't taken for other names" with scenarios {
-  with_tool(() => {
+  with_sample_site(() => {
     write_file("existing", "\u{14}\u{4}<\u{4}8\u{4}B\u{4}@\u{4}8\u{4}9\u{4}\n\u{0}")
     expect run_command(site, input: "Дмитрий\n") == stopped_by("existing: line 2: {has_nul}")
   })
@@ -160,8 +178,7 @@ fn widened(text: Str, width: Size, is_big_endian: Bool) -> List<u8> {
 
 test "a site's file in UTF-16 or UTF-32 stops the run, whatever its script" with scenarios {
   (file, text) = (each(site_files), each("m rn\n", "Дмитрий\n", "山田\r\n", "دانا\n"))
-  with_tool(() => {
-    for other in ["guarded", "innocent"] { write_file(other, "") }
+  with_sample_site(() => {
     for (width, is_big_endian) in [(2, false), (2, true), (4, false), (4, true)] {
       write_file(file, widened(text, width, is_big_endian))
       outcome = run_command(full_site, input: "anna\n")
@@ -173,15 +190,14 @@ test "a site's file in UTF-16 or UTF-32 stops the run, whatever its script" with
 
 test "a NUL stops the run wherever it is in a site's file" with scenarios {
   (file, line) = (each(site_files), each("\u{0}", "a\u{0}b c", "a b # \u{0}", "a b\r\u{0}"))
-  with_tool(() => {
-    for other in ["guarded", "innocent"] { write_file(other, "") }
+  with_sample_site(() => {
     write_file(file, "m rn\n\n{line}\nw vv\n")
     expect run_command(full_site, input: "anna\n") == stopped_by("{file}: line 3: {has_nul}")
   })
 }
 
 test "a table may pair digits and semicolons, and a request may have a NUL" with scenarios {
-  with_tool(() => {
+  with_sample_site(() => {
     write_file("table", "# 0430 ; 0061\n; :\n111U+0031 x\nabba y\n")
     write_file("existing", "a:b\nx\n")
     ones = List.filled(4, "U+0031 DIGIT ONE").join(", ")
@@ -203,7 +219,7 @@ test "a table may pair digits and semicolons, and a request may have a NUL" with
 
 test "a second file for one option isn't allowed to replace the first" with scenarios {
   option = each("--table", "--existing", "--reserved")
-  with_tool(() => {
+  with_sample_site(() => {
     write_file("more", "")
     outcome = run_command("{site} {option} more", input: "p\u{430}ypal\nadmin")
     expect outcome.exit_code == 2 and outcome.stdout == ""
@@ -212,7 +228,7 @@ test "a second file for one option isn't allowed to replace the first" with scen
 }
 
 test "--plain can't be given twice" with scenarios {
-  with_tool(() => {
+  with_sample_site(() => {
     outcome = run_command("{site} --plain --plain", input: "anna\n")
     expect outcome.exit_code == 2 and outcome.stdout == ""
     expect outcome.stderr.contains("--plain was given twice")
@@ -223,7 +239,7 @@ test "--plain can't be given twice" with scenarios {
 }
 
 test "no option that the help lists can be given twice" with scenarios {
-  with_tool(() => {
+  with_sample_site(() => {
     listed = run_command("--help").stdout.lines().filter(line => line.starts_with("  --"))
     expect listed.size >= 6
     for line in listed {
@@ -237,7 +253,7 @@ test "no option that the help lists can be given twice" with scenarios {
 }
 
 test "a table that may miss lookalikes gets a warning" with scenarios {
-  with_tool(() => {
+  with_sample_site(() => {
     write_file("table", each("aba bab\n", "aba Ж\nbab ж\n"))  // The second only joins them by case.
     outcome = run_command(site, input: "b")
     expect outcome.stdout == "1: accepted b\n" and outcome.stderr.contains("may be missed")
@@ -245,7 +261,7 @@ test "a table that may miss lookalikes gets a warning" with scenarios {
 }
 
 test "a change of case with a lookalike is refused" with scenarios {
-  with_tool(() => {
+  with_sample_site(() => {
     write_file("existing", "Νίκος\nΕλένη\nnan\nRyan\n")
     expect headlines_for("EΛΈΝΗ") == ["1: refused EΛΈΝΗ"]  // Its first letter is Latin.
     expect output_for("νίκoς\nvίκος\nvan\nRuan") == [
@@ -265,7 +281,7 @@ test "a change of case with a lookalike is refused" with scenarios {
 }
 
 test "an upsilon clashes with both of its looks, which don't clash with each other" with scenarios {
-  with_tool(() => {
+  with_sample_site(() => {
     expect output_for("uρo\nΥρο\nYρo") == [
       "1: accepted uρo",
       "2: refused Υρο",
@@ -280,7 +296,7 @@ test "an upsilon clashes with both of its looks, which don't clash with each oth
 
 test "a free-standing accent doesn't hide a lookalike of the letter before it" with scenarios {
   dotted_i = "passes for i: U+0069 LATIN SMALL LETTER I, U+0307 COMBINING DOT ABOVE"
-  with_tool(() => {
+  with_sample_site(() => {
     write_file("table", "i iU+0307\nâ ă\n")
     write_file("existing", "Ali¸\nMimi‗K\nTuâ¸\nJosé\n")
     expect output_for("Ali\u{307}¸\nMimi\u{307}‗K\nTuă¸\nTuâ\u{327}\nJose´\nAli\n") == [
@@ -310,7 +326,7 @@ test "a free-standing accent doesn't hide a lookalike of the letter before it" w
 }
 
 test "a digit in front can't imitate a digit behind" with scenarios {
-  with_tool(() => {
+  with_sample_site(() => {
     write_file("existing", "דן1\nمحمد123\n")
     expect output_for("1דן\n123محمد\nمحمد_7\n7eleven\n123") == [
       "1: refused <U+0031>דן",
@@ -329,7 +345,7 @@ test "a digit in front can't imitate a digit behind" with scenarios {
 }
 
 test "a character that runs the other way is a flaw, and may be a disguise too" with scenarios {
-  with_tool(() => {
+  with_sample_site(() => {
     write_file("table", "l U+05D5\n")
     expect output_for("paypa\u{5d5}\nדןx\u{200b}\n\u{200f}sam") == [
       "1: refused paypa<U+05D5>",
@@ -353,7 +369,7 @@ const too_long = "  the name is longer than 64 characters"
 test "a request may have 64 characters, counted in normal form C" with scenarios {
   (longest, stem) = ("é".repeat(64), "é".repeat(63))
   queue = ["e\u{301}".repeat(64), longest, "b".repeat(65), "e\u{301}".repeat(65)]
-  with_tool(() => {
+  with_sample_site(() => {
     expect output_for(queue.join("\n")) == [
       "1: accepted {longest}",
       "2: refused {longest}",
@@ -371,7 +387,7 @@ test "a request may have 64 characters, counted in normal form C" with scenarios
 
 test "a longer member is protected, but a longer request isn't compared" with scenarios {
   stem = "a".repeat(63)
-  with_tool(() => {
+  with_sample_site(() => {
     write_file("existing", "{stem}rn\n")
     write_file("reserved", "user\n")
     expect output_for("{stem}m\n{stem}rn") == [
@@ -419,7 +435,7 @@ test "verdicts match a simple model" (members: List<Spelling>, requests: List<Sp
     expected.push(is_accepted)
   }
 
-  with_tool(() => {
+  with_sample_site(() => {
     write_file("existing", queue_of(members))
     expect headlines_for(queue_of(requests)).map(line => line.contains("accepted")) == expected
   })
@@ -447,7 +463,7 @@ fn reports_for(drawn: Site) -> List<List<Text>> {
 test "a whole site matches the model" (seed: u64) with scenarios {
   set_time_limit(120s)
   drawn = Site.draw(seed)
-  with_tool(() => {
+  with_sample_site(() => {
     reports = reports_for(drawn)
     expect reports.size == drawn.queue.size
 
@@ -526,7 +542,7 @@ test "a refusal names a real lookalike, and points to the right characters" (see
     with scenarios {
   set_time_limit(120s)
   drawn = Site.draw(seed)
-  with_tool(() => {
+  with_sample_site(() => {
     var taken = drawn.reserved.map(word => ("reserved word", word))
       + drawn.existing.map(member => ("existing name", member))
     for index, lines in reports_for(drawn) {
@@ -561,7 +577,7 @@ test "printed alternatives are accepted, straight after the refusal or after the
   request: Spelling,
   later: List<Spelling>,
 ) with scenarios {
-  with_tool(() => {
+  with_sample_site(() => {
     // The request is made twice, so that it's sure to be refused.
     start = queue_of(earlier + [request, request])
     whole = start + queue_of(later)
@@ -596,7 +612,7 @@ table Tricky    | text: Str {
 // Stet's own library makes the other spellings, so Python isn't checked against itself.
 test "canonically equivalent queues get the same output" (pieces: List<Tricky>) with scenarios {
   queue = pieces.map(piece => piece.text).join("")
-  with_tool(() => {
+  with_sample_site(() => {
     expected = output_for(queue)
     expect output_for(unicode.nfc(queue)) == expected
     expect output_for(unicode.nfd(queue)) == expected
@@ -606,7 +622,7 @@ test "canonically equivalent queues get the same output" (pieces: List<Tricky>) 
 test "the limit on length falls at one place in any spelling" with scenarios {
   (name, count) = (each("ᾅ", "각", "\u{958}"), each(32, 33, 64, 65))
   queue = name.repeat(count)
-  with_tool(() => {
+  with_sample_site(() => {
     expected = output_for(queue)
     expect expected[0].contains("accepted") == (unicode.nfc(queue).char_count() <= 64)
     expect output_for(unicode.nfd(queue)) == expected
@@ -640,7 +656,7 @@ test "respelling the table, the reserved words or the existing names changes not
     ("existing", as_file(members)),
   ]
 
-  with_tool(() => {
+  with_sample_site(() => {
     for (file, text) in files { write_file(file, text) }
     expected = run_command(site, input: queue)
     expect expected.exit_code == 0
@@ -658,7 +674,7 @@ test "respelling the table, the reserved words or the existing names changes not
 test "an entry of one character means the same in either spelling" with scenarios {
   // The ohm sign is equivalent to the capital omega.
   (listed, typed) = (each("\u{2126}", "\u{3a9}"), each("\u{2126}", "\u{3a9}"))
-  with_tool(() => {
+  with_sample_site(() => {
     write_file("table", "Q {listed}\nw ω\n")
 
     // It clashes with both, but is named as the one that this case looks like.
@@ -668,21 +684,10 @@ test "an entry of one character means the same in either spelling" with scenario
   })
 }
 
-const guarded_site = "{site} --guarded guarded"
-const full_site = "{guarded_site} --innocent innocent"
-
-// A site with a small table, and no members or reserved words.
-fn with_guarded(guarded: Str, scene: fn()) {
-  with_tool(() => {
-    write_file("table", "l I 1 |\nO 0\nm rn\nd cl\na \u{430}\n- U+2013\n")
-    for file in ["existing", "reserved"] { write_file(file, "") }
-    write_file("guarded", guarded)
-    scene()
-  })
-}
+const small_table = "l I 1 |\nO 0\nm rn\nd cl\na \u{430}\n- U+2013\n"
 
 test "a name that holds a guarded one is refused, and holds nothing itself" with scenarios {
-  with_guarded("admin\n", () => {
+  with_files(small_table, guarded: "admin\n", () => {
     lines = output_for("site_admin\nsite_admin\nadmire", guarded_site)
     expect lines.filter(line => not line.contains("free:")) == [
       "1: refused site_admin",
@@ -695,21 +700,21 @@ test "a name that holds a guarded one is refused, and holds nothing itself" with
 }
 
 test "a guarded name is printed in normal form C, with its flaws by code" with scenarios {
-  with_guarded("Zoe\u{308} B\u{1b}\r\n", () => {
+  with_files(small_table, guarded: "Zoe\u{308} B\u{1b}\r\n", () => {
     expect output_for("xZoëB", guarded_site)[1]
       == "  at 2 to 5, reads as the guarded name Zoë<U+0020>B<U+001B>"
   })
 }
 
 test "a request that's too long isn't searched" with scenarios {
-  with_guarded("admin\n", () => {
+  with_files(small_table, guarded: "admin\n", () => {
     expect output_for("admin".repeat(13), guarded_site)
       == ["1: refused", too_long, "  free: user user2 user3"]
   })
 }
 
 test "a guarded name with nothing to guard stops the run before any verdict" with scenarios {
-  with_guarded("admin\n\n_-_\n", () => {
+  with_files(small_table, guarded: "admin\n\n_-_\n", () => {
     expect run_command(guarded_site, input: "anna\n") == stopped_by(
       "guarded: line 3: a guarded name needs something visible besides separators and marks"
     )
@@ -717,7 +722,7 @@ test "a guarded name with nothing to guard stops the run before any verdict" wit
 }
 
 test "guarded names are found inside longer ones" with scenarios {
-  with_guarded("admin\nsupport\nlead\n", () => {
+  with_files(small_table, guarded: "admin\nsupport\nlead\n", () => {
     queue = "site_adrnin\nsupp0rt_24\n[\u{430}dmin]anna\nanna\nadmire\ndeadline\nteam1ead\n"
     expect output_for(queue, guarded_site) == [
       "1: refused site_adrnin",
@@ -744,7 +749,7 @@ test "guarded names are found inside longer ones" with scenarios {
 }
 
 test "separators and marks don't hide a guarded name" with scenarios {
-  with_guarded("admin\nhelp-desk\nZoe\u{308}\n", () => {
+  with_files(small_table, guarded: "admin\nhelp-desk\nZoe\u{308}\n", () => {
     queue = "a.d.m.i.n\nthe_ádmin\nad\u{2013}m|n\nmyhelpdesk\nreal_Zoe\nad|min\n"
     expect output_for(queue, guarded_site) == [
       "1: refused a.d.m.i.n",
@@ -771,7 +776,7 @@ test "separators and marks don't hide a guarded name" with scenarios {
 }
 
 test "a half-width voicing mark doesn't hide a guarded name" with scenarios {
-  with_guarded("アドミン\nサポート\n", () => {
+  with_files(small_table, guarded: "アドミン\nサポート\n", () => {
     expect output_for("ｱ_ﾄﾞﾐﾝ\njo_ｻ_ﾎﾟｰﾄ\nﾄﾞﾗｺﾞﾝ\nﾄﾗｺﾝ\n", guarded_site) == [
       "1: refused ｱ_ﾄﾞﾐﾝ",
       "  at 1 to 6, reads as the guarded name アドミン",
@@ -796,8 +801,7 @@ test "a half-width voicing mark doesn't hide a guarded name" with scenarios {
 }
 
 test "a free-standing accent doesn't hide a guarded name" with scenarios {
-  with_guarded("Renée\nadmin\n", () => {
-    write_file("table", "i U+02DB\n")
+  with_files("i U+02DB\n", guarded: "Renée\nadmin\n", () => {
     expect output_for("R.ene´e\njo_a´dmin\na.dm˛n\nO´Neil\n", guarded_site) == [
       "1: refused R.ene´e",
       "  at 1 to 7, reads as the guarded name Renée",
@@ -817,9 +821,8 @@ test "a free-standing accent doesn't hide a guarded name" with scenarios {
 }
 
 test "innocent words excuse only what's inside them" with scenarios {
-  with_guarded("admin\n", () => {
-    write_file("existing", "badminton\n")
-    write_file("innocent", "badminton\nadmin\n")
+  innocent = "badminton\nadmin\n"
+  with_files(small_table, existing: "badminton\n", guarded: "admin\n", innocent: innocent, () => {
     queue = "badrninton\nBadminton_fan\nbadminton_admin\nbadminton\nbad_minton7\nadmin\n"
     expect output_for(queue, full_site) == [
       "1: refused badrninton",
@@ -846,7 +849,7 @@ test "innocent words excuse only what's inside them" with scenarios {
 }
 
 test "overlapping matches are listed in order" with scenarios {
-  with_guarded("team\nroot_team\nroot\nr00t\n", () => {
+  with_files(small_table, guarded: "team\nroot_team\nroot\nr00t\n", () => {
     queue = "rootteam_jo\nrooteam\nteteamam\nr00t_jo\n"
     expect output_for(queue, guarded_site) == [
       "1: refused rootteam_jo",
@@ -871,9 +874,7 @@ test "overlapping matches are listed in order" with scenarios {
 }
 
 test "matches come after a clash and before the flaws" with scenarios {
-  with_guarded("admin\n", () => {
-    write_file("existing", "admin_bob\n")
-    write_file("reserved", "help\n")
+  with_files(small_table, existing: "admin_bob\n", reserved: "help\n", guarded: "admin\n", () => {
     queue = "admin_b0b\u{200b}\nx_ad\u{200b}min\nad\u{5d3}min\nhelp2\n"
     expect output_for(queue, guarded_site) == [
       "1: refused admin_b0b<U+200B>",
@@ -895,8 +896,7 @@ test "matches come after a clash and before the flaws" with scenarios {
 }
 
 test "a split letter only counts inside the run" with scenarios {
-  with_guarded("admin\nадмин\n", () => {
-    write_file("table", "N \u{39d}\nv \u{3bd}\n")
+  with_files("N \u{39d}\nv \u{3bd}\n", guarded: "admin\nадмин\n", () => {
     queue = "admi\u{3bd}_jo\nadmiv_jo\nadmiv_\u{3bd}\nглавный_админ\n"
     expect output_for(queue, guarded_site) == [
       "1: refused admi\u{3bd}_jo",
@@ -914,8 +914,7 @@ test "a split letter only counts inside the run" with scenarios {
 
 test "a fault in the guarded names or the innocent words stops the run" with scenarios {
   file = each("guarded", "innocent")
-  with_guarded("", () => {
-    write_file("innocent", "")
+  with_files(small_table, () => {
     write_file(file, concat(["a\n", [0xff]]))
     expect run_command(full_site, input: "b") == stopped_by("{file}: line 2: it isn't UTF-8")
   })
@@ -935,7 +934,7 @@ test "a site with guarded names and free-standing accents matches the model" wit
 }
 
 fn expect_guarded_model(drawn: Site) {
-  with_tool(() => {
+  with_sample_site(() => {
     reports = reports_for(drawn)
     var taken = copy drawn.existing
     for index, request in drawn.queue {
@@ -973,16 +972,11 @@ fn expect_guarded_model(drawn: Site) {
 
 const plain_site = "{guarded_site} --plain"
 
-fn with_members(existing: Str, scene: fn()) {
-  with_guarded("admin\nstaff\n", () => {
-    write_file("table", "m rn\nf ſ\n")
-    write_file("existing", existing)
-    scene()
-  })
-}
+const long_s_table = "m rn\nf ſ\n"
+const admin_and_staff = "admin\nstaff\n"
 
 test "with --plain, a newcomer gets the plain spelling" with scenarios {
-  with_members("", () => {
+  with_files(long_s_table, guarded: admin_and_staff, () => {
     expect output_for("ｔａｒｏ\n𝓛𝓾𝓷𝓪\nﬁona_x²\nanna\n", plain_site) == [
       "1: accepted taro",
       "  typed as ｔａｒｏ",
@@ -1006,7 +1000,7 @@ test "with --plain, a newcomer gets the plain spelling" with scenarios {
 }
 
 test "without --plain, nothing is respelled" with scenarios {
-  with_members("", () => {
+  with_files(long_s_table, guarded: admin_and_staff, () => {
     expect output_for("ｔａｒｏ\nｔａｒｏ\n") == [
       "1: accepted ｔａｒｏ",
       "2: refused ｔａｒｏ",
@@ -1017,7 +1011,7 @@ test "without --plain, nothing is respelled" with scenarios {
 }
 
 test "a refusal calls a newcomer by the plain spelling, and a member as listed" with scenarios {
-  with_members("ｂo\n", () => {
+  with_files(long_s_table, existing: "ｂo\n", guarded: admin_and_staff, () => {
     expect output_for("ｔｏｍ\ntorn\ntom\nbo\n", plain_site) == [
       "1: accepted tom",
       "  typed as ｔｏｍ",
@@ -1037,7 +1031,7 @@ test "a refusal calls a newcomer by the plain spelling, and a member as listed" 
 }
 
 test "a request is refused if either of its spellings would be" with scenarios {
-  with_members("sarn\nfred\n", () => {
+  with_files(long_s_table, existing: "sarn\nfred\n", guarded: admin_and_staff, () => {
     only_plain: List<Text> = ["ſam", "staﬃ", "דן™", "ﬁ".repeat(33)]
     only_typed: List<Text> = ["ſred", "staſſ", "ｅ\u{301}".repeat(33)]
     lines = output_for(as_file(only_plain + only_typed), plain_site)
@@ -1046,7 +1040,7 @@ test "a request is refused if either of its spellings would be" with scenarios {
 }
 
 test "only the plain spelling is held" with scenarios {
-  with_members("", () => {
+  with_files(long_s_table, guarded: admin_and_staff, () => {
     expect output_for("ſam\nfam", plain_site)
       == ["1: accepted sam", "  typed as ſam", "2: accepted fam"]
   })
@@ -1054,13 +1048,13 @@ test "only the plain spelling is held" with scenarios {
 
 test "canonically equivalent requests have one plain spelling" with scenarios {
   request = each("\u{1e9b}", "ſ\u{307}")
-  with_members("", () => {
+  with_files(long_s_table, guarded: admin_and_staff, () => {
     expect output_for(request, plain_site) == ["1: accepted \u{1e9b}"]
   })
 }
 
 test "a refusal shows the request as typed, and offers plain spellings" with scenarios {
-  with_members("bo\n", () => {
+  with_files(long_s_table, existing: "bo\n", guarded: admin_and_staff, () => {
     expect output_for("𝐛𝐨\nａｌ\u{200b}\nｊｏ_admin\n", plain_site) == [
       "1: refused 𝐛𝐨",
       "  looks like the existing name bo",
@@ -1078,7 +1072,7 @@ test "a refusal shows the request as typed, and offers plain spellings" with sce
 }
 
 test "a fault of the plain spelling is placed in the request" with scenarios {
-  with_members("sarn\n", () => {
+  with_files(long_s_table, existing: "sarn\n", guarded: admin_and_staff, () => {
     expect output_for("ſam\nﬁ_staﬃ\nＺｏｅ\u{308}_staﬃ\nדן™ד™", plain_site) == [
       "1: refused ſam",
       "  looks like the existing name sarn",
@@ -1102,14 +1096,14 @@ test "a fault of the plain spelling is placed in the request" with scenarios {
 }
 
 test "a plain spelling's clash is named even if the request has a flaw" with scenarios {
-  with_members("sarn\n", () => {
+  with_files(long_s_table, existing: "sarn\n", guarded: admin_and_staff, () => {
     expect output_for("ſam\u{200b}", plain_site)[1] == "  looks like the existing name sarn"
   })
 }
 
 test "a plain spelling may have 64 characters" with scenarios {
   (typed, longest) = ("ﬁ".repeat(32), "fi".repeat(32))
-  with_members(each("", "\u{ad}\n"), () => {
+  with_files(long_s_table, existing: each("", "\u{ad}\n"), guarded: admin_and_staff, () => {
     expect output_for("{typed}\n{typed}x", plain_site) == [
       "1: accepted {longest}",
       "  typed as {typed}",
@@ -1122,7 +1116,7 @@ test "a plain spelling may have 64 characters" with scenarios {
 
 test "a request's clash is named even if its plain spelling is too long" with scenarios {
   (typed, member) = ("ﬁ".repeat(33), "fi".repeat(33))
-  with_members(member, () => {
+  with_files(long_s_table, existing: member, guarded: admin_and_staff, () => {
     expect output_for(typed, plain_site)[..2]
       == ["1: refused {typed}", "  looks like the existing name {member}"]
   })
@@ -1130,7 +1124,8 @@ test "a request's clash is named even if its plain spelling is too long" with sc
 
 test "a plain spelling that's too long isn't compared with any name" with scenarios {
   typed = "ﬁ".repeat(33)
-  with_members(each("\u{ad}", "fi".repeat(33) + "sarn"), () => {
+  member = each("\u{ad}", "fi".repeat(33) + "sarn")
+  with_files(long_s_table, existing: member, guarded: admin_and_staff, () => {
     lines = output_for("{typed}ſam\u{200b}", plain_site)
     expect lines[..lines.size - 1]
       == ["1: refused {typed}ſam<U+200B>", "  at 37, invisible character: U+200B ZERO WIDTH SPACE"]
@@ -1147,7 +1142,7 @@ test "a site with --plain matches the model, in any spelling" with scenarios {
 
   // The last seed has an empty request.
   drawn = plain_site_for(u64(each(List.filled_by(40, seed => seed) + [181])))
-  with_tool(() => {
+  with_sample_site(() => {
     reports = reports_for(drawn)
     var taken = drawn.reserved.map(word => ("reserved word", word))
       + drawn.existing.map(member => ("existing name", member))
@@ -1194,7 +1189,7 @@ fn expect_refusal(lines: [Text], typed: Str, clashes: [Text], drawn: Site) {
 test "with --plain, alternatives are plain, and are accepted just as printed" with scenarios {
   set_time_limit(120s)
   drawn = plain_site_for(u64(each(0..20)))
-  with_tool(() => {
+  with_sample_site(() => {
     refusals = reports_for(drawn).filter(lines => lines[0].contains("refused"))
     offers = refusals.filter_map(lines => lines[lines.size - 1].strip_prefix("  free: "))
     expect offers.size == refusals.size or drawn.has_fault("user")
