@@ -5,12 +5,12 @@ import ./helpers
 import ./model { Site, Spot }
 
 // The command lines, each of which adds to the one before.
-const site = "--table table --existing existing --reserved reserved"
-const guarded_site = "{site} --guarded guarded"
-const full_site = "{guarded_site} --innocent innocent"
+pub const site = "--table table --existing existing --reserved reserved"
+pub const guarded_site = "{site} --guarded guarded"
+pub const full_site = "{guarded_site} --innocent innocent"
 
 // The files that aren't given are empty.
-fn with_files(
+pub fn with_files(
   table: Str = "",
   existing: Str = "",
   reserved: Str = "",
@@ -28,19 +28,27 @@ fn with_files(
   })
 }
 
-fn with_sample_site(scene: fn()) {
+pub fn with_sample_site(scene: fn()) {
   with_files(helpers.sample_table, existing: "paypal\n\nBill\nJosé\n", reserved: "admin\n", scene)
 }
 
-fn output_for(requests: [u8], options: Str = site) -> List<Text> {
+pub fn output_for(requests: [u8], options: Str = site) -> List<Text> {
   outcome = run_command(options, input: requests)
   expect outcome.exit_code == 0 and outcome.stderr == ""
   outcome.stdout.lines().map(line => "{line}")
 }
 
-fn headlines_for(requests: [u8]) -> List<Text> {
+pub fn headlines_for(requests: [u8]) -> List<Text> {
   output_for(requests).filter(line => not line.starts_with(" "))
 }
+
+pub fn stopped_by(message: Str) -> CommandResult {
+  CommandResult { exit_code: 2, stderr: "lookalike: {message}\n" }
+}
+
+pub fn as_file(lines: [Text]) -> Text { lines.map(line => "{line}\n").join("") }
+
+pub const too_long = "  the name is longer than 64 characters"
 
 test "each line gets a verdict" with scenarios {
   with_sample_site(() => {
@@ -104,10 +112,6 @@ test "a damaged request doesn't hold up the queue" with scenarios {
   })
 }
 
-fn stopped_by(message: Str) -> CommandResult {
-  CommandResult { exit_code: 2, stderr: "lookalike: {message}\n" }
-}
-
 test "a fault in the site's files stops the run before any verdict" with scenarios {
   with_sample_site(() => {
     expect run_command("{site} x") == stopped_by("\"x\": no such file or folder")
@@ -154,6 +158,14 @@ test "Unicode's list of confusables isn't taken for a table" with scenarios {
     expect run_command(site, input: "p\u{430}ypal\n") == stopped_by(
       "table: line 3: a code needs U+ in front, and the digits 1111 are written 111U+0031"
     )
+  })
+}
+
+test "a fault in the guarded names or the innocent words stops the run" with scenarios {
+  file = each("guarded", "innocent")
+  with_sample_site(() => {
+    write_file(file, concat(["a\n", [0xff]]))
+    expect run_command(full_site, input: "b") == stopped_by("{file}: line 2: it isn't UTF-8")
   })
 }
 
@@ -217,38 +229,26 @@ test "a table may pair digits and semicolons, and a request may have a NUL" with
   })
 }
 
-test "a second file for one option isn't allowed to replace the first" with scenarios {
-  option = each("--table", "--existing", "--reserved")
+test "no option that the help lists can be given twice, though a file may be named like one"
+    with scenarios {
   with_sample_site(() => {
     write_file("more", "")
-    outcome = run_command("{site} {option} more", input: "p\u{430}ypal\nadmin")
-    expect outcome.exit_code == 2 and outcome.stdout == ""
-    expect outcome.stderr.contains("{option} was given twice")
-  })
-}
-
-test "--plain can't be given twice" with scenarios {
-  with_sample_site(() => {
-    outcome = run_command("{site} --plain --plain", input: "anna\n")
-    expect outcome.exit_code == 2 and outcome.stdout == ""
-    expect outcome.stderr.contains("--plain was given twice")
-
-    write_file("--plain", "anna\n")
-    expect output_for("", "{site} --plain -- --plain") == ["1: accepted anna"]
-  })
-}
-
-test "no option that the help lists can be given twice" with scenarios {
-  with_sample_site(() => {
     listed = run_command("--help").stdout.lines().filter(line => line.starts_with("  --"))
     expect listed.size >= 6
     for line in listed {
       [option, next, ..] = line.words().list() else panic("an option has no help")
-      use = if next is "FILE" | "PATH" { "{option} table" } else { "{option}" }
-      others = if site.contains(option) { site } else { "{site} {use}" }
-      outcome = run_command("{use} {others}", input: "anna\n")
-      expect outcome == stopped_by("{option} was given twice (see --help)")
+      takes_file = next is "FILE" | "PATH"
+      use = if takes_file { "{option} table" } else { "{option}" }
+      other_use = if takes_file { "{option} more" } else { "{option}" }
+      once = if site.contains(option) { site } else { "{site} {use}" }
+      for twice in ["{use} {once}", "{once} {other_use}"] {
+        expect run_command(twice, input: "anna\n")
+          == stopped_by("{option} was given twice (see --help)")
+      }
     }
+
+    write_file("--plain", "anna\n")
+    expect output_for("", "{site} --plain -- --plain") == ["1: accepted anna"]
   })
 }
 
@@ -364,8 +364,6 @@ test "a character that runs the other way is a flaw, and may be a disguise too" 
   })
 }
 
-const too_long = "  the name is longer than 64 characters"
-
 test "a request may have 64 characters, counted in normal form C" with scenarios {
   (longest, stem) = ("é".repeat(64), "é".repeat(63))
   queue = ["e\u{301}".repeat(64), longest, "b".repeat(65), "e\u{301}".repeat(65)]
@@ -440,8 +438,6 @@ test "verdicts match a simple model" (members: List<Spelling>, requests: List<Sp
     expect headlines_for(queue_of(requests)).map(line => line.contains("accepted")) == expected
   })
 }
-
-fn as_file(lines: [Text]) -> Text { lines.map(line => "{line}\n").join("") }
 
 // Returns the lines that are printed for each request.
 fn reports_for(drawn: Site) -> List<List<Text>> {
@@ -684,242 +680,6 @@ test "an entry of one character means the same in either spelling" with scenario
   })
 }
 
-const small_table = "l I 1 |\nO 0\nm rn\nd cl\na \u{430}\n- U+2013\n"
-
-test "a name that holds a guarded one is refused, and holds nothing itself" with scenarios {
-  with_files(small_table, guarded: "admin\n", () => {
-    lines = output_for("site_admin\nsite_admin\nadmire", guarded_site)
-    expect lines.filter(line => not line.contains("free:")) == [
-      "1: refused site_admin",
-      "  at 6 to 10, reads as the guarded name admin",
-      "2: refused site_admin",
-      "  at 6 to 10, reads as the guarded name admin",
-      "3: accepted admire",
-    ]
-  })
-}
-
-test "a guarded name is printed in normal form C, with its flaws by code" with scenarios {
-  with_files(small_table, guarded: "Zoe\u{308} B\u{1b}\r\n", () => {
-    expect output_for("xZoëB", guarded_site)[1]
-      == "  at 2 to 5, reads as the guarded name Zoë<U+0020>B<U+001B>"
-  })
-}
-
-test "a request that's too long isn't searched" with scenarios {
-  with_files(small_table, guarded: "admin\n", () => {
-    expect output_for("admin".repeat(13), guarded_site)
-      == ["1: refused", too_long, "  free: user user2 user3"]
-  })
-}
-
-test "a guarded name with nothing to guard stops the run before any verdict" with scenarios {
-  with_files(small_table, guarded: "admin\n\n_-_\n", () => {
-    expect run_command(guarded_site, input: "anna\n") == stopped_by(
-      "guarded: line 3: a guarded name needs something visible besides separators and marks"
-    )
-  })
-}
-
-test "guarded names are found inside longer ones" with scenarios {
-  with_files(small_table, guarded: "admin\nsupport\nlead\n", () => {
-    queue = "site_adrnin\nsupp0rt_24\n[\u{430}dmin]anna\nanna\nadmire\ndeadline\nteam1ead\n"
-    expect output_for(queue, guarded_site) == [
-      "1: refused site_adrnin",
-      "  at 6 to 11, reads as the guarded name admin",
-      "  at 8, passes for m: U+0072 LATIN SMALL LETTER R, U+006E LATIN SMALL LETTER N",
-      "  free: site site2 site3",
-      "2: refused supp0rt_24",
-      "  at 1 to 7, reads as the guarded name support",
-      "  at 5, passes for o: U+0030 DIGIT ZERO",
-      "  free: user user2 user3",
-      "3: refused [\u{430}dmin]anna",
-      "  at 2 to 6, reads as the guarded name admin",
-      "  at 2, passes for a: U+0430 CYRILLIC SMALL LETTER A",
-      "  free: anna2 anna3 anna4",
-      "4: accepted anna",
-      "5: accepted admire",
-      "6: accepted deadline",
-      "7: refused team1ead",
-      "  at 5 to 8, reads as the guarded name lead",
-      "  at 5, passes for l: U+0031 DIGIT ONE",
-      "  free: team team2 team3",
-    ]
-  })
-}
-
-test "separators and marks don't hide a guarded name" with scenarios {
-  with_files(small_table, guarded: "admin\nhelp-desk\nZoe\u{308}\n", () => {
-    queue = "a.d.m.i.n\nthe_ádmin\nad\u{2013}m|n\nmyhelpdesk\nreal_Zoe\nad|min\n"
-    expect output_for(queue, guarded_site) == [
-      "1: refused a.d.m.i.n",
-      "  at 1 to 9, reads as the guarded name admin",
-      "  free: user user2 user3",
-      "2: refused the_ádmin",
-      "  at 5 to 9, reads as the guarded name admin",
-      "  at 5, passes for a: U+00E1 LATIN SMALL LETTER A WITH ACUTE",
-      "  free: the the2 the3",
-      "3: refused ad\u{2013}m|n",
-      "  at 1 to 6, reads as the guarded name admin",
-      "  at 5, passes for i: U+007C VERTICAL LINE",
-      "  free: user user2 user3",
-      "4: refused myhelpdesk",
-      "  at 3 to 10, reads as the guarded name help-desk",
-      "  free: my my2 my3",
-      "5: refused real_Zoe",
-      "  at 6 to 8, reads as the guarded name Zoë",
-      "  at 8, passes for ë: U+0065 LATIN SMALL LETTER E",
-      "  free: real real2 real3",
-      "6: accepted ad|min",
-    ]
-  })
-}
-
-test "a half-width voicing mark doesn't hide a guarded name" with scenarios {
-  with_files(small_table, guarded: "アドミン\nサポート\n", () => {
-    expect output_for("ｱ_ﾄﾞﾐﾝ\njo_ｻ_ﾎﾟｰﾄ\nﾄﾞﾗｺﾞﾝ\nﾄﾗｺﾝ\n", guarded_site) == [
-      "1: refused ｱ_ﾄﾞﾐﾝ",
-      "  at 1 to 6, reads as the guarded name アドミン",
-      "  at 1, passes for ア: U+FF71 HALFWIDTH KATAKANA LETTER A",
-      "  at 3, passes for ド: U+FF84 HALFWIDTH KATAKANA LETTER TO, "
-        + "U+FF9E HALFWIDTH KATAKANA VOICED SOUND MARK",
-      "  at 5, passes for ミ: U+FF90 HALFWIDTH KATAKANA LETTER MI",
-      "  at 6, passes for ン: U+FF9D HALFWIDTH KATAKANA LETTER N",
-      "  free: user user2 user3",
-      "2: refused jo_ｻ_ﾎﾟｰﾄ",
-      "  at 4 to 9, reads as the guarded name サポート",
-      "  at 4, passes for サ: U+FF7B HALFWIDTH KATAKANA LETTER SA",
-      "  at 6, passes for ポ: U+FF8E HALFWIDTH KATAKANA LETTER HO, "
-        + "U+FF9F HALFWIDTH KATAKANA SEMI-VOICED SOUND MARK",
-      "  at 8, passes for ー: U+FF70 HALFWIDTH KATAKANA-HIRAGANA PROLONGED SOUND MARK",
-      "  at 9, passes for ト: U+FF84 HALFWIDTH KATAKANA LETTER TO",
-      "  free: jo jo2 jo3",
-      "3: accepted ﾄﾞﾗｺﾞﾝ",
-      "4: accepted ﾄﾗｺﾝ",
-    ]
-  })
-}
-
-test "a free-standing accent doesn't hide a guarded name" with scenarios {
-  with_files("i U+02DB\n", guarded: "Renée\nadmin\n", () => {
-    expect output_for("R.ene´e\njo_a´dmin\na.dm˛n\nO´Neil\n", guarded_site) == [
-      "1: refused R.ene´e",
-      "  at 1 to 7, reads as the guarded name Renée",
-      "  at 5, passes for é: U+0065 LATIN SMALL LETTER E, U+00B4 ACUTE ACCENT",
-      "  free: user user2 user3",
-      "2: refused jo_a´dmin",
-      "  at 4 to 9, reads as the guarded name admin",
-      "  at 4, passes for a: U+0061 LATIN SMALL LETTER A, U+00B4 ACUTE ACCENT",
-      "  free: jo jo2 jo3",
-      "3: refused a.dm˛n",
-      "  at 1 to 6, reads as the guarded name admin",
-      "  at 5, passes for i: U+02DB OGONEK",
-      "  free: user user2 user3",
-      "4: accepted O´Neil",
-    ]
-  })
-}
-
-test "innocent words excuse only what's inside them" with scenarios {
-  innocent = "badminton\nadmin\n"
-  with_files(small_table, existing: "badminton\n", guarded: "admin\n", innocent: innocent, () => {
-    queue = "badrninton\nBadminton_fan\nbadminton_admin\nbadminton\nbad_minton7\nadmin\n"
-    expect output_for(queue, full_site) == [
-      "1: refused badrninton",
-      "  looks like the existing name badminton",
-      "  at 4, passes for m: U+0072 LATIN SMALL LETTER R, U+006E LATIN SMALL LETTER N",
-      "  at 2 to 7, reads as the guarded name admin",
-      "  at 4, passes for m: U+0072 LATIN SMALL LETTER R, U+006E LATIN SMALL LETTER N",
-      "  free: bton bton2 bton3",
-      "2: accepted Badminton_fan",
-      "3: refused badminton_admin",
-      "  at 11 to 15, reads as the guarded name admin",
-      "  free: badminton2 badminton3 badminton4",
-      "4: refused badminton",
-      "  looks like the existing name badminton",
-      "  free: badminton2 badminton3 badminton4",
-      "5: refused bad_minton7",
-      "  at 2 to 7, reads as the guarded name admin",
-      "  free: bton7 bton72 bton73",
-      "6: refused admin",
-      "  at 1 to 5, reads as the guarded name admin",
-      "  free: user user2 user3",
-    ]
-  })
-}
-
-test "overlapping matches are listed in order" with scenarios {
-  with_files(small_table, guarded: "team\nroot_team\nroot\nr00t\n", () => {
-    queue = "rootteam_jo\nrooteam\nteteamam\nr00t_jo\n"
-    expect output_for(queue, guarded_site) == [
-      "1: refused rootteam_jo",
-      "  at 1 to 4, reads as the guarded name root",
-      "  at 1 to 8, reads as the guarded name root_team",
-      "  at 5 to 8, reads as the guarded name team",
-      "  free: jo jo2 jo3",
-      "2: refused rooteam",
-      "  at 1 to 4, reads as the guarded name root",
-      "  at 4 to 7, reads as the guarded name team",
-      "  free: user user2 user3",
-      "3: refused teteamam",
-      "  at 3 to 6, reads as the guarded name team",
-      "  free: user user2 user3",
-      "4: refused r00t_jo",
-      "  at 1 to 4, reads as the guarded name root",
-      "  at 2, passes for o: U+0030 DIGIT ZERO",
-      "  at 3, passes for o: U+0030 DIGIT ZERO",
-      "  free: jo jo2 jo3",
-    ]
-  })
-}
-
-test "matches come after a clash and before the flaws" with scenarios {
-  with_files(small_table, existing: "admin_bob\n", reserved: "help\n", guarded: "admin\n", () => {
-    queue = "admin_b0b\u{200b}\nx_ad\u{200b}min\nad\u{5d3}min\nhelp2\n"
-    expect output_for(queue, guarded_site) == [
-      "1: refused admin_b0b<U+200B>",
-      "  looks like the existing name admin_bob",
-      "  at 8, passes for o: U+0030 DIGIT ZERO",
-      "  at 1 to 5, reads as the guarded name admin",
-      "  at 10, invisible character: U+200B ZERO WIDTH SPACE",
-      "  free: b0b b0b2 b0b3",
-      "2: refused x_ad<U+200B>min",
-      "  at 3 to 8, reads as the guarded name admin",
-      "  at 5, invisible character: U+200B ZERO WIDTH SPACE",
-      "  free: x x2 x3",
-      "3: refused ad<U+05D3>min",
-      "  at 3, may be drawn out of order: U+05D3 HEBREW LETTER DALET",
-      "  free: user user2 user3",
-      "4: accepted help2",
-    ]
-  })
-}
-
-test "a split letter only counts inside the run" with scenarios {
-  with_files("N \u{39d}\nv \u{3bd}\n", guarded: "admin\nадмин\n", () => {
-    queue = "admi\u{3bd}_jo\nadmiv_jo\nadmiv_\u{3bd}\nглавный_админ\n"
-    expect output_for(queue, guarded_site) == [
-      "1: refused admi\u{3bd}_jo",
-      "  at 1 to 5, reads as the guarded name admin",
-      "  at 5, passes for n: U+03BD GREEK SMALL LETTER NU",
-      "  free: jo jo2 jo3",
-      "2: accepted admiv_jo",
-      "3: accepted admiv_\u{3bd}",
-      "4: refused главный_админ",
-      "  at 9 to 13, reads as the guarded name админ",
-      "  free: главный главный2 главный3",
-    ]
-  })
-}
-
-test "a fault in the guarded names or the innocent words stops the run" with scenarios {
-  file = each("guarded", "innocent")
-  with_files(small_table, () => {
-    write_file(file, concat(["a\n", [0xff]]))
-    expect run_command(full_site, input: "b") == stopped_by("{file}: line 2: it isn't UTF-8")
-  })
-}
-
 test "a site with guarded names matches the model, in any spelling" with scenarios {
   set_time_limit(120s)
 
@@ -967,168 +727,6 @@ fn expect_guarded_model(drawn: Site) {
     }
 
     expect reports_for(respelled) == reports
-  })
-}
-
-const plain_site = "{guarded_site} --plain"
-
-const long_s_table = "m rn\nf ſ\n"
-const admin_and_staff = "admin\nstaff\n"
-
-test "with --plain, a newcomer gets the plain spelling" with scenarios {
-  with_files(long_s_table, guarded: admin_and_staff, () => {
-    expect output_for("ｔａｒｏ\n𝓛𝓾𝓷𝓪\nﬁona_x²\nanna\n", plain_site) == [
-      "1: accepted taro",
-      "  typed as ｔａｒｏ",
-      "2: accepted Luna",
-      "  typed as 𝓛𝓾𝓷𝓪",
-      "3: accepted fiona_x2",
-      "  typed as ﬁona_x²",
-      "4: accepted anna",
-    ]
-
-    expect output_for("Дмитрий\nน้ำ\nﾀﾛｳ１\nＪｏｓｅ\u{301}\nZoe\u{308}\n", plain_site) == [
-      "1: accepted Дмитрий",
-      "2: accepted น้ำ",
-      "3: accepted ﾀﾛｳ1",
-      "  typed as ﾀﾛｳ１",
-      "4: accepted José",
-      "  typed as Ｊｏｓｅ\u{301}",
-      "5: accepted Zoë",
-    ]
-  })
-}
-
-test "without --plain, nothing is respelled" with scenarios {
-  with_files(long_s_table, guarded: admin_and_staff, () => {
-    expect output_for("ｔａｒｏ\nｔａｒｏ\n") == [
-      "1: accepted ｔａｒｏ",
-      "2: refused ｔａｒｏ",
-      "  looks like the newly accepted name ｔａｒｏ",
-      "  free: ｔａｒｏ2 ｔａｒｏ3 ｔａｒｏ4",
-    ]
-  })
-}
-
-test "a refusal calls a newcomer by the plain spelling, and a member as listed" with scenarios {
-  with_files(long_s_table, existing: "ｂo\n", guarded: admin_and_staff, () => {
-    expect output_for("ｔｏｍ\ntorn\ntom\nbo\n", plain_site) == [
-      "1: accepted tom",
-      "  typed as ｔｏｍ",
-      "2: refused torn",
-      "  looks like the newly accepted name tom",
-      "  at 3, passes for m: U+0072 LATIN SMALL LETTER R, U+006E LATIN SMALL LETTER N",
-      "  free: torn2 torn3 torn4",
-      "3: refused tom",
-      "  looks like the newly accepted name tom",
-      "  free: tom2 tom3 tom4",
-      "4: refused bo",
-      "  looks like the existing name ｂo",
-      "  at 1, passes for ｂ: U+0062 LATIN SMALL LETTER B",
-      "  free: bo2 bo3 bo4",
-    ]
-  })
-}
-
-test "a request is refused if either of its spellings would be" with scenarios {
-  with_files(long_s_table, existing: "sarn\nfred\n", guarded: admin_and_staff, () => {
-    only_plain: List<Text> = ["ſam", "staﬃ", "דן™", "ﬁ".repeat(33)]
-    only_typed: List<Text> = ["ſred", "staſſ", "ｅ\u{301}".repeat(33)]
-    lines = output_for(as_file(only_plain + only_typed), plain_site)
-    expect lines.count(line => line.contains(": refused")) == 7
-  })
-}
-
-test "only the plain spelling is held" with scenarios {
-  with_files(long_s_table, guarded: admin_and_staff, () => {
-    expect output_for("ſam\nfam", plain_site)
-      == ["1: accepted sam", "  typed as ſam", "2: accepted fam"]
-  })
-}
-
-test "canonically equivalent requests have one plain spelling" with scenarios {
-  request = each("\u{1e9b}", "ſ\u{307}")
-  with_files(long_s_table, guarded: admin_and_staff, () => {
-    expect output_for(request, plain_site) == ["1: accepted \u{1e9b}"]
-  })
-}
-
-test "a refusal shows the request as typed, and offers plain spellings" with scenarios {
-  with_files(long_s_table, existing: "bo\n", guarded: admin_and_staff, () => {
-    expect output_for("𝐛𝐨\nａｌ\u{200b}\nｊｏ_admin\n", plain_site) == [
-      "1: refused 𝐛𝐨",
-      "  looks like the existing name bo",
-      "  at 1, passes for b: U+1D41B MATHEMATICAL BOLD SMALL B",
-      "  at 2, passes for o: U+1D428 MATHEMATICAL BOLD SMALL O",
-      "  free: bo2 bo3 bo4",
-      "2: refused ａｌ<U+200B>",
-      "  at 3, invisible character: U+200B ZERO WIDTH SPACE",
-      "  free: al al2 al3",
-      "3: refused ｊｏ_admin",
-      "  at 4 to 8, reads as the guarded name admin",
-      "  free: jo jo2 jo3",
-    ]
-  })
-}
-
-test "a fault of the plain spelling is placed in the request" with scenarios {
-  with_files(long_s_table, existing: "sarn\n", guarded: admin_and_staff, () => {
-    expect output_for("ſam\nﬁ_staﬃ\nＺｏｅ\u{308}_staﬃ\nדן™ד™", plain_site) == [
-      "1: refused ſam",
-      "  looks like the existing name sarn",
-      "  at 1, passes for s: U+017F LATIN SMALL LETTER LONG S",
-      "  at 3, passes for rn: U+006D LATIN SMALL LETTER M",
-      "  free: sarn2 sarn3 sarn4",
-      "2: refused ﬁ_staﬃ",
-      "  at 3 to 6, reads as the guarded name staff",
-      "  at 6, passes for ff: U+FB03 LATIN SMALL LIGATURE FFI",
-      "  free: fi fi2 fi3",
-      "3: refused Ｚｏｅ\u{308}_staﬃ",
-      "  at 6 to 9, reads as the guarded name staff",
-      "  at 9, passes for ff: U+FB03 LATIN SMALL LIGATURE FFI",
-      "  free: Zoë Zoë2 Zoë3",
-      "4: refused דן<U+2122>ד<U+2122>",
-      "  at 3, may be drawn out of order: U+2122 TRADE MARK SIGN",
-      "  at 5, may be drawn out of order: U+2122 TRADE MARK SIGN",
-      "  free: דןד דןד2 דןד3",
-    ]
-  })
-}
-
-test "a plain spelling's clash is named even if the request has a flaw" with scenarios {
-  with_files(long_s_table, existing: "sarn\n", guarded: admin_and_staff, () => {
-    expect output_for("ſam\u{200b}", plain_site)[1] == "  looks like the existing name sarn"
-  })
-}
-
-test "a plain spelling may have 64 characters" with scenarios {
-  (typed, longest) = ("ﬁ".repeat(32), "fi".repeat(32))
-  with_files(long_s_table, existing: each("", "\u{ad}\n"), guarded: admin_and_staff, () => {
-    expect output_for("{typed}\n{typed}x", plain_site) == [
-      "1: accepted {longest}",
-      "  typed as {typed}",
-      "2: refused",
-      too_long,
-      "  free: user user2 user3",
-    ]
-  })
-}
-
-test "a request's clash is named even if its plain spelling is too long" with scenarios {
-  (typed, member) = ("ﬁ".repeat(33), "fi".repeat(33))
-  with_files(long_s_table, existing: member, guarded: admin_and_staff, () => {
-    expect output_for(typed, plain_site)[..2]
-      == ["1: refused {typed}", "  looks like the existing name {member}"]
-  })
-}
-
-test "a plain spelling that's too long isn't compared with any name" with scenarios {
-  typed = "ﬁ".repeat(33)
-  member = each("\u{ad}", "fi".repeat(33) + "sarn")
-  with_files(long_s_table, existing: member, guarded: admin_and_staff, () => {
-    lines = output_for("{typed}ſam\u{200b}", plain_site)
-    expect lines[..lines.size - 1]
-      == ["1: refused {typed}ſam<U+200B>", "  at 37, invisible character: U+200B ZERO WIDTH SPACE"]
   })
 }
 
