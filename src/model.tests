@@ -279,3 +279,40 @@ pub fn Site.matches_in(self, name: Str) -> List<Text> {
     "  at {run.first} to {run.last}, reads as the guarded name {shown(guarded)}"
   })
 }
+
+// A name that's taken, with what a refusal calls it.
+pub data Holder { label: Text, name: Text }
+
+pub fn Holder.line(self) -> Text { "  looks like the {@label} {shown(@name)}" }
+
+// `given` is the name that the newcomer would get. A refusal may name any of the `clashes`.
+pub data Decision { typed: Text, given: Text, clashes: List<Holder>, is_accepted: Bool }
+
+// `taken` is as it is after the last request.
+pub data Batch { decisions: List<Decision>, taken: List<Holder> }
+
+pub fn Site.decide(self) -> Batch {
+  var taken = @reserved.map(word => Holder { label: "reserved word", name: word })
+    + @existing.map(member => Holder { label: "existing name", name: member })
+  var decisions = List<Decision>()
+  for request in @queue {
+    typed = unicode.nfc(request)
+    given = if @is_plain { plain_spelling(request) } else { typed }
+    var clashes = @clashes_of(typed, taken)
+    if clashes.is_empty() { clashes = @clashes_of(given, taken) }
+
+    is_accepted =
+      clashes.is_empty() and not @has_fault(typed) and (given == typed or not @has_fault(given))
+    if is_accepted {
+      taken.push(Holder { label: "newly accepted name", name: given })
+    }
+
+    decisions.push(Decision { typed, given, clashes, is_accepted })
+  }
+
+  Batch { decisions, taken }
+}
+
+pub fn Site.clashes_of(self, name: Str, taken: [Holder]) -> List<Holder> {
+  taken.filter(holder => @are_alike(holder.name, name))
+}

@@ -1,6 +1,6 @@
 // What the command does with --guarded and --innocent.
 import server/scenarios { run_command }
-import /src/main { full_site, guarded_site, output_for, site, stopped_by, too_long, with_files }
+import /src/main { full_site, guarded_site, output_for, stopped_by, too_long, with_files }
 
 const small_table = "l I 1 |\nO 0\nm rn\nd cl\na \u{430}\n- U+2013\n"
 

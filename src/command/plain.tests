@@ -3,7 +3,6 @@ import server/scenarios
 import /src/main { as_file, guarded_site, output_for, too_long, with_files }
 
 const plain_site = "{guarded_site} --plain"
-
 const long_s_table = "m rn\nf ſ\n"
 const admin_and_staff = "admin\nstaff\n"
 
