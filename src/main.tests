@@ -60,6 +60,25 @@ test "each line gets a verdict" with scenarios {
   })
 }
 
+test "with CR LF, a blank line is still a request, and still no member" with scenarios {
+  with_files("m rn\r\n", existing: "\r\nbo\r\n", reserved: "admin\r\n", () => {
+    write_file("queue", "adrnin\r\n\r\nadmin2\r\nbo\r\n")
+    expect output_for("", "{site} queue") == [
+      "1: refused adrnin",
+      "  looks like the reserved word admin",
+      "  at 3, passes for m: U+0072 LATIN SMALL LETTER R, U+006E LATIN SMALL LETTER N",
+      "  free: adrnin4 adrnin5 adrnin6",
+      "2: refused",
+      "  the name is empty",
+      "  free: user user2 user3",
+      "3: accepted admin2",
+      "4: refused bo",
+      "  looks like the existing name bo",
+      "  free: bo2 bo3 bo4",
+    ]
+  })
+}
+
 test "a blank line among the existing names isn't a member" with scenarios {
   with_sample_site(() => {
     expect output_for(" ") == [
@@ -221,5 +240,20 @@ test "a table that may miss lookalikes gets a warning" with scenarios {
     write_file("table", each("aba bab\n", "aba Ж\nbab ж\n"))  // The second only joins them by case.
     outcome = run_command(site, input: "b")
     expect outcome.stdout == "1: accepted b\n" and outcome.stderr.contains("may be missed")
+  })
+}
+
+test "such a table's lookalikes are still caught where they don't overlap" with scenarios {
+  (a, b) = ("U+0061 LATIN SMALL LETTER A", "U+0062 LATIN SMALL LETTER B")
+  with_files("aba bab\n", existing: "xaba\n", () => {
+    outcome = run_command(site, input: "xbab\nanna\n")
+    expect outcome.exit_code == 0 and outcome.stderr.contains("overlap")
+    expect outcome.stdout == as_file([
+      "1: refused xbab",
+      "  looks like the existing name xaba",
+      "  at 2, passes for aba: {b}, {a}, {b}",
+      "  free: xbab2 xbab3 xbab4",
+      "2: accepted anna",
+    ])
   })
 }

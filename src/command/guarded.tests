@@ -39,6 +39,26 @@ test "a guarded name with nothing to guard stops the run before any verdict" wit
   })
 }
 
+test "so does one that's only a free-standing accent" with scenarios {
+  with_files("m rn\n", guarded: "admin\n´\n", () => {
+    expect run_command(guarded_site, input: "anna\n") == stopped_by(
+      "guarded: line 2: a guarded name needs something visible besides separators and marks"
+    )
+  })
+}
+
+test "there are no alternatives if they'd have to be built on a guarded name" with scenarios {
+  with_files("m rn\n", guarded: "user\n", () => {
+    expect output_for("user_1\nuser_jo\n", guarded_site) == [
+      "1: refused user_1",
+      "  at 1 to 4, reads as the guarded name user",
+      "2: refused user_jo",
+      "  at 1 to 4, reads as the guarded name user",
+      "  free: jo jo2 jo3",
+    ]
+  })
+}
+
 test "guarded names are found inside longer ones" with scenarios {
   with_files(small_table, guarded: "admin\nsupport\nlead\n", () => {
     queue = "site_adrnin\nsupp0rt_24\n[\u{430}dmin]anna\nanna\nadmire\ndeadline\nteam1ead\n"
@@ -93,6 +113,13 @@ test "separators and marks don't hide a guarded name" with scenarios {
   })
 }
 
+test "separators that pass for a letter make a match, and aren't pointed out" with scenarios {
+  with_files("o ()\n", guarded: "mod\n", () => {
+    expect output_for("jo_m()d\n", guarded_site)
+      == ["1: refused jo_m()d", "  at 4 to 7, reads as the guarded name mod", "  free: jo jo2 jo3"]
+  })
+}
+
 test "a half-width voicing mark doesn't hide a guarded name" with scenarios {
   with_files(small_table, guarded: "アドミン\nサポート\n", () => {
     expect output_for("ｱ_ﾄﾞﾐﾝ\njo_ｻ_ﾎﾟｰﾄ\nﾄﾞﾗｺﾞﾝ\nﾄﾗｺﾝ\n", guarded_site) == [
@@ -135,6 +162,22 @@ test "a free-standing accent doesn't hide a guarded name" with scenarios {
       "  free: user user2 user3",
       "4: accepted O´Neil",
     ]
+  })
+}
+
+test "a match ends before a final mark in another style, which is left over" with scenarios {
+  with_files(guarded: "ガード\nadmin\n", innocent: "ガード\n", () => {
+    lines = output_for("ﾀﾛｳｶﾞｰﾄﾞ\nadmin´\n", guarded_site)
+    expect lines.filter(line => not line.contains("passes for")) == [
+      "1: refused ﾀﾛｳｶﾞｰﾄﾞ",
+      "  at 4 to 7, reads as the guarded name ガード",
+      "  free: ﾀﾛｳﾞ ﾀﾛｳﾞ2 ﾀﾛｳﾞ3",
+      "2: refused admin´",
+      "  at 1 to 5, reads as the guarded name admin",
+      "  free: user user2 user3",
+    ]
+
+    expect output_for("ｶﾞｰﾄﾞ\n", full_site) == ["1: accepted ｶﾞｰﾄﾞ"]
   })
 }
 

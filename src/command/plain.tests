@@ -126,6 +126,23 @@ test "a fault of the plain spelling is placed in the request" with scenarios {
   })
 }
 
+test "a plain spelling may have a match, be too long or run both ways" with scenarios {
+  with_files("m rn\n", guarded: "staff\n", () => {
+    expect output_for(as_file(["staﬃ", "ﬁ".repeat(33), "דן™"]), plain_site) == [
+      "1: refused staﬃ",
+      "  at 1 to 4, reads as the guarded name staff",
+      "  at 4, passes for ff: U+FB03 LATIN SMALL LIGATURE FFI",
+      "  free: user user2 user3",
+      "2: refused",
+      too_long,
+      "  free: user user2 user3",
+      "3: refused דן<U+2122>",
+      "  at 3, may be drawn out of order: U+2122 TRADE MARK SIGN",
+      "  free: דן דן2 דן3",
+    ]
+  })
+}
+
 test "a plain spelling's clash is named even if the request has a flaw" with scenarios {
   with_files(long_s_table, existing: "sarn\n", guarded: admin_and_staff, () => {
     expect output_for("ſam\u{200b}", plain_site)[1] == "  looks like the existing name sarn"

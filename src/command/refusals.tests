@@ -1,6 +1,6 @@
 // Which requests the command refuses, and what it says of them.
 import server/scenarios { write_file }
-import /src/main { headlines_for, output_for, too_long, with_sample_site }
+import /src/main { headlines_for, output_for, too_long, with_files, with_sample_site }
 
 test "a refusal gives every reason" with scenarios {
   with_sample_site(() => {
@@ -11,6 +11,26 @@ test "a refusal gives every reason" with scenarios {
       "  at 4, invisible character: U+200B ZERO WIDTH SPACE",
       "  at 8, invisible character: U+001B",
       "  free: paypal2 paypal3 paypal4",
+    ]
+  })
+}
+
+test "each kind of flawed accent is named, and so is an unknown character" with scenarios {
+  with_files("m rn\n", () => {
+    expect output_for("René\u{301}\nx\u{301}\u{302}\u{303}\n\u{301}bo\nNguyễn\nal\u{e000}\n") == [
+      "1: refused René<U+0301>",
+      "  at 5, repeated accent: U+0301 COMBINING ACUTE ACCENT",
+      "  free: René René2 René3",
+      "2: refused x\u{301}\u{302}<U+0303>",
+      "  at 4, too many accents on one letter: U+0303 COMBINING TILDE",
+      "  free: x\u{301}\u{302} x\u{301}\u{302}2 x\u{301}\u{302}3",
+      "3: refused <U+0301>bo",
+      "  at 1, accent with nothing to sit on: U+0301 COMBINING ACUTE ACCENT",
+      "  free: bo bo2 bo3",
+      "4: accepted Nguyễn",
+      "5: refused al<U+E000>",
+      "  at 3, character with no known appearance: U+E000",
+      "  free: al al2 al3",
     ]
   })
 }
