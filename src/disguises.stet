@@ -109,7 +109,7 @@ fn next_cut(ours: [Letter], theirs: [Letter], from: Cut, reached: Cut, reducer: 
 
 fn look_alike(one: Str, other: Str, reducer: Reducer) -> Bool {
   one == other
-    or reducer.look(one).is_like(reducer.look(other))
+    or reducer.skeleton(one).is_like(reducer.skeleton(other))
     or folding.fold(one) == folding.fold(other)
 }
 

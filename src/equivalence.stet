@@ -31,8 +31,8 @@ spec fn same_text_gets_same_answers() -> Bool {
         if a == b { x == y }
       }
     })
-    and (every Lookalikes.skeletons(first, a) returned x {
-      every Lookalikes.skeletons(second, b) returned y {
+    and (every Lookalikes.forms(first, a) returned x {
+      every Lookalikes.forms(second, b) returned y {
         if identical(first, second) and a == b { x == y }
       }
     })

@@ -1,5 +1,6 @@
 // Finds the staff's names inside longer ones.
 import ./folding
+import ./forms
 import ./lookalikes { Lookalikes }
 import ./matches { Match, Span }
 import ./names { Name }
@@ -39,10 +40,10 @@ pub fn Guards.read(self, spelling: Str, lookalikes: Lookalikes) -> Reading {
 
 pub fn Guards.guard(edit self, spelling: Str, lookalikes: Lookalikes) {
   reading = @read(spelling, lookalikes)
-  if reading.barest.folded.is_empty() { fail NothingToGuard {} }
+  if reading.barest.forms.folded.is_empty() { fail NothingToGuard {} }
   for name in [reading.whole, reading.bare, reading.barest] {
-    for form in name.forms() { @by_form.get_or_insert(form, Set()).add(@guarded.size) }
-    for outline in outlines.of(name.text, lookalikes) { @guarded_outlines.add(outline) }
+    for key in forms.keys(name.forms) { @by_form.get_or_insert(key, Set()).add(@guarded.size) }
+    @guarded_outlines.add_each(lookalikes.outlines(name.text))
   }
 
   @guarded.push(reading)
@@ -80,15 +81,18 @@ pub fn Guards.find(self, text: Str, lookalikes: Lookalikes) -> List<Match> {
   if found.is_empty() { return [] }
 
   words = runs.resembling(@innocent_outlines, chars, lookalikes)
-  matches.that_count(found, words.filter(run => @innocent.has(run.folded())).map(run => run.span))
+  matches.that_count(
+    found,
+    words.filter(run => @innocent.has(run.forms.folded)).map(run => run.span),
+  )
 }
 
 // Names can only be alike if they share a form.
 fn Guards.candidates_in(self, pieces: [Text], lookalikes: Lookalikes) -> Set<Match> {
   var candidates = Set<Match>()
   for run in runs.resembling(@guarded_outlines, pieces, lookalikes) {
-    for form in run.forms {
-      sharers = @by_form.get(form) else continue
+    for key in forms.keys(run.forms) {
+      sharers = @by_form.get(key) else continue
       for guarded in sharers { candidates.add(Match { span: run.span, guarded }) }
     }
   }

@@ -1,5 +1,7 @@
 // Reduces text to its skeleton, which is the same for all texts that a table says look alike.
 import ./folding
+import ./forms { Draft, Forms, Skeleton }
+import ./outlines
 import ./sequences { Rewriter }
 import ./unicode_data { UnicodeData }
 
@@ -7,19 +9,6 @@ import ./unicode_data { UnicodeData }
 // listed.
 const iota_below = '\u{345}'
 const spacing_iota_below = '\u{37a}'
-
-// A text's skeleton, or the expansion that it's made from, in two orders. `sorted` has its marks in
-// normal order, so that "â¸" is the same as "â" with a cedilla on it. But sorting can put such an
-// accent inside one of the table's sequences, so `in_place` moves nothing from letter to letter.
-// For most texts the two are the same.
-pub data Look { sorted: Text = "", in_place: Text = "" }
-
-pub fn Look.is_like(self, other: Look) -> Bool {
-  @sorted == other.sorted
-    or @sorted == other.in_place
-    or @in_place == other.sorted
-    or @in_place == other.in_place
-}
 
 // A table may *split* a letter, by giving its cases different skeletons. Greek's nu looks like "N"
 // or "v" by its case, but "n" isn't "v". So names that have such a letter get a coarser comparison
@@ -34,7 +23,7 @@ pub fn Lookalikes.of(pairs: [(Text, Text)]) -> Lookalikes {
   var fine = Reducer.of(pairs)
   split = listed_chars(sides(pairs))
     .flat_map(case_pairs)
-    .filter(((one, other)) => fine.skeleton(one) != fine.skeleton(other))
+    .filter(((one, other)) => fine.sorted_skeleton(one) != fine.sorted_skeleton(other))
   var coarse = copy fine
   coarse.join(split)
   fine.join_orders(sides(pairs))
@@ -47,23 +36,30 @@ pub fn Lookalikes.of(pairs: [(Text, Text)]) -> Lookalikes {
   }
 }
 
-// Returns the fine skeleton and the coarse one.
-pub fn Lookalikes.skeletons(self, text: Str) -> (Look, Look) {
-  (fine, coarse) = @expansions(text)
-  (@fine.finish(fine), @coarse.finish(coarse))
-}
+pub fn Lookalikes.forms(self, text: Str) -> Forms<Skeleton> { @finish(@drafts(text)) }
 
-// The first half of the work on each skeleton, which replaces single characters. The two share the
-// folding, which takes the most time.
-pub fn Lookalikes.expansions(self, text: Str) -> (Look, Look) {
+// The two reducers keep the same characters, so they share the folding, which takes the most time.
+pub fn Lookalikes.drafts(self, text: Str) -> Forms<Draft> {
   folded = Folded(text, @fine.kept)
-  (@fine.expand_in_both_orders(folded), @coarse.expand_in_both_orders(folded))
+  Forms { folded: folding.fold(text), fine: @fine.draft(folded), coarse: @coarse.draft(folded) }
 }
 
-// Returns the outline of each skeleton, which is the same in both orders (see outlines.stet).
-pub fn Lookalikes.outlines(self, text: Str) -> (Text, Text) {
+pub fn Lookalikes.finish(self, drafts: Forms<Draft>) -> Forms<Skeleton> {
+  Forms {
+    folded: drafts.folded,
+    fine: @fine.finish(drafts.fine),
+    coarse: @coarse.finish(drafts.coarse),
+  }
+}
+
+// A skeleton's outline is the same in both orders.
+pub fn Lookalikes.outlines(self, text: Str) -> Forms<Text> {
   folded = folding.fold_except(text, @fine.kept)
-  (@fine.outline(folded), @coarse.outline(folded))
+  Forms {
+    folded: outlines.of_folded(folding.fold(text)),
+    fine: @fine.outline(folded),
+    coarse: @coarse.outline(folded),
+  }
 }
 
 // A text that's folded as a whole, and a letter at a time. A letter is a character of normal form D
@@ -134,18 +130,15 @@ fn Reducer.of(pairs: [(Text, Text)]) -> Reducer {
   reducer
 }
 
-pub fn Reducer.look(self, text: Str) -> Look {
-  @finish(@expand_in_both_orders(Folded(text, @kept)))
+pub fn Reducer.skeleton(self, text: Str) -> Skeleton { @finish(@draft(Folded(text, @kept))) }
+
+pub fn Reducer.finish(self, draft: Draft) -> Skeleton {
+  sorted = @skeleton_of_expanded(draft.sorted)
+  if draft.in_place == draft.sorted { return Skeleton { sorted, in_place: sorted } }
+  Skeleton { sorted, in_place: @settle(@sequences.rewrite(draft.in_place)) }
 }
 
-// Turns an expansion into a skeleton.
-pub fn Reducer.finish(self, expanded: Look) -> Look {
-  sorted = @skeleton_of_expanded(expanded.sorted)
-  if expanded.in_place == expanded.sorted { return Look { sorted, in_place: sorted } }
-  Look { sorted, in_place: @settle(@sequences.rewrite(expanded.in_place)) }
-}
-
-fn Reducer.skeleton(self, text: Str) -> Text { @skeleton_of_expanded(@expand(text)) }
+fn Reducer.sorted_skeleton(self, text: Str) -> Text { @skeleton_of_expanded(@expand(text)) }
 
 fn Reducer.skeleton_of_expanded(self, take expanded: Text) -> Text {
   @settle(@sequences.rewrite(@reduce(expanded)))
@@ -182,7 +175,7 @@ fn listed_chars(entries: [Text]) -> List<Char> {
 
 // False if the two look alike already, or if each looks like something in ASCII.
 fn Reducer.is_worth_joining(self, one: Str, other: Str) -> Bool {
-  (a, b) = (@skeleton(one), @skeleton(other))
+  (a, b) = (@sorted_skeleton(one), @sorted_skeleton(other))
   a != b and not (a.bytes.is_ascii() and b.bytes.is_ascii())
 }
 
@@ -190,12 +183,12 @@ fn Reducer.is_worth_joining(self, one: Str, other: Str) -> Bool {
 fn Reducer.ascii_skeletons(self, entries: [Text]) -> List<Text> {
   var spellings = Set.of(entries)
   spellings.extend(spellings.map(entry => folding.fold(entry)))
-  looks = Set.of(spellings.map(spelling => @skeleton(spelling)))
-  looks.keys().filter(look => look.bytes.is_ascii())
+  skeletons = Set.of(spellings.map(spelling => @sorted_skeleton(spelling)))
+  skeletons.keys().filter(skeleton => skeleton.bytes.is_ascii())
 }
 
 fn Reducer.count_skeletons(self, texts: [Text]) -> Size {
-  Set.of(texts.map(text => @skeleton(text))).size
+  Set.of(texts.map(text => @sorted_skeleton(text))).size
 }
 
 // Joins the pairs in order, but for those that would make two more of the ASCII texts look alike.
@@ -231,8 +224,8 @@ fn Reducer.reduced_pairs(self) -> List<(Text, Text)> {
 // last `join`, which would undo it.
 fn Reducer.join_orders(edit self, entries: [Text]) {
   reordered = entries
-    .map(entry => @expand_in_both_orders(Folded(entry, @kept)))
-    .map(look => (@reduce(look.sorted), look.in_place))
+    .map(entry => @draft(Folded(entry, @kept)))
+    .map(draft => (@reduce(draft.sorted), draft.in_place))
     .filter(((sorted, in_place)) => sorted != in_place)
   if not reordered.is_empty() { @sequences = Rewriter.of(@reduced_pairs() + reordered) }
 }
@@ -263,12 +256,12 @@ fn replaceable_char(text: Str, replacement: Str) -> Char? {
 
 fn Reducer.expand(self, text: Str) -> Text { @expand_folded(folding.fold_except(text, @kept)) }
 
-fn Reducer.expand_in_both_orders(self, folded: Folded) -> Look {
+fn Reducer.draft(self, folded: Folded) -> Draft {
   sorted = @expand_folded(folded.whole)
-  if folded.letters.is_empty() { return Look { sorted, in_place: sorted } }
+  if folded.letters.is_empty() { return Draft { sorted, in_place: sorted } }
 
   // Each letter's iota below is folded here, since doing that later would sort the whole text.
-  Look { sorted, in_place: folded.letters.map(letter => @reduce(@expand_folded(letter))).join("") }
+  Draft { sorted, in_place: folded.letters.map(letter => @reduce(@expand_folded(letter))).join("") }
 }
 
 fn Reducer.expand_folded(self, folded: Str) -> Text {

@@ -1,11 +1,11 @@
 import random
 import ./helpers
 
-fn Lookalikes.skeleton(self, text: Str) -> Text { @skeletons(text).0.sorted }
+fn Lookalikes.skeleton(self, text: Str) -> Text { @forms(text).fine.sorted }
 
 // None of the answers here depends on the order that the marks are left in.
 fn Lookalikes.confuses(self, one: Str, other: Str) -> Bool {
-  (first, second) = (@skeletons(one).0, @skeletons(other).0)
+  (first, second) = (@forms(one).fine, @forms(other).fine)
   expect first.is_like(second) == (first.sorted == second.sorted)
   first.is_like(second)
 }

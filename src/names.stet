@@ -1,8 +1,9 @@
 // A name, with all that's needed to judge it.
 import ./flaws { Flaw }
 import ./folding
+import ./forms { Forms, Skeleton }
 import ./guards { Guards }
-import ./lookalikes { Look, Lookalikes }
+import ./lookalikes { Lookalikes }
 import ./matches { Match }
 import ./unicode_data { UnicodeData }
 
@@ -11,15 +12,7 @@ pub const max_length = 64  // For a new name, in characters of normal form C.
 pub type Name {
   pub readonly text: Text,  // In normal form C.
   pub readonly flaws: List<Flaw>,
-
-  // The comparison form.
-  pub readonly skeleton: Look,
-
-  // Compared too, since a change of case can change a skeleton, as from "Νίκος" to "νίκος".
-  pub readonly folded: Text,
-
-  // Compared if either name has a letter whose cases the table splits, as it may Greek's nu.
-  pub readonly coarse_skeleton: Look,
+  pub readonly forms: Forms<Skeleton>,
   pub readonly has_split_letter: Bool,
 
   // A request that's too long isn't kept. The empty name stands in for it, with this set.
@@ -32,7 +25,7 @@ pub type Name {
 
   // These hold whatever Python answers.
   claim if flaws.is_plain_ascii(@text) {
-    @flaws.size == 0 and @folded == @text.lower_ascii()
+    @flaws.size == 0 and @forms.folded == @text.lower_ascii()
   } else if @flaws.size == 0 {
     every char in @text.char_list() { not flaws.is_blank(char) }
   }
@@ -40,11 +33,11 @@ pub type Name {
 // All that's known of the name was worked out from its text, by this table.
 spec fn Name.follows_from_text(self, lookalikes: Lookalikes) -> Bool {
   (any flaws.find(text) returned found { text == @text and found == @flaws })
-    and (any folding.fold(text) returned folded { text == @text and folded == @folded })
-    and (any Lookalikes.skeletons(used, text) returned skeletons {
-      identical(used, lookalikes) and text == @text and skeletons == (@skeleton, @coarse_skeleton)
+    and (any folding.fold(text) returned folded { text == @text and folded == @forms.folded })
+    and (any Lookalikes.forms(used, text) returned found {
+      identical(used, lookalikes) and text == @text and found == @forms
     })
-    and @has_split_letter == lookalikes.has_split_letter(@text, @folded)
+    and @has_split_letter == lookalikes.has_split_letter(@text, @forms.folded)
 }
 
 // The spelling is only used to find its normal form, so nothing that follows can treat canonically
@@ -85,14 +78,11 @@ pub fn Name.requested(spelling: Str, lookalikes: Lookalikes, guards: Guards) -> 
 }
 
 fn of_normal(take normal: Text, lookalikes: Lookalikes) -> Name {
-  (skeleton, coarse_skeleton) = lookalikes.skeletons(normal)
-  folded = folding.fold(normal)
+  forms = lookalikes.forms(normal)
   Name {
     flaws: flaws.find(normal),
-    has_split_letter: lookalikes.has_split_letter(normal, folded),
-    skeleton,
-    coarse_skeleton,
-    folded,
+    has_split_letter: lookalikes.has_split_letter(normal, forms.folded),
+    forms,
     text: normal,
   }
 }
@@ -113,24 +103,12 @@ pub fn Name.is_clean(self) -> Bool {
 
 // Says whether the two are alike even without the coarse comparison.
 pub fn Name.is_closely_like(self, other: Name) -> Bool {
-  @skeleton.is_like(other.skeleton) or @folded == other.folded
+  @forms.fine.is_like(other.forms.fine) or @forms.folded == other.forms.folded
 }
 
 pub fn Name.is_like(self, other: Name) -> Bool {
   @is_closely_like(other)
-    or ((@has_split_letter or other.has_split_letter)
-      and @coarse_skeleton.is_like(other.coarse_skeleton))
-}
-
-// Names can only be alike if they share one of these.
-pub fn Name.forms(self) -> [Text; 5] {
-  [
-    @folded,
-    @skeleton.sorted,
-    @skeleton.in_place,
-    @coarse_skeleton.sorted,
-    @coarse_skeleton.in_place,
-  ]
+    or ((@has_split_letter or other.has_split_letter) and @forms.coarse.is_like(other.forms.coarse))
 }
 
 pub fn Name.without_flaws_or_matches(self) -> Text {

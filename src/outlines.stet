@@ -4,14 +4,8 @@
 // move. That leaves out the marks, and any character of the table's sequences. Equal forms have
 // equal outlines, and a run's outline, unlike its form, is just those of its characters in a row.
 import ./folding
-import ./lookalikes { Lookalikes }
+import ./forms { Forms }
 import ./matches { Span }
-
-// Returns the outlines of a text's folded spelling, its skeleton and its coarse skeleton.
-pub fn of(text: Str, lookalikes: Lookalikes) -> [Text; 3] {
-  (fine, coarse) = lookalikes.outlines(text)
-  [of_folded(folding.fold(text)), fine, coarse]
-}
 
 pub fn of_folded(folded: Str) -> Text { folding.without_sorted_marks(folded) }
 
@@ -32,13 +26,26 @@ pub fn Trie.add(edit self, outline: Str) {
   @complete.add(node)
 }
 
+pub fn Trie.add_each(edit self, outlines: Forms<Text>) {
+  @add(outlines.folded)
+  @add(outlines.fine)
+  @add(outlines.coarse)
+}
+
 // `pieces` has the outlines of each of a name's characters. Every run that has a word's outline
 // lies within one of the stretches, which are in order and don't overlap.
-pub fn Trie.stretches(self, pieces: [[Text; 3]]) -> List<Span> {
+pub fn Trie.stretches(self, pieces: [Forms<Text>]) -> List<Span> {
+  // A run's outline is made of its pieces' outlines in one form.
+  rows = [
+    pieces.map(piece => piece.folded[..]),
+    pieces.map(piece => piece.fine[..]),
+    pieces.map(piece => piece.coarse[..]),
+  ]
+
   var stretches = List<Span>()
   for start in 0..pieces.size {
     var end = start
-    for form in 0..3 { end = max(end, start + @longest_word(pieces[start..], form)) }
+    for row in rows { end = max(end, start + @longest_word(row[start..])) }
     if end == start { continue }
 
     if edit stretches.last() is some(last) and start < last.end {
@@ -51,11 +58,11 @@ pub fn Trie.stretches(self, pieces: [[Text; 3]]) -> List<Span> {
   stretches
 }
 
-// Returns the most pieces from the first that make a word's outline in this form, or else 0.
-fn Trie.longest_word(self, pieces: [[Text; 3]], form: Size) -> Size {
+// Returns the most pieces from the first that make a word's outline, or else 0.
+fn Trie.longest_word(self, pieces: [Str]) -> Size {
   var node: Size = root, longest: Size = 0
   for index, piece in pieces {
-    for char in piece[form].chars { node = @children.get((node, char)) else return longest }
+    for char in piece.chars { node = @children.get((node, char)) else return longest }
     if @complete.has(node) { longest = index + 1 }
   }
 

@@ -1,7 +1,9 @@
+import ./lookalikes { Lookalikes }
+
 fn stretches_in(pieces: [Text], words: [Text]) -> Text {
   var trie = Trie()
   for word in words { trie.add(word) }
-  trie.stretches(pieces.map(piece => ["?", piece, "?"]))
+  trie.stretches(pieces.map(piece => Forms { folded: "?", fine: piece, coarse: "?" }))
     .map(span => "{span.start}..{span.end}")
     .join(" ")
 }
@@ -18,10 +20,10 @@ test "a stretch takes in the pieces that have no outline" {
 
 test "an outline has no mark, and no character of a sequence" {
   lookalikes = Lookalikes.of([("m", "rn"), ("cl", "ci"), ("'", "\u{301}")])
-  expect of("Míc'ệ", lookalikes) == ["mic'e", "rne", "rne"]
+  expect lookalikes.outlines("Míc'ệ") == Forms<Text> { folded: "mic'e", fine: "rne", coarse: "rne" }
 }
 
 test "an iota below is in an outline, since it folds to a letter" {
   lookalikes = Lookalikes.of([("i", "ι")])
-  expect of("ᾴ", lookalikes) == ["αι", "αi", "αi"]
+  expect lookalikes.outlines("ᾴ") == Forms<Text> { folded: "αι", fine: "αi", coarse: "αi" }
 }

@@ -1,5 +1,5 @@
 // The names that are taken, and the rule for taking another.
-import ./lookalikes { Look }
+import ./forms { Skeleton }
 import ./names { Name }
 import ./requests { Request }
 
@@ -22,7 +22,7 @@ pub spec fn Holder.stands_for(self, entry: Entry) -> Bool {
 }
 
 pub type Registry {
-  by_skeleton: Map<Text, Holder> = Map(),
+  by_fine: Map<Text, Holder> = Map(),
   by_folded: Map<Text, Holder> = Map(),
   by_coarse: Map<Text, Holder> = Map(),
   split_by_coarse: Map<Text, Holder> = Map(),  // Only the names that have a split letter.
@@ -30,39 +30,43 @@ pub type Registry {
 }
   // Every entry can be looked up each way, and a lookup finds nothing else.
   claim every entry in @entries {
-    has_both(@by_skeleton, entry.name.skeleton)
-      and @by_folded.has(entry.name.folded)
-      and has_both(@by_coarse, entry.name.coarse_skeleton)
-      and if entry.name.has_split_letter { has_both(@split_by_coarse, entry.name.coarse_skeleton) }
+    has_both(@by_fine, entry.name.forms.fine)
+      and @by_folded.has(entry.name.forms.folded)
+      and has_both(@by_coarse, entry.name.forms.coarse)
+      and if entry.name.has_split_letter { has_both(@split_by_coarse, entry.name.forms.coarse) }
   }
-  claim every skeleton, holder in @by_skeleton {
+  claim every fine, holder in @by_fine {
     any entry in @entries {
-      is_order_of(skeleton, entry.name.skeleton) and holder.stands_for(entry)
+      is_order_of(fine, entry.name.forms.fine) and holder.stands_for(entry)
     }
   }
   claim every folded, holder in @by_folded {
-    any entry in @entries { entry.name.folded == folded and holder.stands_for(entry) }
+    any entry in @entries {
+      entry.name.forms.folded == folded and holder.stands_for(entry)
+    }
   }
   claim every coarse, holder in @by_coarse {
     any entry in @entries {
-      is_order_of(coarse, entry.name.coarse_skeleton) and holder.stands_for(entry)
+      is_order_of(coarse, entry.name.forms.coarse) and holder.stands_for(entry)
     }
   }
   claim every coarse, holder in @split_by_coarse {
     any entry in @entries {
       entry.name.has_split_letter
-        and is_order_of(coarse, entry.name.coarse_skeleton)
+        and is_order_of(coarse, entry.name.forms.coarse)
         and holder.stands_for(entry)
     }
   }
 
-spec fn has_both(holders: Map<Text, Holder>, look: Look) -> Bool {
-  holders.has(look.sorted) and holders.has(look.in_place)
+spec fn has_both(holders: Map<Text, Holder>, skeleton: Skeleton) -> Bool {
+  holders.has(skeleton.sorted) and holders.has(skeleton.in_place)
 }
 
-spec fn is_order_of(form: Str, look: Look) -> Bool { form == look.sorted or form == look.in_place }
+spec fn is_order_of(form: Str, skeleton: Skeleton) -> Bool {
+  form == skeleton.sorted or form == skeleton.in_place
+}
 
-spec fn share_an_order(one: Look, other: Look) -> Bool {
+spec fn share_an_order(one: Skeleton, other: Skeleton) -> Bool {
   is_order_of(one.sorted, other) or is_order_of(one.in_place, other)
 }
 
@@ -74,10 +78,10 @@ pub fn Registry.new() -> Registry {
 
 pub spec fn are_alike(one: Name, other: Name) -> Bool {
   opaque  // Most proofs only need to know that it's the same rule throughout.
-  share_an_order(one.skeleton, other.skeleton)
-    or one.folded == other.folded
+  share_an_order(one.forms.fine, other.forms.fine)
+    or one.forms.folded == other.forms.folded
     or ((one.has_split_letter or other.has_split_letter)
-      and share_an_order(one.coarse_skeleton, other.coarse_skeleton))
+      and share_an_order(one.forms.coarse, other.forms.coarse))
 }
 
 pub spec fn Registry.is_taken(self, name: Name) -> Bool {
@@ -112,22 +116,20 @@ pub fn Registry.hold(edit self, name: Name, source: Source) {
 
   @entries = proof_only(@entries + [Entry { name, source }])
   holder = Holder { text: name.text, source }
-  if not @by_folded.has(name.folded) { @by_folded[name.folded] = holder }
-  add_holder(edit @by_skeleton, name.skeleton, holder)
-  add_holder(edit @by_coarse, name.coarse_skeleton, holder)
-  if name.has_split_letter {
-    add_holder(edit @split_by_coarse, name.coarse_skeleton, holder)
-  }
+  if not @by_folded.has(name.forms.folded) { @by_folded[name.forms.folded] = holder }
+  add_holder(edit @by_fine, name.forms.fine, holder)
+  add_holder(edit @by_coarse, name.forms.coarse, holder)
+  if name.has_split_letter { add_holder(edit @split_by_coarse, name.forms.coarse, holder) }
 }
 
 // A form stays with its first holder.
-fn add_holder(edit holders: Map<Text, Holder>, look: Look, holder: Holder) {
-  if not holders.has(look.sorted) { holders[look.sorted] = holder }
-  if not holders.has(look.in_place) { holders[look.in_place] = holder }
+fn add_holder(edit holders: Map<Text, Holder>, skeleton: Skeleton, holder: Holder) {
+  if not holders.has(skeleton.sorted) { holders[skeleton.sorted] = holder }
+  if not holders.has(skeleton.in_place) { holders[skeleton.in_place] = holder }
 }
 
-fn holder_of(holders: Map<Text, Holder>, look: Look) -> Holder? {
-  holders.get(look.sorted) else holders.get(look.in_place)
+fn holder_of(holders: Map<Text, Holder>, skeleton: Skeleton) -> Holder? {
+  holders.get(skeleton.sorted) else holders.get(skeleton.in_place)
 }
 
 // Returns the verdict that the name would get if it were requested next.
@@ -136,10 +138,10 @@ pub fn Registry.judge(self, name: Name) -> Verdict {
   claim (result is :refused(some(_))) == @is_taken(name)
   claim if result is :refused(some(holder)) { @is_taken_by(name, holder) }
 
-  if @by_folded.get(name.folded) is some(holder) { return :refused(holder) }
-  if holder_of(@by_skeleton, name.skeleton) is some(holder) { return :refused(holder) }
+  if @by_folded.get(name.forms.folded) is some(holder) { return :refused(holder) }
+  if holder_of(@by_fine, name.forms.fine) is some(holder) { return :refused(holder) }
   rivals = if name.has_split_letter { @by_coarse } else { @split_by_coarse }
-  if holder_of(rivals, name.coarse_skeleton) is some(holder) { return :refused(holder) }
+  if holder_of(rivals, name.forms.coarse) is some(holder) { return :refused(holder) }
   if name.is_clean() { :accepted } else { :refused(none) }
 }
 

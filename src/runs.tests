@@ -58,7 +58,7 @@ test "every run gets the forms that it would have as a whole name" {
       for start in 0..end {
         if drawn[start] == "" or drawn[end - 1] == "" { continue }
         name = Name(drawn[start..end].join(""), lookalikes)
-        expected.push(Run { span: Span { start, end }, forms: name.forms() })
+        expected.push(Run { span: Span { start, end }, forms: name.forms })
       }
     }
 
@@ -68,9 +68,9 @@ test "every run gets the forms that it would have as a whole name" {
 }
 
 fn Run.shares_a_form_with(self, name: Name) -> Bool {
-  @folded() == name.folded
-    or name.skeleton.is_like(Look { sorted: @forms[1], in_place: @forms[2] })
-    or name.coarse_skeleton.is_like(Look { sorted: @forms[3], in_place: @forms[4] })
+  @forms.folded == name.forms.folded
+    or name.forms.fine.is_like(@forms.fine)
+    or name.forms.coarse.is_like(@forms.coarse)
 }
 
 test "no run that shares a form with a word is passed over" {
@@ -82,9 +82,9 @@ test "no run that shares a form with a word is passed over" {
     all = within(Span { start: 0, end: drawn.size }, drawn, lookalikes)
 
     // A run's form is usually another spelling of it.
-    word = Name(all[rng.below(all.size)].forms[rng.below(5)], lookalikes)
+    word = Name(forms.keys(all[rng.below(all.size)].forms)[rng.below(5)], lookalikes)
     var wanted = Trie()
-    for outline in outlines.of(word.text, lookalikes) { wanted.add(outline) }
+    wanted.add_each(lookalikes.outlines(word.text))
 
     expected = all.filter(run => run.shares_a_form_with(word))
     found = resembling(wanted, drawn, lookalikes).filter(run => run.shares_a_form_with(word))
