@@ -1,14 +1,12 @@
 // Reduces text to its skeleton, which is the same for all texts that a table says look alike.
+import ./floating_marks { FloatingMarks }
 import ./folding
 import ./forms { Draft, Forms, Skeleton }
+import ./iota_below
 import ./outlines
+import ./replacements { Replacements }
 import ./sequences { Rewriter }
 import ./unicode_data { UnicodeData }
-
-// This is the only mark that folds to a letter. Its spacing form is no mark, so that's always
-// listed.
-const iota_below = '\u{345}'
-const spacing_iota_below = '\u{37a}'
 
 // A table may *split* a letter, by giving its cases different skeletons. Greek's nu looks like "N"
 // or "v" by its case, but "n" isn't "v". So names that have such a letter get a coarser comparison
@@ -40,7 +38,7 @@ pub fn Lookalikes.forms(self, text: Str) -> Forms<Skeleton> { @finish(@drafts(te
 
 // The two reducers keep the same characters, so they share the folding, which takes the most time.
 pub fn Lookalikes.drafts(self, text: Str) -> Forms<Draft> {
-  folded = Folded(text, @fine.kept)
+  folded = Folded(text, @fine.replacements.kept)
   Forms { folded: folding.fold(text), fine: @fine.draft(folded), coarse: @coarse.draft(folded) }
 }
 
@@ -54,7 +52,7 @@ pub fn Lookalikes.finish(self, drafts: Forms<Draft>) -> Forms<Skeleton> {
 
 // A skeleton's outline is the same in both orders.
 pub fn Lookalikes.outlines(self, text: Str) -> Forms<Text> {
-  folded = folding.fold_except(text, @fine.kept)
+  folded = folding.fold_except(text, @fine.replacements.kept)
   Forms {
     folded: outlines.of_folded(folding.fold(text)),
     fine: @fine.outline(folded),
@@ -97,56 +95,53 @@ fn case_pairs(char: Char) -> List<(Text, Text)> {
 }
 
 pub type Reducer {
-  // The table's characters outside ASCII. They're looked up before they're folded, since folding
-  // can change their look: "ſ" is drawn like "f", but folds to "s". The iota below is here too,
-  // since it's folded last.
-  kept: Set<Char>,
+  replacements: Replacements,
+  floating: FloatingMarks,
 
-  // What each character is replaced by, which may be replaced in turn. There are no cycles.
-  expansions: Map<Char, Text> = Map(),
-
-  // The pairs that can't be settled by replacing one character, and what settles them.
+  // The pairs that can't be joined by replacing one character, and what joins them.
   sequence_pairs: List<(Text, Text)> = [],
   sequences: Rewriter,
-
-  // What replaces a mark that normalization would sort to another place. Swapping the two can move
-  // it past a letter's other marks, so its place among those can't tell names apart.
-  floating: Set<Char> = Set(),
 }
 
 // Looking alike goes both ways and carries over, so neither side of a pair is special.
 fn Reducer.of(pairs: [(Text, Text)]) -> Reducer {
   listed = listed_chars(sides(pairs))
-  var reducer = Reducer { kept: Set.of(listed + [iota_below]), sequences: Rewriter.of([]) }
+  replacements = Replacements(Set.of(listed + [iota_below.mark]))
+  floating = FloatingMarks.of(replacements)
+  var reducer = Reducer { replacements, floating, sequences: Rewriter.of([]) }
   reducer.join(pairs)
 
   // A listed character still matches its plain spelling, unless that would join different ASCII
   // texts.
   plain_pairs = listed
-    .map(char => ("{char}", with_iota_folded(UnicodeData.simplify("{char}")[0])))
+    .map(char => ("{char}", iota_below.to_letter(UnicodeData.simplify("{char}")[0])))
     .filter(((char, plain)) => char != plain)
   ascii = reducer.ascii_skeletons(sides(pairs + plain_pairs))
   reducer.join_keeping_apart(plain_pairs, ascii)
   reducer
 }
 
-pub fn Reducer.skeleton(self, text: Str) -> Skeleton { @finish(@draft(Folded(text, @kept))) }
+pub fn Reducer.skeleton(self, text: Str) -> Skeleton {
+  @finish(@draft(Folded(text, @replacements.kept)))
+}
 
 pub fn Reducer.finish(self, draft: Draft) -> Skeleton {
   sorted = @skeleton_of_expanded(draft.sorted)
   if draft.in_place == draft.sorted { return Skeleton { sorted, in_place: sorted } }
-  Skeleton { sorted, in_place: @settle(@sequences.rewrite(draft.in_place)) }
+  Skeleton { sorted, in_place: @floating.sort(@sequences.rewrite(draft.in_place)) }
 }
 
-fn Reducer.sorted_skeleton(self, text: Str) -> Text { @skeleton_of_expanded(@expand(text)) }
+fn Reducer.sorted_skeleton(self, text: Str) -> Text {
+  @skeleton_of_expanded(@replacements.fold_and_replace(text))
+}
 
 fn Reducer.skeleton_of_expanded(self, take expanded: Text) -> Text {
-  @settle(@sequences.rewrite(@reduce(expanded)))
+  @floating.sort(@sequences.rewrite(@reduce(expanded)))
 }
 
 fn Reducer.outline(self, folded: Str) -> Text {
   var outline = ""
-  for char in folding.without_sorted_marks(@reduce(@expand_folded(folded))).chars {
+  for char in folding.without_sorted_marks(@reduce(@replacements.replace(folded))).chars {
     if not @floating.has(char) and not @sequences.alphabet.has(char) { outline.push_char(char) }
   }
 
@@ -161,11 +156,11 @@ fn sides(pairs: [(Text, Text)]) -> List<Text> { pairs.flat_map(((one, other)) =>
 // Where two fold to one letter, the first has the better claim to it. So styles come first, since
 // they're drawn more like it than another case is.
 fn listed_chars(entries: [Text]) -> List<Char> {
-  var listed = Set.of([spacing_iota_below])
+  var listed = Set.of([iota_below.spacing_form])
   for entry in entries {
     chars = UnicodeData.decompose(entry).char_list()
     listed.extend(
-      chars.filter(char => char.utf8_size() > 1 and (char != iota_below or chars.size == 1))
+      chars.filter(char => char.utf8_size() > 1 and (char != iota_below.mark or chars.size == 1))
     )
   }
 
@@ -209,117 +204,45 @@ fn Reducer.join_keeping_apart(edit self, pairs: [(Text, Text)], ascii: [Text]) {
 
 fn Reducer.join(edit self, pairs: [(Text, Text)]) {
   for (one, other) in pairs {
-    if not @join_by_expansion(one, other) { @sequence_pairs.push((one, other)) }
+    if not @replacements.join(one, other) { @sequence_pairs.push((one, other)) }
   }
 
-  @floating = @floating_chars()
+  @floating = FloatingMarks.of(@replacements)
   @sequences = Rewriter.of(@reduced_pairs())
 }
 
 fn Reducer.reduced_pairs(self) -> List<(Text, Text)> {
-  @sequence_pairs.map(((one, other)) => (@reduce(@expand(one)), @reduce(@expand(other))))
+  @sequence_pairs.map(
+    ((one, other)) => (
+      @reduce(@replacements.fold_and_replace(one)),
+      @reduce(@replacements.fold_and_replace(other)),
+    )
+  )
 }
 
 // An entry such as "ă‗" has two orders itself, and has to be found in either. This comes after the
 // last `join`, which would undo it.
 fn Reducer.join_orders(edit self, entries: [Text]) {
   reordered = entries
-    .map(entry => @draft(Folded(entry, @kept)))
+    .map(entry => @draft(Folded(entry, @replacements.kept)))
     .map(draft => (@reduce(draft.sorted), draft.in_place))
     .filter(((sorted, in_place)) => sorted != in_place)
   if not reordered.is_empty() { @sequences = Rewriter.of(@reduced_pairs() + reordered) }
 }
 
-// If one side is a single character, has it stand for the other. Replacing "w" by "vv" gives "vw"
-// and "wv" one skeleton, which replacing "vv" by "w" wouldn't. Returns whether the two are joined.
-fn Reducer.join_by_expansion(edit self, one: Str, other: Str) -> Bool {
-  (a, b) = (@expand(one), @expand(other))
-  (low, high) = if a < b { (a, b) } else { (b, a) }
-  if replaceable_char(high, low) is some(char) {
-    @expansions[char] = low
-  } else if replaceable_char(low, high) is some(char) {
-    @expansions[char] = high
-  } else {
-    return a == b
-  }
-
-  true
-}
-
-// Returns the text's only character, if it can stand for the replacement. ASCII stays ASCII, so
-// that a skeleton shows whether it looks like any ASCII text.
-fn replaceable_char(text: Str, replacement: Str) -> Char? {
-  [char] = text.char_list() else return none
-  leaves_ascii = text.bytes.is_ascii() and not replacement.bytes.is_ascii()
-  if leaves_ascii or replacement.contains(text) { none } else { char }
-}
-
-fn Reducer.expand(self, text: Str) -> Text { @expand_folded(folding.fold_except(text, @kept)) }
-
 fn Reducer.draft(self, folded: Folded) -> Draft {
-  sorted = @expand_folded(folded.whole)
+  sorted = @replacements.replace(folded.whole)
   if folded.letters.is_empty() { return Draft { sorted, in_place: sorted } }
 
   // Each letter's iota below is folded here, since doing that later would sort the whole text.
-  Draft { sorted, in_place: folded.letters.map(letter => @reduce(@expand_folded(letter))).join("") }
-}
-
-fn Reducer.expand_folded(self, folded: Str) -> Text {
-  var done = "", pending = folded.char_list().reversed()
-  while pending.pop() is some(char) {
-    match @expansions.get(char) {
-      some(expansion) => pending.append(expansion.char_list().reversed())
-      none => done.push_char(char)
-    }
+  Draft {
+    sorted,
+    in_place: folded.letters.map(letter => @reduce(@replacements.replace(letter))).join(""),
   }
-
-  // An expansion may have put accents out of order.
-  if done.bytes.is_ascii() { done } else { UnicodeData.decompose(done) }
 }
 
 // The iota below stays a mark until the others are in order, or it would come between them.
 fn Reducer.reduce(self, take expanded: Text) -> Text {
-  if not expanded.contains("{iota_below}") { return expanded }
-  @expand(with_iota_folded(@settle(expanded)))
-}
-
-fn with_iota_folded(text: Str) -> Text { text.replace("{iota_below}", "ι") }
-
-fn Reducer.floating_chars(self) -> Set<Char> {
-  var floating = Set<Char>()
-  replaced = @expansions.map((char, _) => "{char}")
-  for at, class in UnicodeData.combining_classes(replaced.join("")) {
-    if class == 0 { continue }
-    expansion = @expand(replaced[at])
-    classes = UnicodeData.combining_classes(expansion)
-    for index, char in expansion.char_list() {
-      if classes[index] != class { floating.add(char) }
-    }
-  }
-
-  floating
-}
-
-// Moves the floating characters behind their letter's other marks, in one order. The iota below
-// stays last.
-fn Reducer.settle(self, take text: Text) -> Text {
-  if @floating.is_empty() or not text.char_list().any(char => @floating.has(char)) { return text }
-
-  classes = UnicodeData.combining_classes(text)
-  var placed = List<((Int, Int, Int), Char)>(), letter = 0
-  for index, char in text.char_list() {
-    floats = @floating.has(char)
-    if classes[index] == 0 and not floats { letter += 1 }
-    place = if char == iota_below {
-      (letter, 2, 0)
-    } else if floats {
-      (letter, 1, Int(char))
-    } else {
-      (letter, 0, Int(classes[index]))
-    }
-
-    placed.push((place, char))
-  }
-
-  placed.sorted_by(((place, _)) => place).map(((_, char)) => "{char}").join("")
+  if not iota_below.is_in(expanded) { return expanded }
+  @replacements.fold_and_replace(iota_below.to_letter(@floating.sort(expanded)))
 }
