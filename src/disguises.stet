@@ -2,9 +2,10 @@
 // others. This only explains a refusal, and has no say in it.
 import ./folding
 import ./guards { Guards }
-import ./lookalikes { Lookalikes, Reducer }
+import ./lookalikes { Lookalikes }
 import ./matches { Match, Span }
 import ./names { Name }
+import ./reducer { Reducer }
 import ./unicode_data { UnicodeData }
 
 // How many letters of each name are searched for the point where the two fall back in step. If

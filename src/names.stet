@@ -37,7 +37,7 @@ spec fn Name.follows_from_text(self, lookalikes: Lookalikes) -> Bool {
     and (any Lookalikes.forms(used, text) returned found {
       identical(used, lookalikes) and text == @text and found == @forms
     })
-    and @has_split_letter == lookalikes.has_split_letter(@text, @forms.folded)
+    and @has_split_letter == lookalikes.split_letters.any_in(@text, @forms.folded)
 }
 
 // The spelling is only used to find its normal form, so nothing that follows can treat canonically
@@ -81,7 +81,7 @@ fn of_normal(take normal: Text, lookalikes: Lookalikes) -> Name {
   forms = lookalikes.forms(normal)
   Name {
     flaws: flaws.find(normal),
-    has_split_letter: lookalikes.has_split_letter(normal, forms.folded),
+    has_split_letter: lookalikes.split_letters.any_in(normal, forms.folded),
     forms,
     text: normal,
   }

@@ -5,7 +5,7 @@ import ./unicode_data { UnicodeData }
 pub type Replacements {
   // These are looked up before they're folded, since folding can change their look: "ſ" is drawn
   // like "f", but folds to "s".
-  pub readonly kept: Set<Char>,
+  kept: Set<Char>,
 
   // What each character is replaced by, which may be replaced in turn. There are no cycles.
   by_char: Map<Char, Text> = Map(),
