@@ -5,6 +5,7 @@ import ./guards { Guards }
 import ./lookalikes { Lookalikes }
 import ./names { Name }
 import ./naming { Naming }
+import ./readings
 import ./registry { Holder, Registry, are_alike }
 import ./requests { Request }
 import ./separators { Separators }
@@ -103,9 +104,9 @@ fn stem_around_matches(request: Name, lookalikes: Lookalikes, separators: Separa
   }
 
   // Unicode files the half-width voicing marks as letters.
-  stripped = separators.strip(stem, lookalikes)
+  pieces = separators.strip(stem, lookalikes)
   for index, category in UnicodeData.categories(stem) {
-    if category.starts_with("L") and not stripped.is_styled_mark(index) { return stem }
+    if category.starts_with("L") and not readings.is_styled_mark(pieces, index) { return stem }
   }
 
   fallback_stem

@@ -5,7 +5,9 @@ import ./guards { Guards }
 import ./lookalikes { Lookalikes }
 import ./matches { Match, Span }
 import ./names { Name }
+import ./readings { Reading }
 import ./reducer { Reducer }
+import ./separators { Separators }
 import ./unicode_data { UnicodeData }
 
 // How many letters of each name are searched for the point where the two fall back in step. If
@@ -36,16 +38,14 @@ pub fn find_in_match(
   chars = request.text.char_list()
   run = guards.read(text_of(chars[found.span.start..found.span.end]), lookalikes)
   target = guards.guarded[found.guarded]
-  (ours, theirs) = (letters(request, found.span), letters(target.whole, all_of(target.whole)))
-  disguises = if run.bare.is_like(target.bare) {
-    reducer = reducer_for(run.bare, target.bare, lookalikes)
-    differences(bare(ours, lookalikes, guards), bare(theirs, lookalikes, guards), reducer)
-  } else if run.barest.is_like(target.barest) and not run.whole.is_like(target.whole) {
-    reducer = reducer_for(run.barest, target.barest, lookalikes)
-    differences(barest(ours, lookalikes, guards), barest(theirs, lookalikes, guards), reducer)
-  } else {
-    differences(ours, theirs, reducer_for(run.whole, target.whole, lookalikes))
-  }
+  preferred = [Reading.without_marks, :as_written, :without_marks_in_any_style]
+  reading = preferred.first_where(each => run.get(each).is_like(target.get(each))) else :as_written
+  written = target.as_written
+  disguises = differences(
+    as_read(letters(request, found.span), reading, guards.separators, lookalikes),
+    as_read(letters(written, all_of(written)), reading, guards.separators, lookalikes),
+    reducer_for(run.get(reading), target.get(reading), lookalikes),
+  )
 
   disguises.filter_map(disguise => {
     indexes = disguise.indexes.filter(index => not guards.separators.has(chars[index], lookalikes))
@@ -132,29 +132,28 @@ fn letters(name: Name, span: Span) -> List<Letter> {
   found
 }
 
-// Has the letters compared without their marks, and leaves out the separators.
-fn bare(part: [Letter], lookalikes: Lookalikes, guards: Guards) -> List<Letter> {
-  part
-    .map(letter => Letter {
-      ..letter,
-      compared: guards.separators.strip(letter.text, lookalikes).bare.join(""),
-    })
-    .filter(letter => not letter.compared.is_empty())
-}
-
-// Like `bare`, but a mark in another style, such as "´", goes with the letter before it.
-fn barest(part: [Letter], lookalikes: Lookalikes, guards: Guards) -> List<Letter> {
+// Has the letters compared by what the reading leaves of them, and drops those that it loses. If it
+// loses a mark in another style, such as "´", that goes with the letter before it.
+fn as_read(
+  part: [Letter],
+  reading: Reading,
+  separators: Separators,
+  lookalikes: Lookalikes,
+) -> List<Letter> {
   var found = List<Letter>()
   for letter in part {
-    stripped = guards.separators.strip(letter.text, lookalikes)
-    if found.is_empty() or not stripped.is_styled_mark(0) { found.push(Letter {}) }
+    pieces = separators.strip(letter.text, lookalikes)
+    left = pieces.get(reading)
+    is_lost_mark = left[0].is_empty() and readings.is_styled_mark(pieces, 0)
+    if found.is_empty() or not is_lost_mark { found.push(Letter {}) }
     edit last = found[found.size - 1]
     last.indexes.extend(letter.indexes)
     last.text.add(letter.text)
-    last.compared.add(stripped.barest.join(""))
+    last.compared.add(left.join(""))
   }
 
-  found.filter(letter => not letter.compared.is_empty())
+  found.retain(letter => not letter.compared.is_empty())
+  found
 }
 
 fn all_of(name: Name) -> Span { Span { start: 0, end: name.text.char_count() } }

@@ -5,19 +5,13 @@ import ./lookalikes { Lookalikes }
 import ./matches { Match, Span }
 import ./names { Name }
 import ./outlines { Trie }
+import ./readings { Reading, Readings }
 import ./runs
 import ./separators { Separators }
 
-// A text as it stands, and without its separators and marks, in the two ways of `Stripped`.
-pub data Reading { whole: Name, bare: Name, barest: Name }
-
-fn Reading.is_like(self, other: Reading) -> Bool {
-  @whole.is_like(other.whole) or @bare.is_like(other.bare) or @barest.is_like(other.barest)
-}
-
 pub type Guards {
   pub readonly separators: Separators,
-  pub readonly guarded: List<Reading> = [],
+  pub readonly guarded: List<Readings<Name>> = [],
   by_form: Map<Text, Set<Size>> = Map(),  // The guarded names that have each comparison form.
   innocent: Set<Text> = Set(),            // Folded.
   guarded_outlines: Trie = Trie(),
@@ -30,23 +24,24 @@ pub fn Guards.new(lookalikes: Lookalikes) -> Guards {
   Guards { separators: Separators.of(lookalikes) }
 }
 
-pub fn Guards.read(self, spelling: Str, lookalikes: Lookalikes) -> Reading {
-  whole = Name(spelling, lookalikes)
-  stripped = @separators.strip(whole.text, lookalikes)
-  bare = Name(stripped.bare.join(""), lookalikes)
-  if stripped.barest == stripped.bare { return Reading { whole, bare, barest: bare } }
-  Reading { whole, bare, barest: Name(stripped.barest.join(""), lookalikes) }
+pub fn Guards.read(self, spelling: Str, lookalikes: Lookalikes) -> Readings<Name> {
+  written = Name(spelling, lookalikes)
+  readings.map(@separators.strip(written.text, lookalikes), pieces => {
+    text = pieces.join("")
+    if text == written.text { written } else { Name(text, lookalikes) }
+  })
 }
 
 pub fn Guards.guard(edit self, spelling: Str, lookalikes: Lookalikes) {
-  reading = @read(spelling, lookalikes)
-  if reading.barest.forms.folded.is_empty() { fail NothingToGuard {} }
-  for name in [reading.whole, reading.bare, reading.barest] {
+  names = @read(spelling, lookalikes)
+  if names.without_marks_in_any_style.forms.folded.is_empty() { fail NothingToGuard {} }
+  for reading in readings.distinct(names) {
+    name = names.get(reading)
     for key in forms.keys(name.forms) { @by_form.get_or_insert(key, Set()).add(@guarded.size) }
     @guarded_outlines.add_each(lookalikes.outlines(name.text))
   }
 
-  @guarded.push(reading)
+  @guarded.push(names)
 }
 
 pub fn Guards.excuse(edit self, word: Str) {
@@ -59,23 +54,18 @@ pub fn Guards.excuse(edit self, word: Str) {
 pub fn Guards.find(self, text: Str, lookalikes: Lookalikes) -> List<Match> {
   if @guarded.is_empty() { return [] }
 
-  chars = text.char_list().map(char => "{char}")
-  stripped = @separators.strip(text, lookalikes)
-  var candidates = @candidates_in(chars, lookalikes)
-
-  // These skip the runs that begin or end with a separator or a mark. Any match that such a run
-  // makes once it's stripped holds a shorter one.
-  if stripped.bare != chars {
-    candidates.add_all(@candidates_in(stripped.bare, lookalikes))
+  // No run is tried that begins or ends with a character that its reading loses. Any match that it
+  // makes in that reading holds a shorter one.
+  pieces = @separators.strip(text, lookalikes)
+  var candidates = Set<Match>()
+  for reading in readings.distinct(pieces) {
+    candidates.add_all(@candidates_in(pieces.get(reading), lookalikes))
   }
 
-  if stripped.barest != stripped.bare {
-    candidates.add_all(@candidates_in(stripped.barest, lookalikes))
-  }
-
+  chars = pieces.as_written
   found = candidates.keys().filter(candidate => {
-    run = chars[candidate.span.start..candidate.span.end].join("")
-    @read(run, lookalikes).is_like(@guarded[candidate.guarded])
+    run = @read(chars[candidate.span.start..candidate.span.end].join(""), lookalikes)
+    Reading.all.any(reading => run.get(reading).is_like(@guarded[candidate.guarded].get(reading)))
   })
 
   if found.is_empty() { return [] }

@@ -59,7 +59,7 @@ fn describe_refusal(request: Name, clash: Holder?, lookalikes: Lookalikes, guard
   for found in request.matches {
     place = "at {found.span.start + 1} to {found.span.end}"
     guarded = guards.guarded[found.guarded]
-    text.add("  {place}, reads as the guarded name {printable(guarded.whole)}\n")
+    text.add("  {place}, reads as the guarded name {printable(guarded.as_written)}\n")
     for disguise in disguises.find_in_match(request, found, lookalikes, guards) {
       text.add("  {describe_disguise(disguise, characters, lookalikes)}\n")
     }

@@ -2,20 +2,11 @@
 import unicode
 import ./lookalikes { Lookalikes }
 import ./names { Name }
+import ./readings { Readings }
 import ./unicode_data { Character, UnicodeData }
 
 // `ascii` has the ASCII punctuation and symbols that clash with no ASCII letter or digit.
 pub type Separators { ascii: Map<Char, Name>, alphanumerics: List<Name> }
-
-// What's left of each of a text's characters, once the separators and marks are gone. `barest` has
-// also lost the marks that only show in normal form KD, such as "´". `bare` keeps those, since they
-// may stand for a letter, or be part of a lookalike.
-pub data Stripped { bare: List<Text>, barest: List<Text> }
-
-// Says whether that character is only a mark in another style.
-pub fn Stripped.is_styled_mark(self, index: Size) -> Bool {
-  @barest[index].is_empty() and not @bare[index].is_empty()
-}
 
 pub fn Separators.of(lookalikes: Lookalikes) -> Separators {
   var ascii = Map<Char, Name>(), alphanumerics = List<Name>()
@@ -44,23 +35,34 @@ pub fn Separators.trim(self, text: Str, lookalikes: Lookalikes) -> Text {
   unicode.trim_where(text, char => @has(char, lookalikes))
 }
 
-pub fn Separators.strip(self, text: Str, lookalikes: Lookalikes) -> Stripped {
+// Returns what each reading leaves of each of the text's characters.
+pub fn Separators.strip(self, text: Str, lookalikes: Lookalikes) -> Readings<List<Text>> {
   if text.bytes.is_ascii() {
-    bare = text.char_list().map(char => if @ascii.has(char) { "" } else { "{char}" })
-    return Stripped { bare, barest: bare }
+    chars = text.char_list()
+    left = chars.map(char => if @ascii.has(char) { "" } else { "{char}" })
+    as_written = chars.map(char => "{char}")
+    return Readings { as_written, without_marks: left, without_marks_in_any_style: left }
   }
 
   // A long name has the same letters many times.
-  var known = Map<Char, (Text, Text)>()
-  left = UnicodeData.describe(text).map(character => known.get_or_insert_by(character.char, () => {
-    bare = @strip_one(character, lookalikes)
-    (bare, @strip_style(character.char, bare, lookalikes))
-  }))
+  var known = Map<Char, Readings<Text>>()
+  pieces = UnicodeData.describe(text).map(character => {
+    known.get_or_insert_by(character.char, () => @readings_of(character, lookalikes))
+  })
 
-  Stripped { bare: left.map(((bare, _)) => bare), barest: left.map(((_, barest)) => barest) }
+  Readings.of(reading => pieces.map(piece => copy piece.get(reading)))
 }
 
-fn Separators.strip_one(self, character: Character, lookalikes: Lookalikes) -> Text {
+fn Separators.readings_of(self, character: Character, lookalikes: Lookalikes) -> Readings<Text> {
+  left = @strip_marks(character, lookalikes)
+  Readings {
+    as_written: "{character.char}",
+    without_marks: left,
+    without_marks_in_any_style: @strip_styled_marks(character.char, left, lookalikes),
+  }
+}
+
+fn Separators.strip_marks(self, character: Character, lookalikes: Lookalikes) -> Text {
   if @has(character.char, lookalikes) { return "" }
   if character.marks.is_empty() { return "{character.char}" }
 
@@ -71,17 +73,17 @@ fn Separators.strip_one(self, character: Character, lookalikes: Lookalikes) -> T
   if base.char_list() is [char] and @has(char, lookalikes) { "" } else { base }
 }
 
-// Takes the marks out of the normal form KD of `bare`, which is what's left of `char`.
-fn Separators.strip_style(self, char: Char, bare: Str, lookalikes: Lookalikes) -> Text {
-  if bare.bytes.is_ascii() { return bare }
+// Takes the marks out of the normal form KD of what's `left` of `char`.
+fn Separators.strip_styled_marks(self, char: Char, left: Str, lookalikes: Lookalikes) -> Text {
+  if left.bytes.is_ascii() { return left }
 
   // A style's first step leads to that form. A change of case adds no mark.
-  parts = UnicodeData.describe(UnicodeData.simplify(bare).join(""))
-  if parts.all(part => part.marks.is_empty()) { return bare }
+  parts = UnicodeData.describe(UnicodeData.simplify(left).join(""))
+  if parts.all(part => part.marks.is_empty()) { return left }
 
   name = Name("{char}", lookalikes)
-  if @alphanumerics.any(other => other.is_like(name)) { return bare }
+  if @alphanumerics.any(other => other.is_like(name)) { return left }
 
   // A free-standing accent is a mark on a space.
-  parts.map(part => @strip_one(part, lookalikes)).join("").trim()
+  parts.map(part => @strip_marks(part, lookalikes)).join("").trim()
 }

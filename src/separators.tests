@@ -1,13 +1,15 @@
 import ./helpers
+import ./readings { Reading }
 
-fn stripped(text: Str, pairs: [(Text, Text)]) -> Text {
+fn left_of(text: Str, reading: Reading, pairs: [(Text, Text)]) -> Text {
   lookalikes = Lookalikes.of(pairs)
-  Separators.of(lookalikes).strip(text, lookalikes).bare.join("")
+  Separators.of(lookalikes).strip(text, lookalikes).get(reading).join("")
 }
 
-fn barest(text: Str, pairs: [(Text, Text)]) -> Text {
-  lookalikes = Lookalikes.of(pairs)
-  Separators.of(lookalikes).strip(text, lookalikes).barest.join("")
+fn stripped(text: Str, pairs: [(Text, Text)]) -> Text { left_of(text, :without_marks, pairs) }
+
+fn stripped_in_any_style(text: Str, pairs: [(Text, Text)]) -> Text {
+  left_of(text, :without_marks_in_any_style, pairs)
 }
 
 test "ASCII punctuation and symbols are separators, unless they pass for a letter or a digit" {
@@ -32,10 +34,10 @@ test "a syllable doesn't lose a part that would be a separator by itself" {
 }
 
 test "the marks in normal form KD go too, and other styles stay" {
-  expect barest("e´ﾄﾞǆ㌦ำ΅", []) == "eﾄdzトルา"
-  expect barest("Ａẛ가…·É", []) == "Ａſ가…·E"
+  expect stripped_in_any_style("e´ﾄﾞǆ㌦ำ΅", []) == "eﾄdzトルา"
+  expect stripped_in_any_style("Ａẛ가…·É", []) == "Ａſ가…·E"
 }
 
 test "a character that clashes with an ASCII letter or digit keeps those" {
-  expect barest("˛ͺǆ´", [("i", "˛"), ("1", "ι"), ("dz", "ǆ"), ("ж", "´")]) == "˛ͺdz"
+  expect stripped_in_any_style("˛ͺǆ´", [("i", "˛"), ("1", "ι"), ("dz", "ǆ"), ("ж", "´")]) == "˛ͺdz"
 }
