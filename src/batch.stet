@@ -120,7 +120,7 @@ pub fn process(
     suggested = match verdict {
       :accepted => List<Name>()
       :refused(clash) => {
-        refused = requests[index].as_refused(clash)
+        refused = requests[index].as_refused(clash, lookalikes, guards)
         alternatives.suggest(refused, clash, registry, naming, lookalikes, guards)
       }
     }

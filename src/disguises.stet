@@ -24,7 +24,7 @@ type Letter { indexes: List<Size> = [], text: Text = "", compared: Text = "" }
 type Cut { ours: Size, theirs: Size }
 
 pub fn find(request: Name, target: Name, lookalikes: Lookalikes) -> List<Disguise> {
-  reducer = reducer_for(request, target, lookalikes)
+  reducer = reducer_for(request.is_closely_like(target), lookalikes)
   differences(letters(request, all_of(request)), letters(target, all_of(target)), reducer)
 }
 
@@ -36,15 +36,11 @@ pub fn find_in_match(
   guards: Guards,
 ) -> List<Disguise> {
   chars = request.text.char_list()
-  run = guards.read(text_of(chars[found.span.start..found.span.end]), lookalikes)
-  target = guards.guarded[found.guarded]
-  preferred = [Reading.without_marks, :as_written, :without_marks_in_any_style]
-  reading = preferred.first_where(each => run.get(each).is_like(target.get(each))) else :as_written
-  written = target.as_written
+  (target, reading) = (guards.guarded[found.guarded].as_written, found.likeness.reading)
   disguises = differences(
     as_read(letters(request, found.span), reading, guards.separators, lookalikes),
-    as_read(letters(written, all_of(written)), reading, guards.separators, lookalikes),
-    reducer_for(run.get(reading), target.get(reading), lookalikes),
+    as_read(letters(target, all_of(target)), reading, guards.separators, lookalikes),
+    reducer_for(found.likeness.is_close, lookalikes),
   )
 
   disguises.filter_map(disguise => {
@@ -55,8 +51,8 @@ pub fn find_in_match(
   })
 }
 
-fn reducer_for(one: Name, other: Name, lookalikes: Lookalikes) -> read Reducer {
-  if one.is_closely_like(other) { lookalikes.fine } else { lookalikes.coarse }
+fn reducer_for(is_close: Bool, lookalikes: Lookalikes) -> read Reducer {
+  if is_close { lookalikes.fine } else { lookalikes.coarse }
 }
 
 fn differences(ours: [Letter], theirs: [Letter], reducer: Reducer) -> List<Disguise> {

@@ -2,7 +2,7 @@
 import ./folding
 import ./forms
 import ./lookalikes { Lookalikes }
-import ./matches { Match, Span }
+import ./matches { Likeness, Match, Span }
 import ./names { Name }
 import ./outlines { Trie }
 import ./readings { Reading, Readings }
@@ -24,7 +24,7 @@ pub fn Guards.new(lookalikes: Lookalikes) -> Guards {
   Guards { separators: Separators.of(lookalikes) }
 }
 
-pub fn Guards.read(self, spelling: Str, lookalikes: Lookalikes) -> Readings<Name> {
+fn Guards.read(self, spelling: Str, lookalikes: Lookalikes) -> Readings<Name> {
   written = Name(spelling, lookalikes)
   readings.map(@separators.strip(written.text, lookalikes), pieces => {
     text = pieces.join("")
@@ -57,15 +57,15 @@ pub fn Guards.find(self, text: Str, lookalikes: Lookalikes) -> List<Match> {
   // No run is tried that begins or ends with a character that its reading loses. Any match that it
   // makes in that reading holds a shorter one.
   pieces = @separators.strip(text, lookalikes)
-  var candidates = Set<Match>()
+  var suspects = Set<(Span, Size)>()
   for reading in readings.distinct(pieces) {
-    candidates.add_all(@candidates_in(pieces.get(reading), lookalikes))
+    suspects.add_all(@suspects_in(pieces.get(reading), lookalikes))
   }
 
   chars = pieces.as_written
-  found = candidates.keys().filter(candidate => {
-    run = @read(chars[candidate.span.start..candidate.span.end].join(""), lookalikes)
-    Reading.all.any(reading => run.get(reading).is_like(@guarded[candidate.guarded].get(reading)))
+  found = suspects.filter_map(((span, guarded)) => {
+    likeness = try @likeness(chars[span.start..span.end].join(""), guarded, lookalikes)
+    Match { span, guarded, likeness }
   })
 
   if found.is_empty() { return [] }
@@ -77,17 +77,31 @@ pub fn Guards.find(self, text: Str, lookalikes: Lookalikes) -> List<Match> {
   )
 }
 
-// Names can only be alike if they share a form.
-fn Guards.candidates_in(self, pieces: [Text], lookalikes: Lookalikes) -> Set<Match> {
-  var candidates = Set<Match>()
+// Returns each run with the guarded names that it shares a form with, as it must to be like them.
+fn Guards.suspects_in(self, pieces: [Text], lookalikes: Lookalikes) -> Set<(Span, Size)> {
+  var suspects = Set<(Span, Size)>()
   for run in runs.resembling(@guarded_outlines, pieces, lookalikes) {
     for key in forms.keys(run.forms) {
       sharers = @by_form.get(key) else continue
-      for guarded in sharers { candidates.add(Match { span: run.span, guarded }) }
+      for guarded in sharers { suspects.add((run.span, guarded)) }
     }
   }
 
-  candidates
+  suspects
+}
+
+// A run may match in several readings, and a refusal lines the two up in the first of these.
+const clearest_first: [Reading; 3] = [
+  :without_marks,               // No separator or mark can put the two out of step.
+  :as_written,                  // One of those is part of a lookalike, as in "m()d".
+  :without_marks_in_any_style,  // This is last, since what it loses may be standing for a letter.
+]
+
+// Returns none if the run doesn't match that guarded name.
+pub fn Guards.likeness(self, run: Str, guarded: Size, lookalikes: Lookalikes) -> Likeness? {
+  (ours, theirs) = (@read(run, lookalikes), @guarded[guarded])
+  reading = try clearest_first.first_where(each => ours.get(each).is_like(theirs.get(each)))
+  Likeness { reading, is_close: ours.get(reading).is_closely_like(theirs.get(reading)) }
 }
 
 pub fn Guards.has_match(self, text: Str, lookalikes: Lookalikes) -> Bool {

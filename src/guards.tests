@@ -120,3 +120,19 @@ test "an innocent word doesn't excuse a match that it only equals, overlaps or s
 test "a match that's excused still stops a longer one from counting" {
   expect search_for_admin("cadmín_") == []
 }
+
+fn likeness_to(guarded: Str, run: Str) -> Likeness? {
+  lookalikes = helpers.sample_with("o ()")
+  var guards = Guards(lookalikes)
+  guards.guard(guarded, lookalikes)
+  guards.likeness(run, 0, lookalikes)
+}
+
+test likeness_to {
+  "mod", "mod"        => Likeness { reading: :without_marks, is_close: true }
+  "mod", "m()d"       => Likeness { reading: :as_written, is_close: true }
+  "mód", "mo´d"       => Likeness { reading: :as_written, is_close: true }
+  "mod", "m.o´d"      => Likeness { reading: :without_marks_in_any_style, is_close: true }
+  "van", "\u{39d}.an" => Likeness { reading: :without_marks, is_close: false }
+  "mod", "mad"        => none
+}

@@ -1,6 +1,6 @@
 // Greek's iota below, as in "ᾳ", is the only mark that folds to a letter. If it were folded with
-// the rest of a text, that letter could come between its own letter and a lookalike of one of its
-// marks. So it stays a mark until the others are in order, and then has a step of its own.
+// the rest of a text, it could come between the alpha and a lookalike of one of the alpha's marks.
+// So it stays a mark until the others are in order, and then has a step of its own.
 
 pub const mark = '\u{345}'
 

@@ -1,10 +1,14 @@
 // Decides which matches of guarded names count.
+import ./readings { Reading }
 
 // A name's characters from `start` up to `end`, counted from 0.
 pub data Span { start: Size, end: Size }
 
 // `guarded` is a position in the list of guarded names.
-pub data Match { span: Span, guarded: Size }
+pub data Match { span: Span, guarded: Size, likeness: Likeness }
+
+// The reading in which a run is like a guarded name. It's close if it needs no coarse skeleton.
+pub data Likeness { reading: Reading, is_close: Bool }
 
 pub fn Span.has(self, index: Int) -> Bool { @start <= index < @end }
 

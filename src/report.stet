@@ -24,7 +24,8 @@ pub fn describe(
   }
 
   :refused(clash) = outcome.verdict else return describe_acceptance(request)
-  var text = describe_refusal(request.as_refused(clash), clash, lookalikes, guards)
+  refused = request.as_refused(clash, lookalikes, guards)
+  var text = describe_refusal(refused, clash, lookalikes, guards)
   if not outcome.alternatives.is_empty() {
     text.add("  free: {outcome.alternatives.map(name => name.text).join(" ")}\n")
   }

@@ -2,7 +2,7 @@
 import ./flaws { Flaw }
 import ./guards { Guards }
 import ./lookalikes { Lookalikes }
-import ./matches { Match, Span }
+import ./matches { Likeness, Match, Span }
 import ./names { Name }
 import ./naming { Naming }
 import ./registry { Holder }
@@ -43,7 +43,7 @@ pub fn Request.name(self) -> read Name {
 
 // Returns the name for a refusal to show. That's the typed one, but if it has no faults of its own,
 // it's given those of the respelled one. This only explains a refusal, and has no say in it.
-pub fn Request.as_refused(self, clash: Holder?) -> Name {
+pub fn Request.as_refused(self, clash: Holder?, lookalikes: Lookalikes, guards: Guards) -> Name {
   respelled = @respelled else return @typed
   if not @typed.is_clean() or respelled.is_clean() { return @typed }
   if respelled.was_too_long {
@@ -54,14 +54,27 @@ pub fn Request.as_refused(self, clash: Holder?) -> Name {
   var flawed = respelled.flaws.map(flaw => Flaw { ..flaw, index: origins[flaw.index].start })
   flawed.dedup_by(flaw => flaw.index)
 
-  var matched = respelled.matches.map(found => Match {
-    ..found,
-    span: Span { start: origins[found.span.start].start, end: origins[found.span.end - 1].end },
-  })
-
+  var matched =
+    respelled.matches.map(found => placed_in(@typed, found, origins, lookalikes, guards))
   matched.sort_by(found => (found.span.start, found.span.end, found.guarded))
   matched.dedup_by(found => found.span)
   @typed.with_faults(flawed, matched)
+}
+
+// Moves a match in the plain spelling to the typed characters that it comes from. It's those that a
+// refusal lines up. They usually match in no reading, and are then taken as they're written.
+fn placed_in(
+  typed: Name,
+  found: Match,
+  origins: [Span],
+  lookalikes: Lookalikes,
+  guards: Guards,
+) -> Match {
+  span = Span { start: origins[found.span.start].start, end: origins[found.span.end - 1].end }
+  run = typed.text.char_list()[span.start..span.end].map(char => "{char}").join("")
+  likeness = guards.likeness(run, found.guarded, lookalikes)
+    else Likeness { reading: :as_written, is_close: false }
+  Match { span, guarded: found.guarded, likeness }
 }
 
 // Returns the part of the text that each character of its plain spelling comes from.

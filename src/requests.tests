@@ -13,6 +13,16 @@ test "matches within one typed character are listed once, with the earliest guar
   lookalikes = Lookalikes.of([])
   var guards = Guards(lookalikes)
   for name in ["ii", "vi"] { guards.guard(name, lookalikes) }
-  expect Request("xⅧ", :plain, lookalikes, guards).as_refused(none).matches
-    == [Match { span: Span { start: 1, end: 2 }, guarded: 0 }]
+  refused = Request("xⅧ", :plain, lookalikes, guards).as_refused(none, lookalikes, guards)
+  expect refused.matches.map(found => (found.span, found.guarded))
+    == [(Span { start: 1, end: 2 }, 0)]
+}
+
+test "a match of the plain spelling takes its likeness from the typed characters" {
+  lookalikes = Lookalikes.of([])
+  var guards = Guards(lookalikes)
+  guards.guard("staff", lookalikes)
+  refused = Request("s.taﬃ", :plain, lookalikes, guards).as_refused(none, lookalikes, guards)
+  expect refused.matches.map(found => found.likeness)
+    == [Likeness { reading: :as_written, is_close: false }]
 }
