@@ -3,7 +3,7 @@
 import ./flaws
 import ./guards { Guards }
 import ./lookalikes { Lookalikes }
-import ./names { Name }
+import ./names { Candidate, Name }
 import ./naming { Naming }
 import ./readings
 import ./registry { Holder, Registry, are_alike }
@@ -15,7 +15,7 @@ const wanted = 3
 const fallback_stem = "user"
 
 pub fn suggest(
-  request: Name,
+  request: Candidate,
   clash: Holder?,
   registry: Registry,
   naming: Naming,
@@ -26,8 +26,8 @@ pub fn suggest(
 
   // Each was searched for guarded names, as a request is.
   claim every name in result {
-    any Name.requested(_, _, used) returned searched {
-      identical(used, guards) and searched == name
+    any Candidate.new(_, _, used) returned searched {
+      identical(used, guards) and searched == :fits(name)
     }
   }
 
@@ -43,10 +43,10 @@ pub fn suggest(
     every j in 0..i { not are_alike(result[j], result[i]) }
   }
 
-  var stem = if request.matches.is_empty() {
-    flawless(choose_stem(request, clash, naming), lookalikes)
-  } else {
-    stem_around_matches(request, lookalikes, guards.separators)
+  var stem = match request {
+    :too_long => fallback_stem
+    :fits(name) if name.matches.is_empty() => flawless(choose_stem(name, clash, naming), lookalikes)
+    :fits(name) => stem_around_matches(name, lookalikes, guards.separators)
   }
 
   // Respelling can add flaws, as when "™" becomes "TM" in a right-to-left name.
@@ -63,13 +63,17 @@ pub fn suggest(
   while found.size < wanted {
     spelling = if number == 1 { stem } else { numbered(stem, number) }
     proposal = Request(spelling, naming, lookalikes, guards)
-    name = proposal.typed
-    is_new = found.all(other => not other.is_like(name))
-    is_free = is_new and proposal.respelled is none and registry.judge(name) is :accepted
-    if is_free { found.push(name) }
+    var step = number
+    if proposal.typed is :fits(name)
+        and proposal.respelled is none
+        and found.all(other => not other.is_like(name))
+        and registry.judge(name) is :accepted {
+      found.push(name)
+      step = 1
+    }
 
     // Doubling gets past a long run of taken numbers quickly, and ends a hopeless search.
-    number = number.checked_add(if is_free { 1 } else { number }) else break
+    number = number.checked_add(step) else break
   }
 
   found

@@ -10,8 +10,8 @@ fn suggestions(
   for member in members { registry.hold(Name(member, lookalikes), :existing) }
   var guards = Guards(lookalikes)
   for name in guarded { guards.guard(name, lookalikes) }
-  request = Name.requested(spelling, lookalikes, guards)
-  :refused(clash) = registry.judge(request) else panic("the test needs a refusal")
+  request = Candidate(spelling, lookalikes, guards)
+  :refused(clash) = registry.judge_candidate(request) else panic("the test needs a refusal")
   suggest(request, clash, registry, naming, lookalikes, guards).map(name => name.text)
 }
 

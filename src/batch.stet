@@ -4,7 +4,7 @@ import ./guards { Guards }
 import ./lookalikes { Lookalikes }
 import ./names { Name }
 import ./naming { Naming }
-import ./registry { Registry, Verdict, are_alike, blocks }
+import ./registry { Registry, Verdict, are_alike, blocks, get_alike_names, gets_name_like }
 import ./requests { Request }
 
 pub data Outcome { verdict: Verdict, alternatives: List<Name> }
@@ -32,7 +32,7 @@ pub fn process(
   claim every i in 0..requests.size {
     every j in 0..i {
       if result[i].is_accepted() and result[j].is_accepted() {
-        not are_alike(requests[j].name(), requests[i].name())
+        not get_alike_names(requests[j], requests[i])
       }
     }
   }
@@ -41,24 +41,20 @@ pub fn process(
   claim every i, request in requests {
     result[i].is_accepted()
       == ((old registry).has_room_for(request.typed)
-        and (old registry).has_room_for(request.name())
+        and (old registry).has_room_for(request.given())
         and not any j in 0..i { result[j].is_accepted() and blocks(requests[j], request) })
   }
 
   // A refusal names a holder that the request is like, unless there's none.
   claim every i, request in requests {
     if result[i].verdict is :refused(some(holder)) {
-      (old registry).is_taken_by(request.typed, holder)
-        or (old registry).is_taken_by(request.name(), holder)
-        or any j in 0..i {
-          result[j].is_accepted()
-            and blocks(requests[j], request)
-            and holder.text == requests[j].name().text
-            and holder.source is :batch
-        }
+      (old registry).clashes_by(request, holder) or any j in 0..i {
+        result[j].is_accepted()
+          and blocks(requests[j], request)
+          and holder.is_newcomer_from(requests[j])
+      }
     } else {
-      not (old registry).is_taken(request.typed)
-        and (request.name().was_too_long or not (old registry).is_taken(request.name()))
+      not (old registry).clashes_with(request)
         and not any j in 0..i { result[j].is_accepted() and blocks(requests[j], request) }
     }
   }
@@ -67,7 +63,7 @@ pub fn process(
   claim every name: Name {
     registry.is_taken(name)
       == ((old registry).is_taken(name) or any j in 0..requests.size {
-        result[j].is_accepted() and are_alike(requests[j].name(), name)
+        result[j].is_accepted() and gets_name_like(requests[j], name)
       })
   }
 
@@ -85,15 +81,16 @@ pub fn process(
         and name.matches.size == 0
         and not (old registry).is_taken(name)
         and every i, request in requests {
-          if result[i].is_accepted() { not are_alike(request.name(), name) }
+          if result[i].is_accepted() { not gets_name_like(request, name) }
         }
     }
   }
 
   // No name that's accepted or suggested is longer than 64 characters.
   claim every i, request in requests {
-    (if result[i].is_accepted() { request.name().text.char_count() <= 64 })
-      and every name in result[i].alternatives { name.text.char_count() <= 64 }
+    (if result[i].is_accepted() {
+      request.given() is :fits(given) and given.text.char_count() <= 64
+    }) and every name in result[i].alternatives { name.text.char_count() <= 64 }
   }
 
   // Every alternative is spelled the site's way.

@@ -47,7 +47,7 @@ fn compare_match(request: Str, guarded: Str, extra: [(Text, Text)] = []) -> List
   lookalikes = Lookalikes.of(helpers.sample_pairs() + extra)
   var guards = Guards(lookalikes)
   guards.guard(guarded, lookalikes)
-  name = Name.requested(request, lookalikes, guards)
+  :fits(name) = names.Candidate(request, lookalikes, guards) else panic("it's too long")
   [found] = name.matches else panic("the test needs one match")
   find_in_match(name, found, lookalikes, guards)
     .map(disguise => "{disguise.indexes} {disguise.imitated}")

@@ -3,7 +3,7 @@ import ./flaws
 import ./folding
 import ./guards { Guards }
 import ./lookalikes { Lookalikes }
-import ./names { Name }
+import ./names { Candidate, Name }
 import ./naming { Naming }
 import ./registry { Registry }
 import ./requests { Request }
@@ -69,9 +69,9 @@ pub fn are_judged_alike(
     result
   }
 
-  first = Name.requested(one, lookalikes, guards)
-  second = Name.requested(other, lookalikes, guards)
-  first == second and registry.judge(first) == registry.judge(second)
+  first = Candidate(one, lookalikes, guards)
+  second = Candidate(other, lookalikes, guards)
+  first == second and registry.judge_candidate(first) == registry.judge_candidate(second)
 }
 
 spec fn same_text_gets_same_spelling() -> Bool {

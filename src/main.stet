@@ -8,7 +8,7 @@ import system
 import ./batch { Outcome }
 import ./guards { Guards }
 import ./lookalikes { Lookalikes }
-import ./names { Name }
+import ./names { Candidate, Name }
 import ./naming { Naming }
 import ./registry { Entry, Registry, Source }
 import ./report
@@ -149,12 +149,12 @@ fn run(options: Options) {
     any read_table(file) returned table { file == options.lookalikes and identical(used, table) }
   }
 
-  claim before Name.requested(_, used, _) {
+  claim before Candidate.new(_, used, _) {
     any read_table(file) returned table { file == options.lookalikes and identical(used, table) }
   }
 
   // Every request and alternative is searched with the lists that were read.
-  claim before Name.requested(_, _, used) {
+  claim before Candidate.new(_, _, used) {
     any read_guards(_, _) returned lists { identical(used, lists) }
   }
 

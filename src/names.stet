@@ -15,14 +15,9 @@ pub type Name {
   pub readonly forms: Forms<Skeleton>,
   pub readonly has_split_letter: Bool,
 
-  // A request that's too long isn't kept. The empty name stands in for it, with this set.
-  pub readonly was_too_long: Bool = false,
-
   // The matches of guarded names that count. Only a request is searched for them.
   pub readonly matches: List<Match> = [],
 }
-  claim if @was_too_long { @text.size == 0 }
-
   // These hold whatever Python answers.
   claim if flaws.is_plain_ascii(@text) {
     @flaws.size == 0 and @forms.folded == @text.lower_ascii()
@@ -44,37 +39,39 @@ spec fn Name.follows_from_text(self, lookalikes: Lookalikes) -> Bool {
 // equivalent spellings differently.
 pub fn Name.new(spelling: Str, lookalikes: Lookalikes) -> Name uses UnicodeData {
   claim any UnicodeData.compose(asked) returned text { asked == spelling and text == result.text }
-  claim result.follows_from_text(lookalikes) and not result.was_too_long
+  claim result.follows_from_text(lookalikes)
 
   of_normal(UnicodeData.compose(spelling), lookalikes)
 }
 
-// Like `new`, but searches for guarded names too, and does no more work on a request that's too
-// long.
-pub fn Name.requested(spelling: Str, lookalikes: Lookalikes, guards: Guards) -> Name
+// A spelling that a newcomer could be given. One that's too long isn't kept, so it can't be
+// compared or shown.
+pub type Candidate = fits(Name) | too_long
+
+// Like `Name.new`, but searches for guarded names too.
+pub fn Candidate.new(spelling: Str, lookalikes: Lookalikes, guards: Guards) -> Candidate
     uses UnicodeData {
   claim any UnicodeData.compose(asked) returned text {
-    asked == spelling
-      and result.was_too_long == (text.char_count() > 64)
-      and result.text == if result.was_too_long { "" } else { text }
+    asked == spelling and match result {
+      :fits(name) => text.char_count() <= 64 and name.text == text
+      :too_long => text.char_count() > 64
+    }
   }
 
-  claim result.follows_from_text(lookalikes)
-  claim result.was_too_long
-    or any Guards.find(used, text, table) returned found {
+  claim if result is :fits(name) { name.follows_from_text(lookalikes) }
+  claim if result is :fits(name) {
+    any Guards.find(used, text, table) returned found {
       identical(used, guards)
         and identical(table, lookalikes)
-        and text == result.text
-        and found == result.matches
+        and text == name.text
+        and found == name.matches
     }
+  }
 
   text = UnicodeData.compose(spelling)
-  if text.char_count() > max_length {
-    Name { ..of_normal("", lookalikes), was_too_long: true }
-  } else {
-    found = guards.find(text, lookalikes)
-    Name { ..of_normal(text, lookalikes), matches: found }
-  }
+  if text.char_count() > max_length { return :too_long }
+  found = guards.find(text, lookalikes)
+  :fits(Name { ..of_normal(text, lookalikes), matches: found })
 }
 
 fn of_normal(take normal: Text, lookalikes: Lookalikes) -> Name {

@@ -1,6 +1,6 @@
 // The names that are taken, and the rule for taking another.
 import ./forms { Skeleton }
-import ./names { Name }
+import ./names { Candidate, Name }
 import ./requests { Request }
 
 pub table Source | label: Str {
@@ -93,18 +93,43 @@ pub spec fn Registry.is_taken_by(self, name: Name, holder: Holder) -> Bool {
   any entry in @entries { are_alike(entry.name, name) and holder.stands_for(entry) }
 }
 
-pub spec fn Registry.has_room_for(self, name: Name) -> Bool {
-  name.text.size > 0
+pub spec fn Registry.has_room_for(self, candidate: Candidate) -> Bool {
+  candidate is :fits(name)
+    and name.text.size > 0
     and name.text.char_count() <= 64
     and name.flaws.size == 0
     and name.matches.size == 0
     and not @is_taken(name)
 }
 
+// Says whether either of the request's spellings is taken.
+pub spec fn Registry.clashes_with(self, request: Request) -> Bool {
+  (request.typed is :fits(typed) and @is_taken(typed))
+    or (request.given() is :fits(given) and @is_taken(given))
+}
+
+// Says whether either of them is taken by this holder.
+pub spec fn Registry.clashes_by(self, request: Request, holder: Holder) -> Bool {
+  (request.typed is :fits(typed) and @is_taken_by(typed, holder))
+    or (request.given() is :fits(given) and @is_taken_by(given, holder))
+}
+
+pub spec fn gets_name_like(request: Request, other: Name) -> Bool {
+  request.given() is :fits(name) and are_alike(name, other)
+}
+
+pub spec fn get_alike_names(earlier: Request, later: Request) -> Bool {
+  later.given() is :fits(name) and gets_name_like(earlier, name)
+}
+
 // Says whether the name that the earlier request gets is like either spelling of the later one.
 pub spec fn blocks(earlier: Request, later: Request) -> Bool {
-  are_alike(earlier.name(), later.typed)
-    or (not later.name().was_too_long and are_alike(earlier.name(), later.name()))
+  (later.typed is :fits(typed) and gets_name_like(earlier, typed))
+    or get_alike_names(earlier, later)
+}
+
+pub spec fn Holder.is_newcomer_from(self, request: Request) -> Bool {
+  @source is :batch and request.given() is :fits(name) and @text == name.text
 }
 
 // Protects a name without judging it, since older names may be flawed or alike.
@@ -145,9 +170,26 @@ pub fn Registry.judge(self, name: Name) -> Verdict {
   if name.is_clean() { :accepted } else { :refused(none) }
 }
 
-// Judges the requests in order, and holds the name of each one that's accepted. A request has to
-// pass both as it's typed and as it's respelled, since either can have a fault that the other
-// lacks.
+pub fn Registry.judge_candidate(self, candidate: Candidate) -> Verdict {
+  match candidate {
+    :fits(name) => @judge(name)
+    :too_long => :refused(none)
+  }
+}
+
+// A request has to pass both as it's typed and as it's respelled, since either can have a fault
+// that the other lacks.
+fn Registry.judge_request(self, request: Request) -> Verdict {
+  claim (result is :accepted) == (@has_room_for(request.typed) and @has_room_for(request.given()))
+  claim (result is :refused(some(_))) == @clashes_with(request)
+  claim if result is :refused(some(holder)) { @clashes_by(request, holder) }
+
+  verdict = @judge_candidate(request.typed)
+  respelled = request.respelled else return verdict
+  stricter(verdict, @judge_candidate(respelled))
+}
+
+// Judges the requests in order, and holds the name of each one that's accepted.
 pub fn Registry.decide(edit self, requests: [Request]) -> List<Verdict> {
   claim result.size == requests.size
 
@@ -155,7 +197,7 @@ pub fn Registry.decide(edit self, requests: [Request]) -> List<Verdict> {
   claim every i in 0..requests.size {
     every j in 0..i {
       if result[i] is :accepted and result[j] is :accepted {
-        not are_alike(requests[j].name(), requests[i].name())
+        not get_alike_names(requests[j], requests[i])
       }
     }
   }
@@ -164,14 +206,14 @@ pub fn Registry.decide(edit self, requests: [Request]) -> List<Verdict> {
   // Nor is what was typed for it.
   claim every i, request in requests {
     if result[i] is :accepted {
-      (old self).has_room_for(request.name()) and (old self).has_room_for(request.typed)
+      (old self).has_room_for(request.given()) and (old self).has_room_for(request.typed)
     }
   }
 
   // Nobody is refused without a reason.
   claim every i, request in requests {
     result[i] is :accepted
-      or not (old self).has_room_for(request.name())
+      or not (old self).has_room_for(request.given())
       or not (old self).has_room_for(request.typed)
       or any j in 0..i { result[j] is :accepted and blocks(requests[j], request) }
   }
@@ -179,17 +221,13 @@ pub fn Registry.decide(edit self, requests: [Request]) -> List<Verdict> {
   // A refusal names a holder that the request is like, unless there's none.
   claim every i, request in requests {
     if result[i] is :refused(some(holder)) {
-      (old self).is_taken_by(request.typed, holder)
-        or (old self).is_taken_by(request.name(), holder)
-        or any j in 0..i {
-          result[j] is :accepted
-            and blocks(requests[j], request)
-            and holder.text == requests[j].name().text
-            and holder.source is :batch
-        }
+      (old self).clashes_by(request, holder) or any j in 0..i {
+        result[j] is :accepted
+          and blocks(requests[j], request)
+          and holder.is_newcomer_from(requests[j])
+      }
     } else {
-      not (old self).is_taken(request.typed)
-        and (request.name().was_too_long or not (old self).is_taken(request.name()))
+      not (old self).clashes_with(request)
         and not any j in 0..i { result[j] is :accepted and blocks(requests[j], request) }
     }
   }
@@ -198,7 +236,7 @@ pub fn Registry.decide(edit self, requests: [Request]) -> List<Verdict> {
   claim every name: Name {
     @is_taken(name)
       == ((old self).is_taken(name) or any j in 0..requests.size {
-        result[j] is :accepted and are_alike(requests[j].name(), name)
+        result[j] is :accepted and gets_name_like(requests[j], name)
       })
   }
 
@@ -206,17 +244,32 @@ pub fn Registry.decide(edit self, requests: [Request]) -> List<Verdict> {
   for index, request in requests {
     invariant every entry in @entries {
       (old self).entries.has(entry) or any j in 0..index {
-        verdicts[j] is :accepted and entry.name == requests[j].name() and entry.source is :batch
+        verdicts[j] is :accepted
+          and requests[j].given() is :fits(name)
+          and entry.name == name
+          and entry.source is :batch
       }
     }
 
-    var verdict = @judge(request.typed)
-    if request.respelled is some(name) {
-      // The empty name that stands in for a long one could clash with a member's invisible name.
-      verdict = stricter(verdict, if name.was_too_long { :refused(none) } else { @judge(name) })
+    verdict = @judge_request(request)
+
+    // A clash is with a name from before the batch, or with one that was accepted in it.
+    prove @clashes_with(request)
+      == ((old self).clashes_with(request)
+        or any j in 0..index { verdicts[j] is :accepted and blocks(requests[j], request) })
+    prove if verdict is :refused(some(holder)) {
+      (old self).clashes_by(request, holder) or any j in 0..index {
+        verdicts[j] is :accepted
+          and blocks(requests[j], request)
+          and holder.is_newcomer_from(requests[j])
+      }
     }
 
-    if verdict is :accepted { @hold(request.name(), :batch) }
+    if verdict is :accepted {
+      :fits(name) = request.given() else panic("a name that's too long is refused")
+      @hold(name, :batch)
+    }
+
     verdicts.push(verdict)
   }
 

@@ -32,6 +32,15 @@ test "a refused request holds nothing" {
   expect verdicts_for(["to\u{200b}m", "", "tom"]) == [:refused(none), :refused(none), :accepted]
 }
 
+test "a request that's too long isn't taken for the empty name, which an invisible member is like" {
+  lookalikes = Lookalikes.of([])
+  var registry = Registry()
+  registry.hold(Name("\u{ad}", lookalikes), :existing)
+  lines: List<Text> = ["", "a".repeat(65), "ﬁ".repeat(33)]
+  expect registry.decide(lines.map(line => Request(line, :plain, lookalikes, Guards(lookalikes))))
+    == [like("\u{ad}", :existing), :refused(none), :refused(none)]
+}
+
 test "case doesn't tell names apart, even where it changes the skeleton" {
   expect verdicts_for([each("νίκος", "ΝΊΚΟΣ")]) == [like("Νίκος", :existing)]
 }

@@ -18,14 +18,19 @@ pub fn describe(
   claim if not outcome.is_accepted() {
     result.starts_with("refused")
   } else if request.respelled is none {
-    result == "accepted {request.name().text}\n"
+    request.given() is :fits(name) and result == "accepted {name.text}\n"
   } else {
-    result == "accepted {request.name().text}\n  typed as {request.typed.text}\n"
+    request.given() is :fits(name)
+      and request.typed is :fits(typed)
+      and result == "accepted {name.text}\n  typed as {typed.text}\n"
   }
 
   :refused(clash) = outcome.verdict else return describe_acceptance(request)
-  refused = request.as_refused(clash, lookalikes, guards)
-  var text = describe_refusal(refused, clash, lookalikes, guards)
+  var text = match request.as_refused(clash, lookalikes, guards) {
+    :fits(name) => describe_refusal(name, clash, lookalikes, guards)
+    :too_long => "refused\n  the name is longer than {names.max_length} characters\n"
+  }
+
   if not outcome.alternatives.is_empty() {
     text.add("  free: {outcome.alternatives.map(name => name.text).join(" ")}\n")
   }
@@ -34,17 +39,14 @@ pub fn describe(
 }
 
 fn describe_acceptance(request: Request) -> Text {
-  match request.respelled {
-    some(name) => "accepted {name.text}\n  typed as {request.typed.text}\n"
-    none => "accepted {request.typed.text}\n"
+  match (request.typed, request.respelled) {
+    (:fits(typed), none) => "accepted {typed.text}\n"
+    (:fits(typed), some(:fits(name))) => "accepted {name.text}\n  typed as {typed.text}\n"
+    else => panic("a name that's too long is refused")
   }
 }
 
 fn describe_refusal(request: Name, clash: Holder?, lookalikes: Lookalikes, guards: Guards) -> Text {
-  if request.was_too_long {
-    return "refused\n  the name is longer than {names.max_length} characters\n"
-  }
-
   if request.text.is_empty() { return "refused\n  the name is empty\n" }
 
   characters = UnicodeData.describe(request.text)

@@ -3,62 +3,82 @@ import ./flaws { Flaw }
 import ./guards { Guards }
 import ./lookalikes { Lookalikes }
 import ./matches { Likeness, Match, Span }
-import ./names { Name }
+import ./names { Candidate, Name }
 import ./naming { Naming }
 import ./registry { Holder }
 
 pub type Request {
-  pub readonly typed: Name,
-  pub readonly respelled: Name?,  // Only if the site would spell it differently.
+  pub readonly typed: Candidate,
+  pub readonly respelled: Candidate?,  // Only if the site would spell it differently.
 }
 
-spec fn is_made_from(name: Name, spelling: Str, lookalikes: Lookalikes, guards: Guards) -> Bool {
-  any Name.requested(asked, table, used) returned made {
-    asked == spelling and identical(table, lookalikes) and identical(used, guards) and made == name
+spec fn is_made_from(
+  candidate: Candidate,
+  spelling: Str,
+  lookalikes: Lookalikes,
+  guards: Guards,
+) -> Bool {
+  any Candidate.new(asked, table, used) returned made {
+    asked == spelling
+      and identical(table, lookalikes)
+      and identical(used, guards)
+      and made == candidate
   }
 }
 
 pub fn Request.new(line: Str, naming: Naming, lookalikes: Lookalikes, guards: Guards) -> Request {
   claim is_made_from(result.typed, line, lookalikes, guards)
-  claim if naming is :as_typed { result.respelled is none }
+  claim if naming is :as_typed or result.typed is :too_long { result.respelled is none }
 
   // It's respelled just if the site's spelling differs, and then that's searched too.
-  claim any Naming.spell(used, text) returned spelling {
-    used == naming and text == result.typed.text and match result.respelled {
-      some(name) => spelling != text and is_made_from(name, spelling, lookalikes, guards)
-      none => spelling == text
+  claim if result.typed is :fits(name) {
+    any Naming.spell(used, text) returned spelling {
+      used == naming and text == name.text and match result.respelled {
+        some(other) => spelling != text and is_made_from(other, spelling, lookalikes, guards)
+        none => spelling == text
+      }
     }
   }
 
-  typed = Name.requested(line, lookalikes, guards)
-  spelling = naming.spell(typed.text)
-  if spelling == typed.text { return Request { typed, respelled: none } }
-  Request { typed, respelled: Name.requested(spelling, lookalikes, guards) }
+  typed = Candidate(line, lookalikes, guards)
+  :fits(name) = typed else return Request { typed, respelled: none }
+  spelling = naming.spell(name.text)
+  if spelling == name.text { return Request { typed, respelled: none } }
+  Request { typed, respelled: Candidate(spelling, lookalikes, guards) }
 }
 
-// The name that the newcomer gets, if the request is accepted.
-pub fn Request.name(self) -> read Name {
-  if @respelled is some(name) { name } else { @typed }
+// What the newcomer is given, if the request is accepted.
+pub fn Request.given(self) -> read Candidate {
+  if @respelled is some(candidate) { candidate } else { @typed }
 }
 
-// Returns the name for a refusal to show. That's the typed one, but if it has no faults of its own,
-// it's given those of the respelled one. This only explains a refusal, and has no say in it.
-pub fn Request.as_refused(self, clash: Holder?, lookalikes: Lookalikes, guards: Guards) -> Name {
-  respelled = @respelled else return @typed
-  if not @typed.is_clean() or respelled.is_clean() { return @typed }
-  if respelled.was_too_long {
-    return if clash is none { respelled } else { @typed }
+// Returns what a refusal shows. That's what was typed, but if it has no faults of its own, it's
+// given those of its other spelling. This only explains a refusal, and has no say in it.
+pub fn Request.as_refused(
+  self,
+  clash: Holder?,
+  lookalikes: Lookalikes,
+  guards: Guards,
+) -> Candidate {
+  :fits(typed) = @typed else return :too_long
+  if not typed.is_clean() { return @typed }
+  match @given() {
+    :too_long => if clash is none { :too_long } else { @typed }
+    :fits(given) => :fits(with_faults_of(given, typed, lookalikes, guards))
   }
+}
 
-  origins = origins_in(@typed.text)
+fn with_faults_of(respelled: Name, typed: Name, lookalikes: Lookalikes, guards: Guards) -> Name {
+  if respelled.is_clean() { return typed }
+
+  origins = origins_in(typed.text)
   var flawed = respelled.flaws.map(flaw => Flaw { ..flaw, index: origins[flaw.index].start })
   flawed.dedup_by(flaw => flaw.index)
 
-  var matched =
-    respelled.matches.map(found => placed_in(@typed, found, origins, lookalikes, guards))
+  var matched = respelled.matches.map(found => placed_in(typed, found, origins, lookalikes, guards))
   matched.sort_by(found => (found.span.start, found.span.end, found.guarded))
   matched.dedup_by(found => found.span)
-  @typed.with_faults(flawed, matched)
+  typed.with_faults(flawed, matched)
 }
 
 // Moves a match in the plain spelling to the typed characters that it comes from. It's those that a

@@ -9,20 +9,21 @@ test origins {
   "ｑ\u{301}"  => "0..1 1..2"
 }
 
-test "matches within one typed character are listed once, with the earliest guarded name" {
+fn matches_shown(line: Str, guarded: [Text]) -> List<Match> {
   lookalikes = Lookalikes.of([])
   var guards = Guards(lookalikes)
-  for name in ["ii", "vi"] { guards.guard(name, lookalikes) }
-  refused = Request("xⅧ", :plain, lookalikes, guards).as_refused(none, lookalikes, guards)
-  expect refused.matches.map(found => (found.span, found.guarded))
+  for name in guarded { guards.guard(name, lookalikes) }
+  request = Request(line, :plain, lookalikes, guards)
+  :fits(shown) = request.as_refused(none, lookalikes, guards) else panic("it's too long")
+  shown.matches
+}
+
+test "matches within one typed character are listed once, with the earliest guarded name" {
+  expect matches_shown("xⅧ", ["ii", "vi"]).map(found => (found.span, found.guarded))
     == [(Span { start: 1, end: 2 }, 0)]
 }
 
 test "a match of the plain spelling takes its likeness from the typed characters" {
-  lookalikes = Lookalikes.of([])
-  var guards = Guards(lookalikes)
-  guards.guard("staff", lookalikes)
-  refused = Request("s.taﬃ", :plain, lookalikes, guards).as_refused(none, lookalikes, guards)
-  expect refused.matches.map(found => found.likeness)
+  expect matches_shown("s.taﬃ", ["staff"]).map(found => found.likeness)
     == [Likeness { reading: :as_written, is_close: false }]
 }
