@@ -23,7 +23,7 @@ test "an accent goes too if it can't move to the letter before its own" {
   expect suggestions("é\u{5d5}\u{301}", []) == ["é", "é2", "é3"]
 }
 
-test "a name with nothing left gets a plain stem" {
+test "a name with nothing left gets the fallback stem" {
   expect suggestions(each("", "\u{200b}\u{301}"), []) == ["user", "user2", "user3"]
 }
 
@@ -101,7 +101,7 @@ test "a number that would complete a match is passed over" {
   expect suggestions("bu", ["bu"], [("2", "z")], ["buz"]) == ["bu4", "bu5", "bu6"]
 }
 
-test "there's nothing to fall back on if the plain stem has a match" {
+test "there are no alternatives if the fallback stem is needed, and has a match" {
   expect suggestions(each("", "user_1"), [], guarded: ["user"]) == []
   expect suggestions("user_jo", [], guarded: ["user"]) == ["jo", "jo2", "jo3"]
 }

@@ -1,4 +1,7 @@
 // Proves that canonically equivalent spellings get the same verdict. Nothing here is run.
+//
+// There's a proof for each thing that's made from a spelling: a Name, a Candidate and a Request.
+// Each of those takes more work than the one before, so its proof assumes more.
 import ./flaws
 import ./folding
 import ./guards { Guards }
@@ -20,7 +23,7 @@ spec fn are_equivalent(one: Str, other: Str) -> Bool {
 
 // Name.new can use no port but UnicodeData, so this holds if Python never changes an answer. A
 // proof can't know that of foreign code.
-spec fn same_text_gets_same_answers() -> Bool {
+spec fn same_text_gets_same_flaws_and_forms() -> Bool {
   (every flaws.find(a) returned x {
     every flaws.find(b) returned y {
       if a == b { x == y }
@@ -38,10 +41,9 @@ spec fn same_text_gets_same_answers() -> Bool {
     })
 }
 
-// The two names are equal in every field, so they're also alike as existing names or reserved
-// words.
-pub fn are_treated_alike(one: Str, other: Str, registry: Registry, lookalikes: Lookalikes) -> Bool {
-  claim if are_equivalent(one, other) and same_text_gets_same_answers() { result }
+// This is how an existing name or a reserved word is read. The two are equal in every field.
+pub fn make_equal_names(one: Str, other: Str, registry: Registry, lookalikes: Lookalikes) -> Bool {
+  claim if are_equivalent(one, other) and same_text_gets_same_flaws_and_forms() { result }
 
   (first, second) = (Name(one, lookalikes), Name(other, lookalikes))
   first == second and registry.judge(first) == registry.judge(second)
@@ -55,8 +57,8 @@ spec fn same_text_gets_same_matches() -> Bool {
   }
 }
 
-// The same goes for requests, which may be too long to keep, or hold a guarded name.
-pub fn are_judged_alike(
+// This adds the limit on length, and the search for guarded names.
+pub fn make_equal_candidates(
   one: Str,
   other: Str,
   registry: Registry,
@@ -64,7 +66,7 @@ pub fn are_judged_alike(
   guards: Guards,
 ) -> Bool {
   claim if are_equivalent(one, other)
-      and same_text_gets_same_answers()
+      and same_text_gets_same_flaws_and_forms()
       and same_text_gets_same_matches() {
     result
   }
@@ -90,8 +92,8 @@ spec fn same_text_gets_same_normal_form() -> Bool {
   }
 }
 
-// They're respelled alike too, so a batch can't tell them apart.
-pub fn are_one_request(
+// This adds the respelling. A batch only sees the Request, so it can't tell the two apart.
+pub fn make_equal_requests(
   one: Str,
   other: Str,
   naming: Naming,
@@ -99,7 +101,7 @@ pub fn are_one_request(
   guards: Guards,
 ) -> Bool {
   claim if are_equivalent(one, other)
-      and same_text_gets_same_answers()
+      and same_text_gets_same_flaws_and_forms()
       and same_text_gets_same_matches()
       and same_text_gets_same_spelling()
       and same_text_gets_same_normal_form() {

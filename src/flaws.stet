@@ -19,7 +19,7 @@ pub data Flaw { index: Size, kind: Kind }
 
 // The spec functions state the rules of NOTES.md again, and share no helper or limit with the code,
 // so that a slip in one doesn't change the other.
-pub spec fn is_plain_ascii(text: Str) -> Bool {
+pub spec fn has_only_visible_ascii(text: Str) -> Bool {
   every byte in text.bytes { 0x21 <= byte <= 0x7e }
 }
 
@@ -92,7 +92,7 @@ pub fn is_invisible(char: Char, category: Str) -> Bool {
 
 // Most names are, and Python needn't be asked about their characters.
 pub fn is_visible_ascii(text: Str) -> Bool {
-  claim result == is_plain_ascii(text)
+  claim result == has_only_visible_ascii(text)
 
   text.bytes.all(byte => byte is '!'..='~')
 }
@@ -113,9 +113,9 @@ fn stacking_flaw(stack: [Mark], added: [Mark]) -> Kind? {
 // Returns at most one flaw for each character, in order. The name should be in normal form C, so
 // that a letter that Unicode has ready-made, such as Greek's "ᾅ", is let through with its accents.
 pub fn find(name: Str) -> List<Flaw> {
-  // A name has no flaws just if it's plain ASCII, or Python's description of it is sound and
+  // A name has no flaws just if it's visible ASCII, or Python's description of it is sound and
   // runs one way.
-  claim if is_plain_ascii(name) {
+  claim if has_only_visible_ascii(name) {
     result.size == 0
   } else {
     any UnicodeData.describe(text) returned characters {
@@ -124,7 +124,7 @@ pub fn find(name: Str) -> List<Flaw> {
   }
 
   // Even a wrong answer from Python can't let in a character that Unicode says isn't drawn.
-  claim if result.size == 0 and not is_plain_ascii(name) {
+  claim if result.size == 0 and not has_only_visible_ascii(name) {
     every char in name.char_list() { not is_blank(char) }
   }
 

@@ -4,7 +4,7 @@ import ./flaws
 import ./unicode_data { UnicodeData }
 
 pub fn fold(text: Str) -> Text {
-  claim if flaws.is_plain_ascii(text) { result == text.lower_ascii() }
+  claim if flaws.has_only_visible_ascii(text) { result == text.lower_ascii() }
 
   fold_except(text, Set())
 }

@@ -1,5 +1,5 @@
-// A plain model of the command, written from SPEC.md and NOTES.md. It shares no code with the
-// program, and uses Stet's own Unicode data in place of Python's.
+// A slow model of the command, written from SPEC.md, README.md and NOTES.md. It shares no code with
+// the program, and uses Stet's own Unicode data in place of Python's.
 import random { Rng }
 import unicode
 

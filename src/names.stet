@@ -19,7 +19,7 @@ pub type Name {
   pub readonly matches: List<Match> = [],
 }
   // These hold whatever Python answers.
-  claim if flaws.is_plain_ascii(@text) {
+  claim if flaws.has_only_visible_ascii(@text) {
     @flaws.size == 0 and @forms.folded == @text.lower_ascii()
   } else if @flaws.size == 0 {
     every char in @text.char_list() { not flaws.is_blank(char) }

@@ -53,11 +53,11 @@ def simplify(text: str) -> list[str]:
 
 
 def other_cases(char: str) -> list[str]:
-    plain = unicodedata.normalize("NFKD", char)
+    unstyled = unicodedata.normalize("NFKD", char)
 
     # `upper` never leads to the capital sharp s.
-    forms = {plain.upper(), plain.casefold(), "\u1e9e"} - {plain}
-    return sorted(form for form in forms if form.casefold() == plain.casefold())
+    forms = {unstyled.upper(), unstyled.casefold(), "\u1e9e"} - {unstyled}
+    return sorted(form for form in forms if form.casefold() == unstyled.casefold())
 
 
 def categories(text: str) -> list[str]:

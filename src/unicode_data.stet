@@ -24,8 +24,8 @@ pub port UnicodeData {
   // Returns each character's normal form KC.
   compatibility_forms(text: Str) readonly -> List<Text>
 
-  // Takes each character one step toward its plainest spelling, in normal form D: "𝐀" becomes "A",
-  // and "A" becomes "a". A character that's already plain is returned as it is.
+  // Takes each character one step toward its folded spelling, in normal form D: "𝐀" becomes "A",
+  // and "A" becomes "a". A character that's already folded is returned as it is.
   simplify(text: Str) -> List<Text>
 
   // Says whether a character in normal form D is a style of another, as "𝐀" and the micro sign are.
