@@ -2,12 +2,16 @@
 import ./alternatives
 import ./guards { Guards }
 import ./lookalikes { Lookalikes }
-import ./names { Name }
+import ./names { Candidate, Name }
 import ./naming { Naming }
 import ./registry { Registry, Verdict, are_alike, blocks, get_alike_names, gets_name_like }
 import ./requests { Request }
 
-pub data Outcome { verdict: Verdict, alternatives: List<Name> }
+pub data Outcome {
+  verdict: Verdict,
+  shown_instead: Candidate? = none,  // What a refusal shows, if it isn't just what was typed.
+  alternatives: List<Name> = [],
+}
 
 pub spec fn Outcome.is_accepted(self) -> Bool { @verdict is :accepted }
 
@@ -114,15 +118,15 @@ pub fn process(
   verdicts = registry.decide(requests)
   var outcomes = List<Outcome>()
   for index, verdict in verdicts {
-    suggested = match verdict {
-      :accepted => List<Name>()
+    outcomes.push(match verdict {
+      :accepted => Outcome { verdict }
       :refused(clash) => {
-        refused = requests[index].as_refused(clash, lookalikes, guards)
-        alternatives.suggest(refused, clash, registry, naming, lookalikes, guards)
+        shown_instead = requests[index].shown_instead(clash, lookalikes, guards)
+        refused = shown_instead else requests[index].typed
+        suggested = alternatives.suggest(refused, clash, registry, naming, lookalikes, guards)
+        Outcome { verdict, shown_instead, alternatives: suggested }
       }
-    }
-
-    outcomes.push(Outcome { verdict, alternatives: suggested })
+    })
   }
 
   outcomes

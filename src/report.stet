@@ -26,7 +26,7 @@ pub fn describe(
   }
 
   :refused(clash) = outcome.verdict else return describe_acceptance(request)
-  var text = match request.as_refused(clash, lookalikes, guards) {
+  var text = match outcome.shown_instead else request.typed {
     :fits(name) => describe_refusal(name, clash, lookalikes, guards)
     :too_long => "refused\n  the name is longer than {names.max_length} characters\n"
   }

@@ -52,25 +52,24 @@ pub fn Request.given(self) -> read Candidate {
   if @respelled is some(candidate) { candidate } else { @typed }
 }
 
-// Returns what a refusal shows. That's what was typed, but if it has no faults of its own, it's
-// given those of its other spelling. This only explains a refusal, and has no say in it.
-pub fn Request.as_refused(
+// A refusal shows what was typed. But if that has no faults of its own and the other spelling has,
+// this returns what to show instead. It only explains a refusal, and has no say in it.
+pub fn Request.shown_instead(
   self,
   clash: Holder?,
   lookalikes: Lookalikes,
   guards: Guards,
-) -> Candidate {
-  :fits(typed) = @typed else return :too_long
-  if not typed.is_clean() { return @typed }
-  match @given() {
-    :too_long => if clash is none { :too_long } else { @typed }
-    :fits(given) => :fits(with_faults_of(given, typed, lookalikes, guards))
+) -> Candidate? {
+  :fits(typed) = @typed else return none
+  if not typed.is_clean() { return none }
+  match try @respelled {
+    :too_long => if clash is none { :too_long } else { none }
+    :fits(name) if name.is_clean() => none
+    :fits(name) => :fits(with_faults_of(name, typed, lookalikes, guards))
   }
 }
 
 fn with_faults_of(respelled: Name, typed: Name, lookalikes: Lookalikes, guards: Guards) -> Name {
-  if respelled.is_clean() { return typed }
-
   origins = origins_in(typed.text)
   var flawed = respelled.flaws.map(flaw => Flaw { ..flaw, index: origins[flaw.index].start })
   flawed.dedup_by(flaw => flaw.index)

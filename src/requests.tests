@@ -14,7 +14,7 @@ fn matches_shown(line: Str, guarded: [Text]) -> List<Match> {
   var guards = Guards(lookalikes)
   for name in guarded { guards.guard(name, lookalikes) }
   request = Request(line, :plain, lookalikes, guards)
-  :fits(shown) = request.as_refused(none, lookalikes, guards) else panic("it's too long")
+  some(:fits(shown)) = request.shown_instead(none, lookalikes, guards) else panic("no faults")
   shown.matches
 }
 
