@@ -34,7 +34,7 @@ pub fn Trie.add_each(edit self, outlines: Forms<Text>) {
 
 // `pieces` has the outlines of each of a name's characters. Every run that has a word's outline
 // lies within one of the stretches, which are in order and don't overlap.
-pub fn Trie.stretches(self, pieces: [Forms<Text>]) -> List<Span> {
+pub fn Trie.stretches(self, pieces: [Forms<Str>]) -> List<Span> {
   // A run's outline is made of its pieces' outlines in one form.
   rows = [
     pieces.map(piece => piece.folded[..]),

@@ -13,7 +13,11 @@ pub data Run { span: Span, forms: Forms<Skeleton> }
 pub fn resembling(wanted: Trie, pieces: [Text], lookalikes: Lookalikes) -> List<Run> {
   // A long name has the same letters many times.
   var known = Map<Text, Forms<Text>>()
-  outlined = pieces.map(piece => known.get_or_insert_by(piece, () => lookalikes.outlines(piece)))
+  for piece in pieces {
+    _ = known.get_or_insert_by(piece, () => lookalikes.outlines(piece))
+  }
+
+  outlined = pieces.map(piece => borrowed(known.get(piece) else panic("it was just added")))
   wanted.stretches(outlined).flat_map(stretch => within(stretch, pieces, lookalikes))
 }
 
@@ -67,4 +71,9 @@ fn can_cut_before(piece: Str, drafts: Forms<Draft>) -> Bool {
     drafts.coarse.sorted,
   ]
   spellings.all(spelling => UnicodeData.combining_classes(spelling).first() == 0)
+}
+
+// Copying the outlines for each piece would take longer than looking it up twice.
+fn borrowed(outlines: Forms<Text>) -> Forms<Str> {
+  Forms { folded: outlines.folded, fine: outlines.fine, coarse: outlines.coarse }
 }
