@@ -26,10 +26,8 @@ pub fn Guards.new(lookalikes: Lookalikes) -> Guards {
 
 fn Guards.read(self, spelling: Str, lookalikes: Lookalikes) -> Readings<Name> {
   written = Name(spelling, lookalikes)
-  readings.map(@separators.strip(written.text, lookalikes), pieces => {
-    text = pieces.join("")
-    if text == written.text { written } else { Name(text, lookalikes) }
-  })
+  pieces = @separators.strip(written.text, lookalikes)
+  readings.map_rest(pieces, written, left => Name(left.join(""), lookalikes))
 }
 
 pub fn Guards.guard(edit self, spelling: Str, lookalikes: Lookalikes) {
@@ -38,7 +36,7 @@ pub fn Guards.guard(edit self, spelling: Str, lookalikes: Lookalikes) {
   for reading in readings.distinct(names) {
     name = names.get(reading)
     for key in forms.keys(name.forms) { @by_form.get_or_insert(key, Set()).add(@guarded.size) }
-    @guarded_outlines.add_each(lookalikes.outlines(name.text))
+    @guarded_outlines.add_each(lookalikes.outlines_given_folded(name.text, name.forms.folded))
   }
 
   @guarded.push(names)

@@ -39,13 +39,17 @@ pub fn Lookalikes.finish(self, drafts: Forms<Draft>) -> Forms<Skeleton> {
   }
 }
 
-// A skeleton's outline is the same in both orders.
 pub fn Lookalikes.outlines(self, text: Str) -> Forms<Text> {
-  folded = @fine.replacements.fold(text)
+  @outlines_given_folded(text, folding.fold(text))
+}
+
+// A skeleton's outline is the same in both orders.
+pub fn Lookalikes.outlines_given_folded(self, text: Str, folded: Str) -> Forms<Text> {
+  partly_folded = @fine.replacements.fold(text)
   Forms {
-    folded: outlines.of_folded(folding.fold(text)),
-    fine: @fine.outline(folded),
-    coarse: @coarse.outline(folded),
+    folded: outlines.of_folded(folded),
+    fine: @fine.outline(partly_folded),
+    coarse: @coarse.outline(partly_folded),
   }
 }
 

@@ -22,7 +22,7 @@ pub fn Readings.of<T>(make: fn(Reading) -> T) -> Readings<T> {
   }
 }
 
-pub fn Readings.get(self, reading: Reading) -> read T {
+pub fn Readings.get(self, reading: Reading) -> edit T {
   match reading {
     :as_written => @as_written
     :without_marks => @without_marks
@@ -41,11 +41,14 @@ pub fn distinct<T: Equal>(readings: Readings<T>) -> List<Reading> {
   found
 }
 
-// Only calls `convert` for the distinct readings.
-pub fn map<T: Equal, U: Copy + Owned>(readings: Readings<T>, convert: fn(T) -> U) -> Readings<U> {
+// `as_written` is the first reading, converted already. Only the other distinct ones are converted.
+pub fn map_rest<T: Equal, U: Copy + Owned>(
+  readings: Readings<T>,
+  take as_written: U,
+  convert: fn(T) -> U,
+) -> Readings<U> {
   (first, second, third) =
     (readings.as_written, readings.without_marks, readings.without_marks_in_any_style)
-  as_written = convert(first)
   without_marks = if second == first { as_written } else { convert(second) }
   without_marks_in_any_style = if third == second { without_marks } else { convert(third) }
   Readings { as_written, without_marks, without_marks_in_any_style }

@@ -2,7 +2,7 @@
 import unicode
 import ./lookalikes { Lookalikes }
 import ./names { Name }
-import ./readings { Readings }
+import ./readings { Reading, Readings }
 import ./unicode_data { Character, UnicodeData }
 
 // `ascii` has the ASCII punctuation and symbols that clash with no ASCII letter or digit.
@@ -46,11 +46,13 @@ pub fn Separators.strip(self, text: Str, lookalikes: Lookalikes) -> Readings<Lis
 
   // A long name has the same letters many times.
   var known = Map<Char, Readings<Text>>()
-  pieces = UnicodeData.describe(text).map(character => {
-    known.get_or_insert_by(character.char, () => @readings_of(character, lookalikes))
-  })
+  var pieces = Readings.of(_ => List<Text>())
+  for character in UnicodeData.describe(text) {
+    left = known.get_or_insert_by(character.char, () => @readings_of(character, lookalikes))
+    for reading in Reading.all { pieces.get(reading).push(left.get(reading)) }
+  }
 
-  Readings.of(reading => pieces.map(piece => copy piece.get(reading)))
+  pieces
 }
 
 fn Separators.readings_of(self, character: Character, lookalikes: Lookalikes) -> Readings<Text> {

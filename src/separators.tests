@@ -1,5 +1,4 @@
 import ./helpers
-import ./readings { Reading }
 
 fn left_of(text: Str, reading: Reading, pairs: [(Text, Text)]) -> Text {
   lookalikes = Lookalikes.of(pairs)
