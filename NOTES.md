@@ -2,12 +2,12 @@
 
 ## Rules that must always hold
 1. No two accepted names share a comparison form, even in one batch, and none shares one with an existing name or a reserved word.
-2. Swapping part of a member's name for something that the table says looks the same never gets a newcomer in, whatever free-standing accent follows it, within the three limits on sequences below.
+2. Swapping part of a member's name for something that the table says looks the same never gets a newcomer in, whatever free-standing accent follows it, within README.md's three limits on sequences.
 3. No accepted name hides an invisible character or a stack of accents.
 4. Canonically equivalent spellings, in the queue or in any list, get the same verdict.
 5. Every suggested alternative would be accepted if it were requested next, both straight after the refusal and after the batch.
 6. Nobody is refused without a reason: a clean name that's like no other, and has no match that counts, is accepted. With `--plain`, that has to be true of its plain spelling too.
-7. Changing the case of a member's letters and swapping in the table's lookalikes never gets a newcomer in, within the limits on sequences. Writing `ſ` as `S` is a change of style, and not of case.
+7. Changing the case of a member's letters and swapping in the table's lookalikes never gets a newcomer in, within those limits. Writing `ſ` as `S` is a change of style, and not of case.
 8. No accepted name is longer than 64 characters, or has a character that may be drawn out of order.
 9. No accepted name has a match of a guarded name that counts, wherever in the name it is. Separators and marks never hide one, whatever style the marks are written in.
 10. With `--plain`, every accepted name and every alternative is printed in its plain spelling. Without it, none is respelled.
@@ -17,7 +17,6 @@
 ### Files
 - Every line of the queue is a request, and isn't trimmed. An empty line is refused, and so is one that isn't UTF-8. A NUL there is an invisible character.
 - In the other files, blank lines are skipped. The run stops at a line that isn't UTF-8, has a carriage return in the middle, or has a NUL, even in a comment.
-- In the table, a code of five or six digits has to be in capitals, with no zero in front. So `U+0430e` stops the run, and is written `U+0430U+0065`.
 - A guarded name with nothing visible but separators and marks, in any style, stops the run before any verdict. So does one that's only free-standing accents, such as `´`.
 
 ### Which names are alike
@@ -28,11 +27,6 @@
 - Looking alike carries over: `a b` and `b c` make `a` look like `c`. A line also covers other cases and styles of its characters, unless that would join different ASCII letters through a foreign one, as Greek's `Ν` and `ν` would join `n` and `v`. If two listed characters would give an unlisted one different ASCII letters, a style wins over another case: with `u µ` (the micro sign) and `M Μ`, Greek's `μ` looks like `u`. The table's order doesn't matter.
 - A table *splits* a foreign letter if it makes its capital and small forms look like ASCII texts that don't clash, as the sample does for nu (`N`, `v`) and upsilon (`Y`, `u`). That may be only in a style, under an accent or in a sequence, as with `u ύ` and `Y Ύ`. `B ß` splits `ß`, whose capital is `SS`, but `ss` itself isn't that letter. The long `ſ` is a style of `s`, and so is never split.
 - If either of two names has a split letter, in any case or style, accented or not, they also clash when they would with each such pair of texts counted as one. So `νan` clashes with both `nan` and `van`, which don't clash with each other. A refusal only names such a clash if there's no ordinary one.
-
-### Limits on sequences
-- A sequence of several characters is only matched where they're adjacent in normal form D, so another accent between them hides it. So a line about an accented letter needn't cover that letter with a second accent sorted in between: `â ă` catches `Tuắn` for `Tuấn`, but not `Hặn` for `Hận`. List `ậ ặ` too, or pair the accents themselves.
-- A line that pairs a letter with a bare mark, or with a letter that has an iota below, may be missed next to other marks, which normalization sorts it among. Under `x U+0323` and `â ă`, `ặ` can join beside `âx`.
-- If a table's sequences overlap in too many ways to work out, as in `aba bab`, it gets a warning that lookalikes may be missed where they overlap, and the run goes on. That includes overlaps that only come of counting a split letter's looks as one.
 
 ### Length and flaws
 - A request of more than 64 characters, counted in normal form C, is refused without being compared or searched. Its verdict is an empty name's, alternatives included, with the reason `the name is longer than 64 characters`. One of a million characters takes no more than a few seconds.
@@ -63,5 +57,5 @@
 
 ### With `--plain`
 - The plain spelling starts from normal form C, and is put in that form again. So `ẛ` stays, even if it's typed as `ſ` and a dot.
-- Both spellings are judged, but only the plain one is held. So `דן™` runs both ways. With the sample table, `ſam` looks like the member `sarn` and `ſred` like the member `fred`, but `fam` can join after `ſam` has become `sam`.
+- Though both spellings have to pass, only the plain one is held. With the sample table, `ſam` looks like the member `sarn` and `ſred` like the member `fred`, but `fam` can join after `ſam` has become `sam`.
 - A refusal names the request's clash, or else its plain spelling's. It lists the request's flaws and matches, or if there are none, its plain spelling's, each at the typed characters that it comes from. A plain spelling of more than 64 characters isn't compared or searched. If that's the only fault, the verdict is that of any request that's too long.

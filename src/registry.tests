@@ -78,7 +78,7 @@ test "changing a member's case and swapping in lookalikes never gets a newcomer 
   pairs = helpers.sample_pairs(extra)
   lookalikes = Lookalikes.of(pairs)
 
-  // The long s is left out, as a style of an ASCII letter. NOTES.md states that limit.
+  // The long s is left out, as a style of an ASCII letter. README.md states that limit.
   entries = pairs.flat_map(((one, other)) => [one, other]).filter(entry => entry != "ſ")
   likely = ["ν", "ύ", "\u{1d6b4}", "ẞ", "ϋ"] + extra.words().map(word => "{word}")
   var rng = random.new(1)
@@ -180,6 +180,6 @@ test "a free-standing accent still counts as being on the letter before it" {
   expect missed == []
 }
 
-test "an accent that's on the letter still hides a sequence, as NOTES.md says" {
+test "an accent that's on the letter still hides a sequence, as README.md says" {
   expect not clash("Hận", "Hặn", "â ă") and not clash("Tuâ\u{327}", "Tuă\u{327}", "â ă")
 }
